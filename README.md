@@ -1,0 +1,3 @@
+# batchcheck
+
+Checks the records of everything that went into a batch of medicine. See SPEC.md.

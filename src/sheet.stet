@@ -1,0 +1,85 @@
+// Reads the cells of one CSV file strictly. A cell that could be misread is refused, along with the
+// place where it can be found.
+import csv
+import time
+import unicode
+
+// Records that can't be read, or that don't fit together.
+pub data BadRecord { file: Text, line: Int, problem: Text }
+
+// The current row of a file, whose cells are found by the names of their columns.
+pub type Row { file: Str, reader: csv.Reader }
+
+// Calls `handle` with each row after the header, which has to name all of `columns`.
+pub fn each_row(file: Str, text: Str, columns: [Str], handle: fn(Row) fails BadRecord) {
+  {
+    var row = Row { file, reader: csv.named_reader(text, ',') }
+    row.reader.rename_columns(name => name.trim().lower_ascii())
+    for column in columns {
+      if not row.reader.names.any(name => name == column) {
+        fail BadRecord { file, line: 1, problem: "the header has no column named {column}" }
+      }
+    }
+
+    while row.reader.next() {
+      // Spreadsheets save a blank row as a line of commas.
+      if not row.reader.row.all(cell => cell.is_blank()) { handle(row) }
+    }
+  } catch csv.ParseError(e) {
+    fail BadRecord { file, line: e.line, problem: "{e.kind.message()}" }
+  }
+}
+
+pub fn Row.refusal(self, problem: Str) -> BadRecord {
+  BadRecord { file: @file, line: @reader.line, problem }
+}
+
+fn Row.cell(self, column: Str) -> Str {
+  unicode.trim(@reader.get(column) else panic("each_row was told of every column that's read"))
+}
+
+pub fn Row.has(self, column: Str) -> Bool { not @cell(column).is_empty() }
+
+// Names go into the report, where a line break or an escape could forge a verdict.
+pub fn Row.name(self, column: Str) -> Text {
+  name = @cell(column)
+  if name.is_empty() { fail @refusal("{column} is blank") }
+  if name.chars.any(char => char.is_unsafe_to_print()) {
+    fail @refusal("{column} has a control character in it")
+  }
+
+  name
+}
+
+// Returns the cell in lower case, which is one of `choices`.
+pub fn Row.choice(self, column: Str, choices: [Str]) -> Text {
+  word = @cell(column).lower_ascii()
+  if not choices.any(choice => choice == word) {
+    fail @refusal("{column} must be one of: {choices.join(", ")}")
+  }
+
+  word
+}
+
+// Only digits are accepted, since 1.000 is one in some countries and a thousand in others.
+pub fn Row.whole_number(self, column: Str) -> Int {
+  claim if succeeds { result >= 0 }
+
+  @cell(column).parse_digits(10)
+    else fail @refusal("{column} must be a whole number in digits, from 0 to {Int.max_value()}")
+}
+
+pub fn Row.time(self, column: Str) -> Moment {
+  text = @cell(column)
+  at = time.parse(text)
+    else fail @refusal("{column} must be a time with its zone, such as 2027-01-04T08:00:00Z")
+
+  // A Moment would drop the finer digits, and a later record could then tie with an earlier one.
+  if text.cut('.') is (_, some(fraction)) and fraction.skip(0, digits) > 6 {
+    fail @refusal("{column} is finer than a microsecond")
+  }
+
+  at
+}
+
+const digits = ascii_set("0123456789")

@@ -1,0 +1,50 @@
+// Reads each row's cell in the column "a", and returns the results or else the refusal.
+fn read_all(text: Str, read_cell: fn(Row) -> Text fails BadRecord) -> Text {
+  var cells = List<Text>()
+  each_row("f.csv", text, ["a"], row => cells.push(read_cell(row))) catch e {
+    return "{e.file}:{e.line}: {e.problem}"
+  }
+
+  cells.join("|")
+}
+
+fn names(text: Str) -> Text { read_all(text, row => row.name("a")) }
+fn number(cell: Str) -> Text { read_all("a\n{cell}", row => "{row.whole_number("a")}") }
+fn moment(cell: Str) -> Text { read_all("a\n{cell}", row => "{row.time("a")}") }
+
+test "a file as a spreadsheet saves it is read" {
+  expect names("\u{feff}note, A \r\nx, one \r\n,\r\ny,\"two, three\"\r\n") == "one|two, three"
+}
+
+test "a malformed file is refused at its line" {
+  expect names("") == "f.csv:1: the header has no column named a"
+  expect names("b\n1\n") == "f.csv:1: the header has no column named a"
+  expect names("a\n1\n\"2\n") == "f.csv:3: a quote isn't closed"
+  expect names("a,b\n1,2\n3\n").starts_with("f.csv:3: ")
+  expect names("a,A\n1,2\n").starts_with("f.csv:1: ")
+}
+
+test "a name can't be blank, or break a line of the report" {
+  expect names("a,b\n ,1\n") == "f.csv:2: a is blank"
+  expect names("a\n\"x\ny\"\n") == "f.csv:2: a has a control character in it"
+}
+
+test "a choice ignores case" {
+  expect read_all("a\nYes\nno", row => row.choice("a", ["yes", "no"])) == "yes|no"
+  expect read_all("a\ny", row => row.choice("a", ["yes", "no"]))
+    == "f.csv:2: a must be one of: yes, no"
+}
+
+test "a whole number is only digits" {
+  expect number("0") == "0" and number("9223372036854775807") == "9223372036854775807"
+  expect number(each("-1", "1.5", "1.000", "1e3", "5 mg", "9223372036854775808"))
+    == "f.csv:2: a must be a whole number in digits, from 0 to 9223372036854775807"
+}
+
+test "a time has to name one exact moment" {
+  expect moment("2027-01-04T09:00:00+01:00") == "2027-01-04T08:00:00.000Z"
+  expect moment("2027-01-04 08:00:00.000001Z") == "2027-01-04T08:00:00.000001Z"
+  expect moment("2027-01-04T08:00:00.0000001Z") == "f.csv:2: a is finer than a microsecond"
+  expect moment(each("2027-01-04", "2027-01-04T08:00:00", "2027-02-29T08:00:00Z"))
+    == "f.csv:2: a must be a time with its zone, such as 2027-01-04T08:00:00Z"
+}
