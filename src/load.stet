@@ -1,0 +1,106 @@
+// Turns a folder's CSV files into Records. It refuses any row that names something unknown, since
+// skipping a mistyped row could hide a fault.
+import io
+import ./records { Draw, Kind, Lot, LotId, Records, Step, StepId }
+import ./sheet { BadRecord, Row, each_row }
+
+// The ids of the things that one file defines, by name.
+type Names<Id> { file: Text, ids: Map<Text, Id> = Map() }
+
+fn Names.define(edit self, row: Row, column: Str, take id: Id) {
+  name = row.name(column)
+  if @ids.has(name) { fail row.refusal("{column} {name} is listed twice") }
+  @ids[name] = id
+}
+
+fn Names.find(self, row: Row, column: Str) -> read Id {
+  name = row.name(column)
+  @ids.get(name) else fail row.refusal("{column} {name} isn't in {@file}")
+}
+
+type Loader {
+  records: Records = Records {},
+  lots: Names<LotId> = Names { file: "lots.csv" },
+  steps: Names<StepId> = Names { file: "steps.csv" },
+}
+
+// The files, in an order in which each refers only to those before it.
+pub table File | columns: Str {
+  lots         | "lot material kind amount_mg received_at expires_at"
+  steps        | "step lot operation started_at ended_at"
+  draws        | "step lot amount_mg drawn_at"
+}
+
+pub fn File.file_name(self) -> Text { "{@name}.csv" }
+
+pub fn load(read_file: fn(File) -> Text fails io.Error) -> Records {
+  var loader = Loader {}
+  for file in File.all {
+    each_row(file.file_name(), read_file(file), file.columns.words().list(), row => match file {
+      :lots => loader.add_lot(row)
+      :steps => loader.add_step(row)
+      :draws => loader.add_draw(row)
+    })
+  }
+
+  loader.finish()
+}
+
+fn Loader.add_lot(edit self, row: Row) {
+  kind: Kind = match row.choice("kind", ["raw", "intermediate", "finished"]) {
+    "raw" => :raw(row.time("received_at"))
+    "intermediate" => :intermediate
+    else => :finished
+  }
+
+  if kind is not :raw(_) and row.has("received_at") {
+    fail row.refusal("received_at must be blank for a lot that's made on the site")
+  }
+
+  @records.lots.push(Lot {
+    name: row.name("lot"),
+    material: row.name("material"),
+    kind,
+    amount: row.whole_number("amount_mg"),
+    expires_at: row.time("expires_at"),
+  })
+
+  @lots.define(row, "lot", LotId.at(@records.lots, @records.lots.size - 1))
+}
+
+fn Loader.add_step(edit self, row: Row) {
+  lot = @lots.find(row, "lot")
+  if @records.lots[lot].kind is :raw(_) { fail row.refusal("a step can't make a raw lot") }
+  (started_at, ended_at) = (row.time("started_at"), row.time("ended_at"))
+  if ended_at < started_at { fail row.refusal("ended_at is before started_at") }
+
+  @records.steps.push(Step {
+    name: row.name("step"),
+    lot,
+    operation: row.name("operation"),
+    started_at,
+    ended_at,
+  })
+
+  step = StepId.at(@records.steps, @records.steps.size - 1)
+  @steps.define(row, "step", step)
+  @records.lots[lot].made_by.push(step)
+}
+
+fn Loader.add_draw(edit self, row: Row) {
+  @records.steps[@steps.find(row, "step")].draws.push(Draw {
+    lot: @lots.find(row, "lot"),
+    amount: row.whole_number("amount_mg"),
+    at: row.time("drawn_at"),
+  })
+}
+
+// Puts in order what the files may have listed in any order.
+fn Loader.finish(take self) -> Records {
+  var records = take @records
+  for edit lot in records.lots { lot.made_by.sort_by(step => records.steps[step].started_at) }
+
+  for edit step in records.steps { step.draws.sort_by(draw => draw.at) }
+
+  records
+}

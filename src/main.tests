@@ -1,0 +1,46 @@
+// These tests run the real main on a simulated machine, on the records in example/.
+import server/scenarios { CommandResult, run_command, write_file }
+
+const example = embed "../example/"
+
+fn with_example(scene: fn()) {
+  scenarios.run(main, autostart: false, () => {
+    for (name, bytes) in example { write_file("site/{name}", bytes) }
+    scene()
+  })
+}
+
+fn refused(message: Str) -> CommandResult {
+  CommandResult { exit_code: 2, stderr: "batchcheck: {message}\n" }
+}
+
+test "trace follows a batch back to its raw materials" with scenarios {
+  with_example(() => {
+    expect run_command("trace site TAB-102") == CommandResult {
+      stdout: """
+        TAB-102: 500 mg tablets, 29,000,000 mg, finished batch
+          step S4: compress, 2027-01-05T08:00:00Z to 2027-01-05T11:00:00Z
+            drew 29,500,000 mg of GRAN-2
+            drew 250,000 mg of MAG-2
+        GRAN-2: granules, 59,000,000 mg, intermediate
+          step S3: granulate, 2027-01-04T08:00:00Z to 2027-01-04T12:00:00Z
+            drew 50,000,000 mg of API-7
+            drew 9,500,000 mg of STARCH-3
+        MAG-2: magnesium stearate, 900,000 mg, received 2026-10-05T09:00:00Z
+        API-7: paracetamol, 100,000,000 mg, received 2026-11-02T09:00:00Z
+        STARCH-3: maize starch, 20,000,000 mg, received 2026-01-12T09:00:00Z
+
+        """,
+    }
+  })
+}
+
+test "bad input ends with code 2 and no report" with scenarios {
+  with_example(() => {
+    expect run_command("trace site TAB-9") == refused("TAB-9 isn't in lots.csv")
+    expect run_command("trace nowhere A") == refused("nowhere/lots.csv: no such file or folder")
+    write_file("site/draws.csv", "step,lot\n")
+    expect run_command("trace site TAB-101")
+      == refused("draws.csv, line 1: the header has no column named amount_mg")
+  })
+}

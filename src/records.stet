@@ -1,0 +1,44 @@
+// A site's records, with every name resolved to what it refers to.
+import ./span { Span }
+
+pub type LotId = index of Records.lots
+pub type StepId = index of Records.steps
+pub type Milligrams = Int where it >= 0
+
+pub data Records { lots: List<Lot> = [], steps: List<Step> = [] }
+
+pub type Kind = raw(received_at: Moment) | intermediate | finished
+
+// A quantity of one material, which was either delivered or made on the site.
+pub data Lot {
+  name: Text,
+  material: Text,
+  kind: Kind,
+  amount: Milligrams,  // What was received into stock, from the supplier or from production.
+  expires_at: Moment,
+  made_by: List<StepId> = [],  // Earliest first.
+}
+
+// One piece of work toward making `lot`.
+pub data Step {
+  name: Text,
+  lot: LotId,
+  operation: Text,
+  started_at: Moment,
+  ended_at: Moment,
+  draws: List<Draw> = [],
+} where started_at <= ended_at
+
+// An amount that a step took from a lot.
+pub data Draw { lot: LotId, amount: Milligrams, at: Moment }
+
+pub fn Step.span(self) -> Span { Span.between(@started_at, @ended_at) }
+
+pub fn Records.find_lot(self, name: Str) -> LotId? {
+  LotId.at(@lots, try @lots.find_where(lot => lot.name == name))
+}
+
+// The lots that were drawn from to make `lot`, once for each draw.
+pub fn Records.ingredients(self, lot: LotId) -> List<LotId> {
+  @lots[lot].made_by.flat_map(step => @steps[step].draws.map(draw => draw.lot))
+}

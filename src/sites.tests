@@ -1,0 +1,57 @@
+// A small site whose records have no faults, for tests to spoil.
+import ./load { File }
+import ./records { Records }
+
+// Each file's rows, without its header. In a row, @8 stands for 08:00 on 4 January 2027.
+pub type Site { rows: List<(File, Text)> = [] }
+
+pub fn Site.empty() -> Site { Site {} }
+
+// RAW goes into MIX, and MIX into the finished batches A and B.
+pub fn Site.sound() -> Site {
+  Site.empty()
+    .plus(:lots, [
+      "RAW,powder,raw,100,@0,@23",
+      "MIX,blend,intermediate,100,,@23",
+      "A,tablets,finished,40,,@23",
+      "B,tablets,finished,40,,@23",
+    ])
+    .plus(:steps, ["M1,MIX,mix,@2,@4", "A1,A,press,@6,@8", "B1,B,press,@10,@12"])
+    .plus(:draws, ["M1,RAW,100,@3", "A1,MIX,50,@6", "B1,MIX,50,@10"])
+}
+
+pub fn Site.plus(take self, file: File, rows: [Str]) -> Site {
+  for row in rows { @rows.push((file, row)) }
+  self
+}
+
+// Replaces `before` in the one row of `file` that has it.
+pub fn Site.changed(take self, file: File, before: Str, after: Str) -> Site {
+  expect @rows.count(row => row.0 == file and row.1.contains(before)) == 1
+  for edit row in @rows {
+    if row.0 == file { row.1 = row.1.replace(before, after) }
+  }
+
+  self
+}
+
+pub fn Site.text(self, file: File) -> Text {
+  var text = file.columns.replace(" ", ",") + "\n"
+  for (row_file, row) in @rows {
+    if row_file == file {
+      text.add(row.split(',').map(cell => in_full(cell)).join(",") + "\n")
+    }
+  }
+
+  text
+}
+
+fn in_full(cell: Str) -> Text {
+  if cell.strip_prefix("@") is some(hour) {
+    "2027-01-04T{hour.pad_start(2, '0')}:00:00Z"
+  } else {
+    cell
+  }
+}
+
+pub fn Site.records(self) -> Records { load.load(file => @text(file)) }
