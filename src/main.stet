@@ -3,12 +3,16 @@ import cli
 import io
 import system
 import ./load
-import ./records { Records }
+import ./records { LotId, Records }
+import ./report { write_report }
+import ./review { find_faults }
 import ./sheet { BadRecord }
 import ./trace { trace_back }
 
 // Checks the records of everything that went into a batch of medicine.
 type Command =
+  // list the faults, in all batches or in those named
+  | check(folder: cli.File, batches: List<Text>)
   | trace(folder: cli.File, lot: Text)  // show the steps and lots that went into a lot
 
 Command is cli.Cli
@@ -18,6 +22,7 @@ type UnknownName { problem: Text }
 // What to print, and the code to exit with.
 type Answer { text: Text, exit_code: u8 = 0 }
 
+const exit_faults_found = 1
 const exit_bad_input = 2
 const exit_output_lost = 3
 
@@ -25,12 +30,33 @@ fn read_records(folder: Path) -> Records {
   load.load(file => io.read_text("{folder}/{file.file_name()}"))
 }
 
+fn find_lot(records: Records, name: Str) -> LotId {
+  records.find_lot(name) else fail UnknownName { problem: "{name} isn't in lots.csv" }
+}
+
+fn find_batch(records: Records, name: Str) -> LotId {
+  lot = find_lot(records, name)
+  if records.lots[lot].kind is not :finished {
+    fail UnknownName { problem: "{name} isn't a finished batch" }
+  }
+
+  lot
+}
+
 fn answer(command: Command) -> Answer {
   match command {
+    :check(folder, names) => {
+      records = read_records(folder.path())
+      chosen = Set.of(names.map(name => find_batch(records, name)))
+      report = write_report(records, find_faults(records), chosen)
+      Answer {
+        text: report.text,
+        exit_code: if report.fault_count > 0 { exit_faults_found } else { 0 },
+      }
+    }
     :trace(folder, name) => {
       records = read_records(folder.path())
-      lot = records.find_lot(name) else fail UnknownName { problem: "{name} isn't in lots.csv" }
-      Answer { text: trace_back(records, lot) }
+      Answer { text: trace_back(records, find_lot(records, name)) }
     }
   }
 }

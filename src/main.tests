@@ -35,9 +35,37 @@ test "trace follows a batch back to its raw materials" with scenarios {
   })
 }
 
+test "check lists the example's faults" with scenarios {
+  with_example(() => {
+    expect run_command("check site") == CommandResult {
+      exit_code: 1,
+      stdout: """
+        1. expired-material in GRAN-2, step S3, at 2027-01-04T08:20:00Z
+           STARCH-3 expired at 2027-01-04T00:00:00Z
+           inherited by TAB-102, TAB-103
+
+        TAB-101: no faults
+        TAB-102: HOLD for fault 1
+        TAB-103: HOLD for fault 1
+        1 fault, affecting 2 of 3 finished batches
+
+        """,
+    }
+  })
+}
+
+test "the exit code is for the batches that were named" with scenarios {
+  with_example(() => {
+    expect run_command("check site TAB-101")
+      == CommandResult { stdout: "TAB-101: no faults\n0 faults, affecting 0 of 1 finished batch\n" }
+    expect run_command("check site TAB-101 TAB-103").exit_code == 1
+  })
+}
+
 test "bad input ends with code 2 and no report" with scenarios {
   with_example(() => {
     expect run_command("trace site TAB-9") == refused("TAB-9 isn't in lots.csv")
+    expect run_command("check site GRAN-2") == refused("GRAN-2 isn't a finished batch")
     expect run_command("trace nowhere A") == refused("nowhere/lots.csv: no such file or folder")
     write_file("site/draws.csv", "step,lot\n")
     expect run_command("trace site TAB-101")

@@ -1,6 +1,7 @@
 // A small site whose records have no faults, for tests to spoil.
 import ./load { File }
 import ./records { Records }
+import ./review { find_faults }
 
 // Each file's rows, without its header. In a row, @8 stands for 08:00 on 4 January 2027.
 pub type Site { rows: List<(File, Text)> = [] }
@@ -55,3 +56,17 @@ fn in_full(cell: Str) -> Text {
 }
 
 pub fn Site.records(self) -> Records { load.load(file => @text(file)) }
+
+// Each fault on a line, as "STEP rule: detail", with its times shortened as in a row.
+pub fn Site.faults(self) -> Text {
+  records = @records()
+  lines = find_faults(records).map(fault => {
+    "{records.steps[fault.step].name} {fault.rule.code()}: {fault.detail}"
+  })
+
+  shortened(lines.join("\n"))
+}
+
+pub fn shortened(text: Str) -> Text {
+  text.replace("2027-01-04T0", "@").replace("2027-01-04T", "@").replace(":00:00Z", "")
+}

@@ -1,0 +1,10 @@
+// What a review can find.
+import ./records { LotId, StepId }
+
+pub type Rule = not_received | expired_material
+
+// The name that the report gives to a breach of this rule.
+pub fn Rule.code(self) -> Text { @name.replace("_", "-") }
+
+// A fault belongs to the lot that was being made. `at` is when the rule was first broken.
+pub data Fault { rule: Rule, lot: LotId, step: StepId, at: Moment, detail: Text }
