@@ -88,7 +88,9 @@ fn Loader.add_step(edit self, row: Row) {
 }
 
 fn Loader.add_draw(edit self, row: Row) {
-  @records.steps[@steps.find(row, "step")].draws.push(Draw {
+  step = @steps.find(row, "step")
+  @records.steps[step].draws.push(Draw {
+    step,
     lot: @lots.find(row, "lot"),
     amount: row.whole_number("amount_mg"),
     at: row.time("drawn_at"),

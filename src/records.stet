@@ -30,7 +30,7 @@ pub data Step {
 } where started_at <= ended_at
 
 // An amount that a step took from a lot.
-pub data Draw { lot: LotId, amount: Milligrams, at: Moment }
+pub data Draw { step: StepId, lot: LotId, amount: Milligrams, at: Moment }
 
 pub fn Step.span(self) -> Span { Span.between(@started_at, @ended_at) }
 

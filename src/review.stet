@@ -1,15 +1,16 @@
 // Tests each step against the rules, as things stood when it was done.
 import ./faults { Fault, Rule }
-import ./records { Draw, Records, StepId }
+import ./records { Draw, Lot, Records, StepId }
 import ./span { stamp }
+import ./stock
 
 type Review { records: read Records, faults: List<Fault> = [] }
 
 // Returns the faults in the order in which they happened.
 pub fn find_faults(records: Records) -> List<Fault> {
   var review = Review { records }
-  for id: StepId, step in records.steps {
-    for draw in step.draws { review.check_draw(id, draw) }
+  for source, draws in records.steps.flat_map(step => step.draws).group_by(draw => draw.lot) {
+    review.check_draws(records.lots[source], draws)
   }
 
   review.faults.sorted_by(fault => {
@@ -21,13 +22,31 @@ fn Review.flag(edit self, rule: Rule, step: StepId, at: Moment, take detail: Tex
   @faults.push(Fault { rule, lot: @records.steps[step].lot, step, at, detail })
 }
 
-fn Review.check_draw(edit self, step: StepId, draw: Draw) {
-  source = @records.lots[draw.lot]
-  if source.kind is :raw(received_at) and draw.at < received_at {
-    @flag(:not_received, step, draw.at, "{source.name} wasn't received until {stamp(received_at)}")
+// Checks all the draws from one lot.
+fn Review.check_draws(edit self, source: Lot, draws: [Draw]) {
+  for draw in draws {
+    if source.kind is :raw(received_at) and draw.at < received_at {
+      @flag(
+        :not_received,
+        draw.step,
+        draw.at,
+        "{source.name} wasn't received until {stamp(received_at)}",
+      )
+    }
+
+    if draw.at >= source.expires_at {
+      @flag(
+        :expired_material,
+        draw.step,
+        draw.at,
+        "{source.name} expired at {stamp(source.expires_at)}",
+      )
+    }
   }
 
-  if draw.at >= source.expires_at {
-    @flag(:expired_material, step, draw.at, "{source.name} expired at {stamp(source.expires_at)}")
+  for overdraft in stock.overdrafts(source.amount, draws) {
+    detail = "{overdraft.total.text().with_commas()} mg of {source.name} had been drawn, "
+      + "but only {source.amount.with_commas()} mg was received"
+    @flag(:overdrawn, overdraft.draw.step, overdraft.draw.at, detail)
   }
 }

@@ -18,3 +18,24 @@ test "a lot can't be drawn before it's received" {
   expect Site.sound().changed(:lots, "100,@0", "100,@4").faults()
     == "M1 not-received: RAW wasn't received until @4"
 }
+
+test "one milligram too many is flagged, and so is each later draw, but no earlier one" {
+  expect Site.sound().plus(:draws, ["A1,MIX,1,@7"]).faults()
+    == "B1 overdrawn: 101 mg of MIX had been drawn, but only 100 mg was received"
+  expect Site.sound().plus(:draws, ["A1,MIX,51,@7"]).faults() == """
+    A1 overdrawn: 101 mg of MIX had been drawn, but only 100 mg was received
+    B1 overdrawn: 151 mg of MIX had been drawn, but only 100 mg was received
+    """
+}
+
+test "draws at the same moment share the blame" {
+  site = Site.sound().changed(:draws, "MIX,50,@10", "MIX,51,@6").changed(:steps, "@10,@12", "@6,@8")
+  expect site.faults().contains("A1 overdrawn: 101 mg")
+    and site.faults().contains("B1 overdrawn: 101 mg")
+}
+
+test "a total may exceed the largest amount" {
+  most = "9223372036854775807"
+  site = Site.sound().changed(:lots, "raw,100", "raw,{most}").plus(:draws, ["M1,RAW,{most},@2"])
+  expect site.faults().starts_with("M1 overdrawn: 9,223,372,036,854,775,907 mg of RAW")
+}
