@@ -1,6 +1,7 @@
 // Turns a folder's CSV files into Records. It refuses any row that names something unknown, since
 // skipping a mistyped row could hide a fault.
 import io
+import ./history { Entry }
 import ./records { Draw, Kind, Lot, LotId, Records, Step, StepId }
 import ./sheet { BadRecord, Row, each_row }
 
@@ -29,6 +30,7 @@ pub table File | columns: Str {
   lots         | "lot material kind amount_mg received_at expires_at"
   steps        | "step lot operation started_at ended_at"
   draws        | "step lot amount_mg drawn_at"
+  approvals    | "lot status at"
 }
 
 pub fn File.file_name(self) -> Text { "{@name}.csv" }
@@ -40,6 +42,7 @@ pub fn load(read_file: fn(File) -> Text fails io.Error) -> Records {
       :lots => loader.add_lot(row)
       :steps => loader.add_step(row)
       :draws => loader.add_draw(row)
+      :approvals => loader.add_approval(row)
     })
   }
 
@@ -95,6 +98,13 @@ fn Loader.add_draw(edit self, row: Row) {
     amount: row.whole_number("amount_mg"),
     at: row.time("drawn_at"),
   })
+}
+
+fn Loader.add_approval(edit self, row: Row) {
+  at = row.time("at")
+  is_approved = row.choice("status", ["approved", "quarantined", "rejected"]) == "approved"
+  entry = if is_approved { Entry.open_ended(at) } else { Entry.withdrawal(at) }
+  @records.lots[@lots.find(row, "lot")].approvals.push(entry)
 }
 
 // Puts in order what the files may have listed in any order.

@@ -16,6 +16,8 @@ test "a row that names something unknown is refused" {
   expect refusal_of_row(:steps, "X1,X,mix,@2,@4") == "steps.csv:5: lot X isn't in lots.csv"
   expect refusal_of_row(:draws, "M1,raw,1,@3") == "draws.csv:5: lot raw isn't in lots.csv"
   expect refusal_of_row(:draws, "M2,RAW,1,@3") == "draws.csv:5: step M2 isn't in steps.csv"
+  expect refusal_of_row(:approvals, "RAV,rejected,@2")
+    == "approvals.csv:4: lot RAV isn't in lots.csv"
 }
 
 test "a lot is either received or made" {

@@ -1,4 +1,5 @@
 // A site's records, with every name resolved to what it refers to.
+import ./history { Entry }
 import ./span { Span }
 
 pub type LotId = index of Records.lots
@@ -17,6 +18,7 @@ pub data Lot {
   amount: Milligrams,  // What was received into stock, from the supplier or from production.
   expires_at: Moment,
   made_by: List<StepId> = [],  // Earliest first.
+  approvals: List<Entry> = [],
 }
 
 // One piece of work toward making `lot`.

@@ -1,7 +1,8 @@
 // Tests each step against the rules, as things stood when it was done.
 import ./faults { Fault, Rule }
 import ./records { Draw, Lot, Records, StepId }
-import ./span { stamp }
+import ./history { History }
+import ./span { Span, stamp }
 import ./stock
 
 type Review { records: read Records, faults: List<Fault> = [] }
@@ -24,6 +25,7 @@ fn Review.flag(edit self, rule: Rule, step: StepId, at: Moment, take detail: Tex
 
 // Checks all the draws from one lot.
 fn Review.check_draws(edit self, source: Lot, draws: [Draw]) {
+  approvals = History.of(source.approvals)
   for draw in draws {
     if source.kind is :raw(received_at) and draw.at < received_at {
       @flag(
@@ -41,6 +43,13 @@ fn Review.check_draws(edit self, source: Lot, draws: [Draw]) {
         draw.at,
         "{source.name} expired at {stamp(source.expires_at)}",
       )
+    }
+
+    if approvals.first_lapse(Span.instant(draw.at)) is some(lapse) {
+      @flag(:not_approved, draw.step, draw.at, match lapse.cause {
+        some(entry) => "{source.name} was quarantined or rejected at {stamp(entry.at)}"
+        none => "{source.name} hadn't been approved"
+      })
     }
   }
 

@@ -39,3 +39,15 @@ test "a total may exceed the largest amount" {
   site = Site.sound().changed(:lots, "raw,100", "raw,{most}").plus(:draws, ["M1,RAW,{most},@2"])
   expect site.faults().starts_with("M1 overdrawn: 9,223,372,036,854,775,907 mg of RAW")
 }
+
+test "a later approval doesn't excuse an earlier draw" {
+  expect Site.sound().changed(:approvals, "@5", "@7").faults()
+    == "A1 not-approved: MIX hadn't been approved"
+  expect Site.sound().changed(:approvals, "@5", "@6").faults() == ""
+}
+
+test "a quarantine stops the draws that follow it" {
+  status = each("quarantined", "rejected")
+  expect Site.sound().plus(:approvals, ["MIX,{status},@9", "MIX,approved,@11"]).faults()
+    == "B1 not-approved: MIX was quarantined or rejected at @9"
+}
