@@ -1,7 +1,7 @@
 // What a review can find.
 import ./records { LotId, StepId }
 
-pub type Rule = not_received | expired_material | not_approved | overdrawn
+pub type Rule = not_received | expired_material | not_approved | overdrawn | not_calibrated
 
 // The name that the report gives to a breach of this rule.
 pub fn Rule.code(self) -> Text { @name.replace("_", "-") }

@@ -7,6 +7,8 @@ pub data Entry { at: Moment, until: Moment } where at <= until
 
 pub fn Entry.withdrawal(at: Moment) -> Entry { Entry { at, until: at } }
 
+pub fn Entry.is_withdrawal(self) -> Bool { @until == @at }
+
 // A grant that lasts beyond any time that a record can name.
 pub fn Entry.open_ended(at: Moment) -> Entry { Entry { at, until: at + 24h * 366 * 10_000 } }
 

@@ -2,7 +2,7 @@
 // skipping a mistyped row could hide a fault.
 import io
 import ./history { Entry }
-import ./records { Draw, Kind, Lot, LotId, Records, Step, StepId }
+import ./records { Draw, Equipment, EquipmentId, Kind, Lot, LotId, Records, Step, StepId }
 import ./sheet { BadRecord, Row, each_row }
 
 // The ids of the things that one file defines, by name.
@@ -23,6 +23,7 @@ type Loader {
   records: Records = Records {},
   lots: Names<LotId> = Names { file: "lots.csv" },
   steps: Names<StepId> = Names { file: "steps.csv" },
+  equipment: Names<EquipmentId> = Names { file: "equipment.csv" },
 }
 
 // The files, in an order in which each refers only to those before it.
@@ -31,6 +32,9 @@ pub table File | columns: Str {
   steps        | "step lot operation started_at ended_at"
   draws        | "step lot amount_mg drawn_at"
   approvals    | "lot status at"
+  equipment    | "equipment needs_calibration"
+  uses         | "step equipment"
+  calibrations | "equipment status at expires_at"
 }
 
 pub fn File.file_name(self) -> Text { "{@name}.csv" }
@@ -43,6 +47,9 @@ pub fn load(read_file: fn(File) -> Text fails io.Error) -> Records {
       :steps => loader.add_step(row)
       :draws => loader.add_draw(row)
       :approvals => loader.add_approval(row)
+      :equipment => loader.add_equipment(row)
+      :uses => loader.add_use(row)
+      :calibrations => loader.add_calibration(row)
     })
   }
 
@@ -105,6 +112,40 @@ fn Loader.add_approval(edit self, row: Row) {
   is_approved = row.choice("status", ["approved", "quarantined", "rejected"]) == "approved"
   entry = if is_approved { Entry.open_ended(at) } else { Entry.withdrawal(at) }
   @records.lots[@lots.find(row, "lot")].approvals.push(entry)
+}
+
+fn Loader.add_equipment(edit self, row: Row) {
+  @records.equipment.push(Equipment {
+    name: row.name("equipment"),
+    needs_calibration: row.is_yes("needs_calibration"),
+  })
+
+  id = EquipmentId.at(@records.equipment, @records.equipment.size - 1)
+  @equipment.define(row, "equipment", id)
+}
+
+fn Loader.add_use(edit self, row: Row) {
+  (step, equipment) = (@steps.find(row, "step"), @equipment.find(row, "equipment"))
+  if @records.steps[step].equipment.has(equipment) { return }
+  @records.steps[step].equipment.push(equipment)
+  @records.equipment[equipment].used_by.push(step)
+}
+
+fn Loader.add_calibration(edit self, row: Row) {
+  edit equipment = @records.equipment[@equipment.find(row, "equipment")]
+  if not equipment.needs_calibration {
+    fail row.refusal("equipment.csv says that {equipment.name} needs no calibration")
+  }
+
+  equipment.calibrations.push(read_expiring_entry(row, granted: "passed", withdrawn: "failed"))
+}
+
+fn read_expiring_entry(row: Row, granted: Str, withdrawn: Str) -> Entry {
+  at = row.time("at")
+  if row.choice("status", [granted, withdrawn]) == withdrawn { return Entry.withdrawal(at) }
+  until = row.time("expires_at")
+  if until <= at { fail row.refusal("expires_at must be later than at") }
+  Entry { at, until }
 }
 
 // Puts in order what the files may have listed in any order.

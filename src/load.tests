@@ -31,3 +31,14 @@ test "a step may take no time, but can't end before it starts" {
   expect refusal_of_row(:steps, "M2,MIX,mix,@4,@4") == "accepted"
   expect refusal_of_row(:steps, "M2,MIX,mix,@4,@3") == "steps.csv:5: ended_at is before started_at"
 }
+
+test "a calibration has to make sense" {
+  expect refusal_of_row(:calibrations, "PRES,failed,@2,")
+    == "calibrations.csv:3: equipment PRES isn't in equipment.csv"
+  expect refusal_of_row(:calibrations, "PRESS,passed,@2,@2")
+    == "calibrations.csv:3: expires_at must be later than at"
+  expect refusal_of_row(:calibrations, "PRESS,passed,@2,")
+    .starts_with("calibrations.csv:3: expires_at must be a time")
+  expect refusal_of_row(:calibrations, "SCOOP,failed,@2,")
+    == "calibrations.csv:3: equipment.csv says that SCOOP needs no calibration"
+}

@@ -20,10 +20,13 @@ test "trace follows a batch back to its raw materials" with scenarios {
       stdout: """
         TAB-102: 500 mg tablets, 29,000,000 mg, finished batch
           step S4: compress, 2027-01-05T08:00:00Z to 2027-01-05T11:00:00Z
+            used PRESS-1
             drew 29,500,000 mg of GRAN-2
             drew 250,000 mg of MAG-2
         GRAN-2: granules, 59,000,000 mg, intermediate
           step S3: granulate, 2027-01-04T08:00:00Z to 2027-01-04T12:00:00Z
+            used BALANCE-1
+            used MIXER-1
             drew 50,000,000 mg of API-7
             drew 9,500,000 mg of STARCH-3
         MAG-2: magnesium stearate, 900,000 mg, received 2026-10-05T09:00:00Z
@@ -48,10 +51,14 @@ test "check lists the example's faults" with scenarios {
            1,000,000 mg of MAG-2 had been drawn, but only 900,000 mg was received
            inherited by TAB-103
 
+        3. not-calibrated in TAB-103, step S5, at 2027-01-06T10:00:00Z
+           PRESS-1's calibration lapsed at 2027-01-06T10:00:00Z
+           inherited by TAB-103
+
         TAB-101: no faults
         TAB-102: HOLD for fault 1
-        TAB-103: HOLD for faults 1, 2
-        2 faults, affecting 2 of 3 finished batches
+        TAB-103: HOLD for faults 1, 2, 3
+        3 faults, affecting 2 of 3 finished batches
 
         """,
     }

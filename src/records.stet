@@ -4,9 +4,10 @@ import ./span { Span }
 
 pub type LotId = index of Records.lots
 pub type StepId = index of Records.steps
+pub type EquipmentId = index of Records.equipment
 pub type Milligrams = Int where it >= 0
 
-pub data Records { lots: List<Lot> = [], steps: List<Step> = [] }
+pub data Records { lots: List<Lot> = [], steps: List<Step> = [], equipment: List<Equipment> = [] }
 
 pub type Kind = raw(received_at: Moment) | intermediate | finished
 
@@ -29,10 +30,18 @@ pub data Step {
   started_at: Moment,
   ended_at: Moment,
   draws: List<Draw> = [],
+  equipment: List<EquipmentId> = [],
 } where started_at <= ended_at
 
 // An amount that a step took from a lot.
 pub data Draw { step: StepId, lot: LotId, amount: Milligrams, at: Moment }
+
+pub data Equipment {
+  name: Text,
+  needs_calibration: Bool,
+  calibrations: List<Entry> = [],
+  used_by: List<StepId> = [],
+}
 
 pub fn Step.span(self) -> Span { Span.between(@started_at, @ended_at) }
 

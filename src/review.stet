@@ -1,6 +1,6 @@
 // Tests each step against the rules, as things stood when it was done.
 import ./faults { Fault, Rule }
-import ./records { Draw, Lot, Records, StepId }
+import ./records { Draw, Equipment, Lot, Records, StepId }
 import ./history { History }
 import ./span { Span, stamp }
 import ./stock
@@ -12,6 +12,10 @@ pub fn find_faults(records: Records) -> List<Fault> {
   var review = Review { records }
   for source, draws in records.steps.flat_map(step => step.draws).group_by(draw => draw.lot) {
     review.check_draws(records.lots[source], draws)
+  }
+
+  for equipment in records.equipment {
+    if equipment.needs_calibration { review.check_calibration(equipment) }
   }
 
   review.faults.sorted_by(fault => {
@@ -57,5 +61,18 @@ fn Review.check_draws(edit self, source: Lot, draws: [Draw]) {
     detail = "{overdraft.total.text().with_commas()} mg of {source.name} had been drawn, "
       + "but only {source.amount.with_commas()} mg was received"
     @flag(:overdrawn, overdraft.draw.step, overdraft.draw.at, detail)
+  }
+}
+
+fn Review.check_calibration(edit self, equipment: Equipment) {
+  calibrations = History.of(equipment.calibrations)
+  for step in equipment.used_by {
+    lapse = calibrations.first_lapse(@records.steps[step].span()) else continue
+    @flag(:not_calibrated, step, lapse.at, match lapse.cause {
+      none => "{equipment.name} hadn't been calibrated"
+      some(entry) if entry.is_withdrawal() =>
+        "{equipment.name} failed its calibration at {stamp(entry.at)}"
+      some(entry) => "{equipment.name}'s calibration lapsed at {stamp(entry.until)}"
+    })
   }
 }

@@ -51,3 +51,23 @@ test "a quarantine stops the draws that follow it" {
   expect Site.sound().plus(:approvals, ["MIX,{status},@9", "MIX,approved,@11"]).faults()
     == "B1 not-approved: MIX was quarantined or rejected at @9"
 }
+
+test "a calibration has to last until the step ends" {
+  expect Site.sound().changed(:calibrations, "@12", "@11").faults()
+    == "B1 not-calibrated: PRESS's calibration lapsed at @11"
+}
+
+test "a later calibration doesn't excuse an earlier use" {
+  expect Site.sound().changed(:calibrations, "@1,", "@7,").faults()
+    == "A1 not-calibrated: PRESS hadn't been calibrated"
+}
+
+test "a failed calibration ends the one before it" {
+  expect Site.sound().plus(:calibrations, ["PRESS,failed,@9,"]).faults()
+    == "B1 not-calibrated: PRESS failed its calibration at @9"
+}
+
+test "a step that takes no time is still checked, and a repeated use counts once" {
+  site = Site.sound().plus(:steps, ["B2,B,press,@12,@12"]).plus(:uses, ["B2,PRESS", "B2,PRESS"])
+  expect site.faults() == "B2 not-calibrated: PRESS's calibration lapsed at @12"
+}

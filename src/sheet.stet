@@ -61,6 +61,8 @@ pub fn Row.choice(self, column: Str, choices: [Str]) -> Text {
   word
 }
 
+pub fn Row.is_yes(self, column: Str) -> Bool { @choice(column, ["yes", "no"]) == "yes" }
+
 // Only digits are accepted, since 1.000 is one in some countries and a thousand in others.
 pub fn Row.whole_number(self, column: Str) -> Int {
   claim if succeeds { result >= 0 }

@@ -20,6 +20,9 @@ pub fn Site.sound() -> Site {
     .plus(:steps, ["M1,MIX,mix,@2,@4", "A1,A,press,@6,@8", "B1,B,press,@10,@12"])
     .plus(:draws, ["M1,RAW,100,@3", "A1,MIX,50,@6", "B1,MIX,50,@10"])
     .plus(:approvals, ["RAW,approved,@1", "MIX,approved,@5"])
+    .plus(:equipment, ["PRESS,yes", "SCOOP,no"])
+    .plus(:uses, ["M1,SCOOP", "A1,PRESS", "B1,PRESS"])
+    .plus(:calibrations, ["PRESS,passed,@1,@12"])
 }
 
 pub fn Site.plus(take self, file: File, rows: [Str]) -> Site {

@@ -20,6 +20,7 @@ pub fn trace_back(records: Records, start: LotId) -> Text {
       step = records.steps[step_id]
       text.add("  step {step.name}: {step.operation}, ")
       text.add("{stamp(step.started_at)} to {stamp(step.ended_at)}\n")
+      for equipment in step.equipment { text.add("    used {records.equipment[equipment].name}\n") }
       for draw in step.draws {
         text.add("    drew {draw.amount.with_commas()} mg of {records.lots[draw.lot].name}\n")
       }
