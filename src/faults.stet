@@ -1,10 +1,10 @@
 // What a review can find.
 import ./records { LotId, StepId }
 
-pub type Rule = not_received | expired_material | not_approved | overdrawn | not_calibrated
+pub type Breach = not_received | expired_material | not_approved | overdrawn | not_calibrated
 
-// The name that the report gives to a breach of this rule.
-pub fn Rule.code(self) -> Text { @name.replace("_", "-") }
+// The name that the report gives it.
+pub fn Breach.code(self) -> Text { @name.replace("_", "-") }
 
 // A fault belongs to the lot that was being made. `at` is when the rule was first broken.
-pub data Fault { rule: Rule, lot: LotId, step: StepId, at: Moment, detail: Text }
+pub data Fault { breach: Breach, lot: LotId, step: StepId, at: Moment, detail: Text }

@@ -48,7 +48,7 @@ fn describe_fault(records: Records, fault: Fault, heirs: [LotId]) -> Text {
     "{records.lots[fault.lot].name}, step {records.steps[fault.step].name}, at {stamp(fault.at)}"
   names = heirs.map(heir => records.lots[heir].name[..]).join(", ")
   inheritance = if heirs.is_empty() { "in no finished batch yet" } else { "inherited by {names}" }
-  "{fault.rule.code()} in {place}\n   {fault.detail}\n   {inheritance}\n"
+  "{fault.breach.code()} in {place}\n   {fault.detail}\n   {inheritance}\n"
 }
 
 fn describe_verdict(fault_numbers: [Int]) -> Text {

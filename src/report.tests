@@ -9,7 +9,7 @@ fn report_on(site: Site, steps: [Str], chosen: [Str] = []) -> Text {
     index = records.steps.find_where(step => step.name == name) else panic("no such step")
     step = records.steps[index]
     faults.push(Fault {
-      rule: :expired_material,
+      breach: :expired_material,
       lot: step.lot,
       step: StepId.at(records.steps, index),
       at: step.started_at,

@@ -1,5 +1,5 @@
 // Tests each step against the rules, as things stood when it was done.
-import ./faults { Fault, Rule }
+import ./faults { Fault, Breach }
 import ./records { Draw, Equipment, Lot, Records, StepId }
 import ./history { History }
 import ./span { Span, stamp }
@@ -19,12 +19,12 @@ pub fn find_faults(records: Records) -> List<Fault> {
   }
 
   review.faults.sorted_by(fault => {
-    (fault.at, records.steps[fault.step].name[..], Int(fault.rule), fault.detail[..])
+    (fault.at, records.steps[fault.step].name[..], Int(fault.breach), fault.detail[..])
   })
 }
 
-fn Review.flag(edit self, rule: Rule, step: StepId, at: Moment, take detail: Text) {
-  @faults.push(Fault { rule, lot: @records.steps[step].lot, step, at, detail })
+fn Review.flag(edit self, breach: Breach, step: StepId, at: Moment, take detail: Text) {
+  @faults.push(Fault { breach, lot: @records.steps[step].lot, step, at, detail })
 }
 
 // Checks all the draws from one lot.

@@ -61,11 +61,11 @@ fn in_full(cell: Str) -> Text {
 
 pub fn Site.records(self) -> Records { load.load(file => @text(file)) }
 
-// Each fault on a line, as "STEP rule: detail", with its times shortened as in a row.
+// Each fault on a line, as "STEP breach: detail", with its times shortened as in a row.
 pub fn Site.faults(self) -> Text {
   records = @records()
   lines = find_faults(records).map(fault => {
-    "{records.steps[fault.step].name} {fault.rule.code()}: {fault.detail}"
+    "{records.steps[fault.step].name} {fault.breach.code()}: {fault.detail}"
   })
 
   shortened(lines.join("\n"))
