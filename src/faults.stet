@@ -1,7 +1,17 @@
 // What a review can find.
 import ./records { LotId, StepId }
 
-pub type Breach = not_received | expired_material | not_approved | overdrawn | not_calibrated
+pub type Breach =
+  | not_received
+  | expired_material
+  | not_approved
+  | overdrawn
+  | not_calibrated
+  | no_rule
+  | unsigned
+  | not_verified
+  | self_verified
+  | verified_late
 
 // The name that the report gives it.
 pub fn Breach.code(self) -> Text { @name.replace("_", "-") }

@@ -2,7 +2,9 @@
 // skipping a mistyped row could hide a fault.
 import io
 import ./history { Entry }
+import ./people { Person }
 import ./records { Draw, Equipment, EquipmentId, Kind, Lot, LotId, Records, Step, StepId }
+import ./rules { Rule }
 import ./sheet { BadRecord, Row, each_row }
 
 // The ids of the things that one file defines, by name.
@@ -29,12 +31,13 @@ type Loader {
 // The files, in an order in which each refers only to those before it.
 pub table File | columns: Str {
   lots         | "lot material kind amount_mg received_at expires_at"
-  steps        | "step lot operation started_at ended_at"
+  steps        | "step lot operation started_at ended_at performed_by verified_by verified_at"
   draws        | "step lot amount_mg drawn_at"
   approvals    | "lot status at"
   equipment    | "equipment needs_calibration"
   uses         | "step equipment"
   calibrations | "equipment status at expires_at"
+  rules        | "operation effective_from second_signature"
 }
 
 pub fn File.file_name(self) -> Text { "{@name}.csv" }
@@ -50,6 +53,7 @@ pub fn load(read_file: fn(File) -> Text fails io.Error) -> Records {
       :equipment => loader.add_equipment(row)
       :uses => loader.add_use(row)
       :calibrations => loader.add_calibration(row)
+      :rules => loader.add_rule(row)
     })
   }
 
@@ -90,11 +94,19 @@ fn Loader.add_step(edit self, row: Row) {
     operation: row.name("operation"),
     started_at,
     ended_at,
+    performed_by: read_signer(row, "performed_by"),
+    verified_by: read_signer(row, "verified_by"),
+    verified_at: if row.has("verified_at") { row.time("verified_at") } else { none },
   })
 
   step = StepId.at(@records.steps, @records.steps.size - 1)
   @steps.define(row, "step", step)
   @records.lots[lot].made_by.push(step)
+}
+
+// A blank isn't refused, since a missing signature is a fault for the review to report.
+fn read_signer(row: Row, column: Str) -> Person? {
+  if row.has(column) { Person.named(row.name(column)) } else { none }
 }
 
 fn Loader.add_draw(edit self, row: Row) {
@@ -146,6 +158,21 @@ fn read_expiring_entry(row: Row, granted: Str, withdrawn: Str) -> Entry {
   until = row.time("expires_at")
   if until <= at { fail row.refusal("expires_at must be later than at") }
   Entry { at, until }
+}
+
+fn Loader.add_rule(edit self, row: Row) {
+  operation = row.name("operation")
+  rule = Rule {
+    effective_from: row.time("effective_from"),
+    needs_second_signature: row.is_yes("second_signature"),
+  }
+
+  edit versions = @records.rules.get_or_insert(operation, [])
+  if versions.any(other => other.effective_from == rule.effective_from) {
+    fail row.refusal("{operation} already has a rule from that time")
+  }
+
+  versions.push(rule)
 }
 
 // Puts in order what the files may have listed in any order.

@@ -9,11 +9,11 @@ fn refusal_of_row(file: File, row: Str) -> Text { refusal(Site.sound().plus(file
 
 test "a name is defined once" {
   expect refusal_of_row(:lots, "RAW,powder,raw,5,@0,@9") == "lots.csv:6: lot RAW is listed twice"
-  expect refusal_of_row(:steps, "M1,MIX,mix,@2,@4") == "steps.csv:5: step M1 is listed twice"
+  expect refusal_of_row(:steps, "M1,MIX,mix,@2,@4,,,") == "steps.csv:5: step M1 is listed twice"
 }
 
 test "a row that names something unknown is refused" {
-  expect refusal_of_row(:steps, "X1,X,mix,@2,@4") == "steps.csv:5: lot X isn't in lots.csv"
+  expect refusal_of_row(:steps, "X1,X,mix,@2,@4,,,") == "steps.csv:5: lot X isn't in lots.csv"
   expect refusal_of_row(:draws, "M1,raw,1,@3") == "draws.csv:5: lot raw isn't in lots.csv"
   expect refusal_of_row(:draws, "M2,RAW,1,@3") == "draws.csv:5: step M2 isn't in steps.csv"
   expect refusal_of_row(:approvals, "RAV,rejected,@2")
@@ -21,15 +21,16 @@ test "a row that names something unknown is refused" {
 }
 
 test "a lot is either received or made" {
-  expect refusal_of_row(:steps, "R1,RAW,mix,@2,@4") == "steps.csv:5: a step can't make a raw lot"
+  expect refusal_of_row(:steps, "R1,RAW,mix,@2,@4,,,") == "steps.csv:5: a step can't make a raw lot"
   expect refusal_of_row(:lots, "X,blend,intermediate,5,@0,@9")
     == "lots.csv:6: received_at must be blank for a lot that's made on the site"
   expect refusal_of_row(:lots, "X,powder,raw,5,,@9").starts_with("lots.csv:6: received_at must be")
 }
 
 test "a step may take no time, but can't end before it starts" {
-  expect refusal_of_row(:steps, "M2,MIX,mix,@4,@4") == "accepted"
-  expect refusal_of_row(:steps, "M2,MIX,mix,@4,@3") == "steps.csv:5: ended_at is before started_at"
+  expect refusal_of_row(:steps, "M2,MIX,mix,@4,@4,,,") == "accepted"
+  expect refusal_of_row(:steps, "M2,MIX,mix,@4,@3,,,")
+    == "steps.csv:5: ended_at is before started_at"
 }
 
 test "a calibration has to make sense" {
@@ -41,4 +42,8 @@ test "a calibration has to make sense" {
     .starts_with("calibrations.csv:3: expires_at must be a time")
   expect refusal_of_row(:calibrations, "SCOOP,failed,@2,")
     == "calibrations.csv:3: equipment.csv says that SCOOP needs no calibration"
+}
+
+test "two versions of a rule can't start together" {
+  expect refusal_of_row(:rules, "mix,@0,no") == "rules.csv:4: mix already has a rule from that time"
 }

@@ -47,18 +47,22 @@ test "check lists the example's faults" with scenarios {
            STARCH-3 expired at 2027-01-04T00:00:00Z
            inherited by TAB-102, TAB-103
 
-        2. overdrawn in TAB-103, step S5, at 2027-01-06T08:10:00Z
+        2. not-verified in TAB-102, step S4, at 2027-01-05T11:00:00Z
+           the second signature is missing
+           inherited by TAB-102
+
+        3. overdrawn in TAB-103, step S5, at 2027-01-06T08:10:00Z
            1,000,000 mg of MAG-2 had been drawn, but only 900,000 mg was received
            inherited by TAB-103
 
-        3. not-calibrated in TAB-103, step S5, at 2027-01-06T10:00:00Z
+        4. not-calibrated in TAB-103, step S5, at 2027-01-06T10:00:00Z
            PRESS-1's calibration lapsed at 2027-01-06T10:00:00Z
            inherited by TAB-103
 
         TAB-101: no faults
-        TAB-102: HOLD for fault 1
-        TAB-103: HOLD for faults 1, 2, 3
-        3 faults, affecting 2 of 3 finished batches
+        TAB-102: HOLD for faults 1, 2
+        TAB-103: HOLD for faults 1, 3, 4
+        4 faults, affecting 2 of 3 finished batches
 
         """,
     }

@@ -1,5 +1,7 @@
 // A site's records, with every name resolved to what it refers to.
 import ./history { Entry }
+import ./people { Person }
+import ./rules { Rule, rule_in_force }
 import ./span { Span }
 
 pub type LotId = index of Records.lots
@@ -7,7 +9,12 @@ pub type StepId = index of Records.steps
 pub type EquipmentId = index of Records.equipment
 pub type Milligrams = Int where it >= 0
 
-pub data Records { lots: List<Lot> = [], steps: List<Step> = [], equipment: List<Equipment> = [] }
+pub data Records {
+  lots: List<Lot> = [],
+  steps: List<Step> = [],
+  equipment: List<Equipment> = [],
+  rules: Map<Text, List<Rule>> = Map(),  // Every version of each operation's rule.
+}
 
 pub type Kind = raw(received_at: Moment) | intermediate | finished
 
@@ -29,6 +36,9 @@ pub data Step {
   operation: Text,
   started_at: Moment,
   ended_at: Moment,
+  performed_by: Person?,
+  verified_by: Person?,
+  verified_at: Moment?,
   draws: List<Draw> = [],
   equipment: List<EquipmentId> = [],
 } where started_at <= ended_at
@@ -44,6 +54,10 @@ pub data Equipment {
 }
 
 pub fn Step.span(self) -> Span { Span.between(@started_at, @ended_at) }
+
+pub fn Records.rule_for(self, step: Step) -> Rule? {
+  rule_in_force(try @rules.get(step.operation), step.started_at)
+}
 
 pub fn Records.find_lot(self, name: Str) -> LotId? {
   LotId.at(@lots, try @lots.find_where(lot => lot.name == name))

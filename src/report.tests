@@ -59,7 +59,7 @@ test "a reworked batch passes its faults on, and two routes count once" {
 
 test "a fault that has reached no batch is still listed" {
   site =
-    Site.sound().plus(:lots, ["X,blend,intermediate,1,,@23"]).plus(:steps, ["X1,X,mix,@13,@14"])
+    Site.sound().plus(:lots, ["X,blend,intermediate,1,,@23"]).plus(:steps, ["X1,X,mix,@13,@14,,,"])
   expect report_on(site, ["X1"]).ends_with(
     "in no finished batch yet\n\nA: no faults\nB: no faults\n1 fault, affecting 0 of 2 finished batches\n"
   )

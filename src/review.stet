@@ -1,7 +1,8 @@
 // Tests each step against the rules, as things stood when it was done.
 import ./faults { Fault, Breach }
-import ./records { Draw, Equipment, Lot, Records, StepId }
+import ./records { Draw, Equipment, Lot, Records, Step, StepId }
 import ./history { History }
+import ./signatures { second_signature_flaw }
 import ./span { Span, stamp }
 import ./stock
 
@@ -10,8 +11,17 @@ type Review { records: read Records, faults: List<Fault> = [] }
 // Returns the faults in the order in which they happened.
 pub fn find_faults(records: Records) -> List<Fault> {
   var review = Review { records }
+  for id: StepId, step in records.steps {
+    if records.rule_for(step) is none {
+      review.flag(:no_rule, id, step.started_at, "no rule for {step.operation} was in force")
+    }
+
+    review.check_signatures(id, step)
+  }
+
   for source, draws in records.steps.flat_map(step => step.draws).group_by(draw => draw.lot) {
     review.check_draws(records.lots[source], draws)
+    review.check_signed_before_use(records.lots[source], draws)
   }
 
   for equipment in records.equipment {
@@ -74,5 +84,43 @@ fn Review.check_calibration(edit self, equipment: Equipment) {
         "{equipment.name} failed its calibration at {stamp(entry.at)}"
       some(entry) => "{equipment.name}'s calibration lapsed at {stamp(entry.until)}"
     })
+  }
+}
+
+// With no rule to waive it, a second signature is needed.
+fn Review.needs_second_signature(self, step: Step) -> Bool {
+  @records.rule_for(step)?.needs_second_signature else true
+}
+
+fn Review.check_signatures(edit self, id: StepId, step: Step) {
+  at = step.ended_at
+  if step.performed_by is none { @flag(:unsigned, id, at, "nobody signed as the performer") }
+  match second_signature_flaw(step, @needs_second_signature(step)) {
+    none => {}
+    some(:missing) => @flag(:not_verified, id, at, "the second signature is missing")
+    some(:undated) => @flag(:not_verified, id, at, "the second signature has no time")
+    some(:before_the_end) => @flag(:not_verified, id, at, "it was verified before it ended")
+    some(:own_work) => @flag(:self_verified, id, at, "the same person performed and verified it")
+  }
+}
+
+// A signature that was added after a mixture was drawn doesn't excuse that draw. One that was never
+// added is a fault in the mixture itself, which its products inherit.
+fn Review.check_signed_before_use(edit self, source: Lot, draws: [Draw]) {
+  signings = source.made_by.filter_map(id => {
+    step = @records.steps[id]
+    if @needs_second_signature(step) {
+      step.verified_at.map(at => (at, step.name[..]))
+    } else {
+      none
+    }
+  })
+
+  (signed_at, last_signed) = signings.max() else return
+  for draw in draws {
+    if draw.at < signed_at {
+      detail = "{source.name}'s step {last_signed} wasn't verified until {stamp(signed_at)}"
+      @flag(:verified_late, draw.step, draw.at, detail)
+    }
   }
 }

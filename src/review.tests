@@ -68,6 +68,46 @@ test "a failed calibration ends the one before it" {
 }
 
 test "a step that takes no time is still checked, and a repeated use counts once" {
-  site = Site.sound().plus(:steps, ["B2,B,press,@12,@12"]).plus(:uses, ["B2,PRESS", "B2,PRESS"])
+  site = Site.sound()
+    .plus(:steps, ["B2,B,press,@12,@12,bo,ann,@13"])
+    .plus(:uses, ["B2,PRESS", "B2,PRESS"])
   expect site.faults() == "B2 not-calibrated: PRESS's calibration lapsed at @12"
+}
+
+fn faults_if_a1_is_signed(signatures: Str) -> Text {
+  Site.sound().changed(:steps, "bo,ann,@9", signatures).faults()
+}
+
+test "a step needs two different people's signatures" {
+  expect faults_if_a1_is_signed(",ann,@9") == "A1 unsigned: nobody signed as the performer"
+  expect faults_if_a1_is_signed("bo,,") == "A1 not-verified: the second signature is missing"
+  expect faults_if_a1_is_signed("bo,{each("bo", " BO ")},@9")
+    == "A1 self-verified: the same person performed and verified it"
+}
+
+test "the second signature is dated, and comes after the work" {
+  expect faults_if_a1_is_signed("bo,ann,") == "A1 not-verified: the second signature has no time"
+  expect faults_if_a1_is_signed("bo,ann,@7") == "A1 not-verified: it was verified before it ended"
+}
+
+test "a signature that's added later doesn't excuse the draws before it" {
+  expect Site.sound().changed(:steps, "bo,@4", "bo,@6").faults() == ""
+  site = Site.sound().changed(:steps, "bo,@4", "bo,@7")
+  expect site.faults() == "A1 verified-late: MIX's step M1 wasn't verified until @7"
+  expect site.plus(:rules, ["mix,@1,no"]).faults() == ""
+}
+
+test "a step is held to the rule that was in force when it started" {
+  site = Site.sound().changed(:steps, "ann,@9", ",").changed(:steps, "ann,@13", ",")
+  expect site.plus(:rules, ["press,@7,no"]).faults()
+    == "A1 not-verified: the second signature is missing"
+  expect site.plus(:rules, ["press,@7,yes", "press,@6,no"]).faults()
+    == "B1 not-verified: the second signature is missing"
+  expect Site.sound().changed(:rules, "press,@0", "press,@7").faults()
+    == "A1 no-rule: no rule for press was in force"
+}
+
+test "nobody verifies their own step, even if it needs no second signature" {
+  site = Site.sound().plus(:rules, ["press,@1,no"]).changed(:steps, "ann,@9", "bo,@9")
+  expect site.faults() == "A1 self-verified: the same person performed and verified it"
 }

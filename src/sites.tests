@@ -17,12 +17,15 @@ pub fn Site.sound() -> Site {
       "A,tablets,finished,40,,@23",
       "B,tablets,finished,40,,@23",
     ])
-    .plus(:steps, ["M1,MIX,mix,@2,@4", "A1,A,press,@6,@8", "B1,B,press,@10,@12"])
+    .plus(:steps, [
+      "M1,MIX,mix,@2,@4,ann,bo,@4", "A1,A,press,@6,@8,bo,ann,@9", "B1,B,press,@10,@12,bo,ann,@13",
+    ])
     .plus(:draws, ["M1,RAW,100,@3", "A1,MIX,50,@6", "B1,MIX,50,@10"])
     .plus(:approvals, ["RAW,approved,@1", "MIX,approved,@5"])
     .plus(:equipment, ["PRESS,yes", "SCOOP,no"])
     .plus(:uses, ["M1,SCOOP", "A1,PRESS", "B1,PRESS"])
     .plus(:calibrations, ["PRESS,passed,@1,@12"])
+    .plus(:rules, ["mix,@0,yes", "press,@0,yes"])
 }
 
 pub fn Site.plus(take self, file: File, rows: [Str]) -> Site {
