@@ -12,6 +12,7 @@ pub type Breach =
   | not_verified
   | self_verified
   | verified_late
+  | not_qualified
 
 // The name that the report gives it.
 pub fn Breach.code(self) -> Text { @name.replace("_", "-") }

@@ -3,7 +3,7 @@
 import io
 import ./history { Entry }
 import ./people { Person }
-import ./records { Draw, Equipment, EquipmentId, Kind, Lot, LotId, Records, Step, StepId }
+import ./records { Draw, Equipment, EquipmentId, Kind, Lot, LotId, Records, Skill, Step, StepId }
 import ./rules { Rule }
 import ./sheet { BadRecord, Row, each_row }
 
@@ -26,18 +26,21 @@ type Loader {
   lots: Names<LotId> = Names { file: "lots.csv" },
   steps: Names<StepId> = Names { file: "steps.csv" },
   equipment: Names<EquipmentId> = Names { file: "equipment.csv" },
+  // For each skill that hasn't been granted so far, the refusal of the row that withdrew it.
+  stray_withdrawals: Map<Skill, BadRecord> = Map(),
 }
 
 // The files, in an order in which each refers only to those before it.
-pub table File | columns: Str {
-  lots         | "lot material kind amount_mg received_at expires_at"
-  steps        | "step lot operation started_at ended_at performed_by verified_by verified_at"
-  draws        | "step lot amount_mg drawn_at"
-  approvals    | "lot status at"
-  equipment    | "equipment needs_calibration"
-  uses         | "step equipment"
-  calibrations | "equipment status at expires_at"
-  rules        | "operation effective_from second_signature"
+pub table File   | columns: Str {
+  lots           | "lot material kind amount_mg received_at expires_at"
+  steps          | "step lot operation started_at ended_at performed_by verified_by verified_at"
+  draws          | "step lot amount_mg drawn_at"
+  approvals      | "lot status at"
+  equipment      | "equipment needs_calibration"
+  uses           | "step equipment"
+  calibrations   | "equipment status at expires_at"
+  rules          | "operation effective_from second_signature"
+  qualifications | "person operation status at expires_at"
 }
 
 pub fn File.file_name(self) -> Text { "{@name}.csv" }
@@ -54,6 +57,7 @@ pub fn load(read_file: fn(File) -> Text fails io.Error) -> Records {
       :uses => loader.add_use(row)
       :calibrations => loader.add_calibration(row)
       :rules => loader.add_rule(row)
+      :qualifications => loader.add_qualification(row)
     })
   }
 
@@ -175,8 +179,23 @@ fn Loader.add_rule(edit self, row: Row) {
   versions.push(rule)
 }
 
+// No file lists the staff, so a withdrawal with no grant is the only sign of a mistyped name.
+fn Loader.add_qualification(edit self, row: Row) {
+  person = Person.named(row.name("person"))
+  skill = Skill { person: person.key, operation: row.name("operation") }
+  entry = read_expiring_entry(row, granted: "qualified", withdrawn: "withdrawn")
+  if not entry.is_withdrawal() {
+    _ = @stray_withdrawals.swap_remove(skill)
+  } else if not @records.qualifications.has(skill) {
+    @stray_withdrawals[skill] = row.refusal("no row qualifies {person.name} for {skill.operation}")
+  }
+
+  @records.qualifications.get_or_insert(skill, []).push(entry)
+}
+
 // Puts in order what the files may have listed in any order.
 fn Loader.finish(take self) -> Records {
+  if @stray_withdrawals.values().min_by(refusal => refusal.line) is some(first) { fail first }
   var records = take @records
   for edit lot in records.lots { lot.made_by.sort_by(step => records.steps[step].started_at) }
 

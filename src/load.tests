@@ -47,3 +47,12 @@ test "a calibration has to make sense" {
 test "two versions of a rule can't start together" {
   expect refusal_of_row(:rules, "mix,@0,no") == "rules.csv:4: mix already has a rule from that time"
 }
+
+test "a withdrawal needs a grant somewhere in the file, in case the name is mistyped" {
+  expect refusal_of_row(:qualifications, "ANN,mix,withdrawn,@2,") == "accepted"
+  expect refusal_of_row(:qualifications, "an,mix,withdrawn,@2,")
+    == "qualifications.csv:6: no row qualifies an for mix"
+  expect refusal(Site.sound()
+      .plus(:qualifications, ["cy,mix,withdrawn,@2,", "cy,mix,qualified,@1,@9"]))
+    == "accepted"
+}

@@ -14,6 +14,7 @@ pub data Records {
   steps: List<Step> = [],
   equipment: List<Equipment> = [],
   rules: Map<Text, List<Rule>> = Map(),  // Every version of each operation's rule.
+  qualifications: Map<Skill, List<Entry>> = Map(),
 }
 
 pub type Kind = raw(received_at: Moment) | intermediate | finished
@@ -52,6 +53,9 @@ pub data Equipment {
   calibrations: List<Entry> = [],
   used_by: List<StepId> = [],
 }
+
+// What a qualification is for: one person, by their key, and one operation.
+pub data Skill { person: Text, operation: Text }
 
 pub fn Step.span(self) -> Span { Span.between(@started_at, @ended_at) }
 

@@ -1,22 +1,32 @@
 // Tests each step against the rules, as things stood when it was done.
 import ./faults { Fault, Breach }
-import ./records { Draw, Equipment, Lot, Records, Step, StepId }
-import ./history { History }
+import ./people { Person }
+import ./records { Draw, Equipment, Lot, Records, Skill, Step, StepId }
+import ./history { History, Lapse }
 import ./signatures { second_signature_flaw }
 import ./span { Span, stamp }
 import ./stock
 
-type Review { records: read Records, faults: List<Fault> = [] }
+type Review { records: read Records, qualifications: Map<Skill, History>, faults: List<Fault> = [] }
 
 // Returns the faults in the order in which they happened.
 pub fn find_faults(records: Records) -> List<Fault> {
-  var review = Review { records }
+  qualifications =
+    Map.of_pairs(records.qualifications.map((skill, entries) => (skill, History.of(entries))))
+  var review = Review { records, qualifications }
   for id: StepId, step in records.steps {
     if records.rule_for(step) is none {
       review.flag(:no_rule, id, step.started_at, "no rule for {step.operation} was in force")
     }
 
     review.check_signatures(id, step)
+    if step.performed_by is some(person) {
+      review.check_qualified(id, "performer", person, step.span())
+    }
+
+    if step.verified_by is some(person) and step.verified_at is some(at) {
+      review.check_qualified(id, "verifier", person, Span.instant(at))
+    }
   }
 
   for source, draws in records.steps.flat_map(step => step.draws).group_by(draw => draw.lot) {
@@ -123,4 +133,20 @@ fn Review.check_signed_before_use(edit self, source: Lot, draws: [Draw]) {
       @flag(:verified_late, draw.step, draw.at, detail)
     }
   }
+}
+
+fn Review.check_qualified(edit self, id: StepId, role: Str, person: Person, during: Span) {
+  operation = @records.steps[id].operation
+  lapse = match @qualifications.get(Skill { person: person.key, operation }) {
+    some(history) => history.first_lapse(during) else return
+    none => Lapse { at: during.start, cause: none }
+  }
+
+  who = "the {role}, {person.name},"
+  @flag(:not_qualified, id, lapse.at, match lapse.cause {
+    none => "{who} hadn't qualified for {operation}"
+    some(entry) if entry.is_withdrawal() =>
+      "{who} was withdrawn from {operation} at {stamp(entry.at)}"
+    some(entry) => "{who} was only qualified for {operation} until {stamp(entry.until)}"
+  })
 }

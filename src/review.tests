@@ -111,3 +111,21 @@ test "nobody verifies their own step, even if it needs no second signature" {
   site = Site.sound().plus(:rules, ["press,@1,no"]).changed(:steps, "ann,@9", "bo,@9")
   expect site.faults() == "A1 self-verified: the same person performed and verified it"
 }
+
+test "the performer has to be qualified for that operation throughout the step" {
+  expect faults_if_a1_is_signed("cy,ann,@9")
+    == "A1 not-qualified: the performer, cy, hadn't qualified for press"
+  expect Site.sound()
+      .changed(:qualifications, "bo,press,qualified,@0", "bo,press,qualified,@7")
+      .faults()
+    == "A1 not-qualified: the performer, bo, hadn't qualified for press"
+  expect Site.sound().plus(:qualifications, ["Bo,press,withdrawn,@11,"]).faults()
+    == "B1 not-qualified: the performer, bo, was withdrawn from press at @11"
+}
+
+test "the verifier has to be qualified when they sign" {
+  expect Site.sound()
+      .changed(:qualifications, "ann,press,qualified,@0,@23", "ann,press,qualified,@9,@13")
+      .faults()
+    == "B1 not-qualified: the verifier, ann, was only qualified for press until @13"
+}

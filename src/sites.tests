@@ -26,6 +26,12 @@ pub fn Site.sound() -> Site {
     .plus(:uses, ["M1,SCOOP", "A1,PRESS", "B1,PRESS"])
     .plus(:calibrations, ["PRESS,passed,@1,@12"])
     .plus(:rules, ["mix,@0,yes", "press,@0,yes"])
+    .plus(:qualifications, [
+      "ann,mix,qualified,@0,@23",
+      "ann,press,qualified,@0,@23",
+      "bo,mix,qualified,@0,@23",
+      "bo,press,qualified,@0,@23",
+    ])
 }
 
 pub fn Site.plus(take self, file: File, rows: [Str]) -> Site {
