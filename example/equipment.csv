@@ -1,4 +1,4 @@
-equipment,needs_calibration
-BALANCE-1,yes
-MIXER-1,no
-PRESS-1,yes
+equipment,needs_calibration,needs_cleaning
+BALANCE-1,yes,no
+MIXER-1,no,yes
+PRESS-1,yes,yes

@@ -7,6 +7,8 @@ pub type Breach =
   | not_approved
   | overdrawn
   | not_calibrated
+  | not_cleaned
+  | cleaning_expired
   | no_rule
   | unsigned
   | not_verified
@@ -17,5 +19,5 @@ pub type Breach =
 // The name that the report gives it.
 pub fn Breach.code(self) -> Text { @name.replace("_", "-") }
 
-// A fault belongs to the lot that was being made. `at` is when the rule was first broken.
+// A fault belongs to the lot that was being made.
 pub data Fault { breach: Breach, lot: LotId, step: StepId, at: Moment, detail: Text }

@@ -36,10 +36,11 @@ pub table File   | columns: Str {
   steps          | "step lot operation started_at ended_at performed_by verified_by verified_at"
   draws          | "step lot amount_mg drawn_at"
   approvals      | "lot status at"
-  equipment      | "equipment needs_calibration"
+  equipment      | "equipment needs_calibration needs_cleaning"
   uses           | "step equipment"
   calibrations   | "equipment status at expires_at"
-  rules          | "operation effective_from second_signature"
+  cleanings      | "equipment at"
+  rules          | "operation effective_from second_signature clean_hold_hours"
   qualifications | "person operation status at expires_at"
 }
 
@@ -56,6 +57,7 @@ pub fn load(read_file: fn(File) -> Text fails io.Error) -> Records {
       :equipment => loader.add_equipment(row)
       :uses => loader.add_use(row)
       :calibrations => loader.add_calibration(row)
+      :cleanings => loader.add_cleaning(row)
       :rules => loader.add_rule(row)
       :qualifications => loader.add_qualification(row)
     })
@@ -134,6 +136,7 @@ fn Loader.add_equipment(edit self, row: Row) {
   @records.equipment.push(Equipment {
     name: row.name("equipment"),
     needs_calibration: row.is_yes("needs_calibration"),
+    needs_cleaning: row.is_yes("needs_cleaning"),
   })
 
   id = EquipmentId.at(@records.equipment, @records.equipment.size - 1)
@@ -164,11 +167,16 @@ fn read_expiring_entry(row: Row, granted: Str, withdrawn: Str) -> Entry {
   Entry { at, until }
 }
 
+fn Loader.add_cleaning(edit self, row: Row) {
+  @records.equipment[@equipment.find(row, "equipment")].cleanings.push(row.time("at"))
+}
+
 fn Loader.add_rule(edit self, row: Row) {
   operation = row.name("operation")
   rule = Rule {
     effective_from: row.time("effective_from"),
     needs_second_signature: row.is_yes("second_signature"),
+    clean_hold: 1h * row.whole_number("clean_hold_hours"),
   }
 
   edit versions = @records.rules.get_or_insert(operation, [])

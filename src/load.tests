@@ -45,7 +45,8 @@ test "a calibration has to make sense" {
 }
 
 test "two versions of a rule can't start together" {
-  expect refusal_of_row(:rules, "mix,@0,no") == "rules.csv:4: mix already has a rule from that time"
+  expect refusal_of_row(:rules, "mix,@0,no,5")
+    == "rules.csv:4: mix already has a rule from that time"
 }
 
 test "a withdrawal needs a grant somewhere in the file, in case the name is mistyped" {

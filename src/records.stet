@@ -50,7 +50,9 @@ pub data Draw { step: StepId, lot: LotId, amount: Milligrams, at: Moment }
 pub data Equipment {
   name: Text,
   needs_calibration: Bool,
+  needs_cleaning: Bool,
   calibrations: List<Entry> = [],
+  cleanings: List<Moment> = [],
   used_by: List<StepId> = [],
 }
 

@@ -1,4 +1,5 @@
 // Tests each step against the rules, as things stood when it was done.
+import ./cleaning { Cleanings, Use, UseLog }
 import ./faults { Fault, Breach }
 import ./people { Person }
 import ./records { Draw, Equipment, Lot, Records, Skill, Step, StepId }
@@ -36,6 +37,7 @@ pub fn find_faults(records: Records) -> List<Fault> {
 
   for equipment in records.equipment {
     if equipment.needs_calibration { review.check_calibration(equipment) }
+    if equipment.needs_cleaning { review.check_cleaning(equipment) }
   }
 
   review.faults.sorted_by(fault => {
@@ -94,6 +96,34 @@ fn Review.check_calibration(edit self, equipment: Equipment) {
         "{equipment.name} failed its calibration at {stamp(entry.at)}"
       some(entry) => "{equipment.name}'s calibration lapsed at {stamp(entry.until)}"
     })
+  }
+}
+
+fn Review.check_cleaning(edit self, equipment: Equipment) {
+  cleanings = Cleanings.of(equipment.cleanings)
+  log = UseLog.of(equipment.used_by.map(id => {
+    Use { step: id, lot: @records.steps[id].lot, during: @records.steps[id].span() }
+  }))
+
+  for use in log.uses {
+    start = use.during.start
+    cleaned_at = cleanings.last_by(start) else {
+      @flag(:not_cleaned, use.step, start, "{equipment.name} hadn't been cleaned")
+      continue
+    }
+
+    since_cleaning = Span { start: cleaned_at, end: use.during.end }
+    if log.use_for_other_lot(use.lot, since_cleaning) is some(other) {
+      detail = "{equipment.name} was used for {@records.lots[other.lot].name} after its cleaning at {stamp(cleaned_at)}"
+      @flag(:not_cleaned, use.step, start, detail)
+    }
+
+    if @records.rule_for(@records.steps[use.step]) is some(rule)
+        and start - cleaned_at > rule.clean_hold {
+      detail =
+        "{equipment.name}'s cleaning was only good until {stamp(cleaned_at + rule.clean_hold)}"
+      @flag(:cleaning_expired, use.step, start, detail)
+    }
   }
 }
 

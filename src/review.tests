@@ -94,21 +94,21 @@ test "a signature that's added later doesn't excuse the draws before it" {
   expect Site.sound().changed(:steps, "bo,@4", "bo,@6").faults() == ""
   site = Site.sound().changed(:steps, "bo,@4", "bo,@7")
   expect site.faults() == "A1 verified-late: MIX's step M1 wasn't verified until @7"
-  expect site.plus(:rules, ["mix,@1,no"]).faults() == ""
+  expect site.plus(:rules, ["mix,@1,no,5"]).faults() == ""
 }
 
 test "a step is held to the rule that was in force when it started" {
   site = Site.sound().changed(:steps, "ann,@9", ",").changed(:steps, "ann,@13", ",")
-  expect site.plus(:rules, ["press,@7,no"]).faults()
+  expect site.plus(:rules, ["press,@7,no,5"]).faults()
     == "A1 not-verified: the second signature is missing"
-  expect site.plus(:rules, ["press,@7,yes", "press,@6,no"]).faults()
+  expect site.plus(:rules, ["press,@7,yes,5", "press,@6,no,5"]).faults()
     == "B1 not-verified: the second signature is missing"
   expect Site.sound().changed(:rules, "press,@0", "press,@7").faults()
     == "A1 no-rule: no rule for press was in force"
 }
 
 test "nobody verifies their own step, even if it needs no second signature" {
-  site = Site.sound().plus(:rules, ["press,@1,no"]).changed(:steps, "ann,@9", "bo,@9")
+  site = Site.sound().plus(:rules, ["press,@1,no,5"]).changed(:steps, "ann,@9", "bo,@9")
   expect site.faults() == "A1 self-verified: the same person performed and verified it"
 }
 
@@ -128,4 +128,36 @@ test "the verifier has to be qualified when they sign" {
       .changed(:qualifications, "ann,press,qualified,@0,@23", "ann,press,qualified,@9,@13")
       .faults()
     == "B1 not-qualified: the verifier, ann, was only qualified for press until @13"
+}
+
+test "equipment has to be cleaned before its first use, and between lots" {
+  expect Site.sound().changed(:cleanings, "@1", "@9").faults()
+    == "A1 not-cleaned: PRESS hadn't been cleaned"
+  expect Site.sound().changed(:cleanings, "@8", "@10").faults() == ""
+
+  // The cleaning at 7 was while A was still in the press.
+  expect Site.sound().changed(:cleanings, "@8", "@7").faults()
+    == "B1 not-cleaned: PRESS was used for A after its cleaning at @7"
+}
+
+test "a second step for the same lot needs no cleaning, but doesn't hide an earlier lot" {
+  site = Site.sound().plus(:steps, ["B0,B,press,@9,@10,bo,ann,@13"]).plus(:uses, ["B0,PRESS"])
+  expect site.faults() == ""
+  expect site.changed(:cleanings, "@8", "@5").faults() == """
+    B0 not-cleaned: PRESS was used for A after its cleaning at @5
+    B1 not-cleaned: PRESS was used for A after its cleaning at @5
+    """
+}
+
+test "two lots that are in the equipment at once both have a fault" {
+  expect Site.sound().changed(:steps, "@6,@8,bo,ann,@9", "@6,@11,bo,ann,@11").faults() == """
+    A1 not-cleaned: PRESS was used for B after its cleaning at @1
+    B1 not-cleaned: PRESS was used for A after its cleaning at @8
+    """
+}
+
+test "a cleaning stays good for as long as the rule says" {
+  expect Site.sound().changed(:cleanings, "@1", "@0").faults()
+    == "A1 cleaning-expired: PRESS's cleaning was only good until @5"
+  expect Site.sound().plus(:rules, ["press,@1,yes,9223372036854775807"]).faults() == ""
 }

@@ -1,6 +1,10 @@
 // The site's rules for an operation, which change over time.
 
-pub data Rule { effective_from: Moment, needs_second_signature: Bool }
+pub data Rule {
+  effective_from: Moment,
+  needs_second_signature: Bool,
+  clean_hold: Duration,  // How long after its cleaning equipment may still start a step.
+}
 
 // Returns the version of an operation's rule that applies to a step that starts `at`.
 pub fn rule_in_force(versions: [Rule], at: Moment) -> Rule? {

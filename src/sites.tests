@@ -22,10 +22,11 @@ pub fn Site.sound() -> Site {
     ])
     .plus(:draws, ["M1,RAW,100,@3", "A1,MIX,50,@6", "B1,MIX,50,@10"])
     .plus(:approvals, ["RAW,approved,@1", "MIX,approved,@5"])
-    .plus(:equipment, ["PRESS,yes", "SCOOP,no"])
+    .plus(:equipment, ["PRESS,yes,yes", "SCOOP,no,no"])
     .plus(:uses, ["M1,SCOOP", "A1,PRESS", "B1,PRESS"])
     .plus(:calibrations, ["PRESS,passed,@1,@12"])
-    .plus(:rules, ["mix,@0,yes", "press,@0,yes"])
+    .plus(:cleanings, ["PRESS,@1", "PRESS,@8"])
+    .plus(:rules, ["mix,@0,yes,5", "press,@0,yes,5"])
     .plus(:qualifications, [
       "ann,mix,qualified,@0,@23",
       "ann,press,qualified,@0,@23",

@@ -15,6 +15,8 @@ pub fn Span.between(start: Moment, end: Moment) -> Span {
   if start == end { Span.instant(start) } else { Span { start, end } }
 }
 
+pub spec fn Span.overlaps(self, other: Span) -> Bool { @start < other.end and other.start < @end }
+
 // Writes a time in UTC, with a fraction of a second only if it has one.
 pub fn stamp(at: Moment) -> Text { time.Timestamp.of(at).text() }
 
