@@ -15,9 +15,17 @@ pub type Breach =
   | self_verified
   | verified_late
   | not_qualified
+  | no_equipment
+  | draw_outside_step
+  | not_ready
+  | no_steps
+  | no_ingredients
+  | circular
 
 // The name that the report gives it.
 pub fn Breach.code(self) -> Text { @name.replace("_", "-") }
 
-// A fault belongs to the lot that was being made.
-pub data Fault { breach: Breach, lot: LotId, step: StepId, at: Moment, detail: Text }
+pub data Occasion { step: StepId, at: Moment }
+
+// A fault belongs to the lot that was being made. It has no occasion if it's in the lot as a whole.
+pub data Fault { breach: Breach, lot: LotId, occasion: Occasion?, detail: Text }

@@ -25,3 +25,19 @@ pub fn Lineage.descendants(self, lot: LotId) -> Set<LotId> {
 pub fn Lineage.heirs(self, records: Records, lot: LotId) -> List<LotId> {
   @descendants(lot).keys().filter(heir => records.lots[heir].kind is :finished)
 }
+
+// Returns the lots that the records list among their own ingredients, however far back.
+pub fn circular_lots(records: Records) -> List<LotId> {
+  recipe = graph.Graph.filled_by(records.lots.size, (edges, lot) => {
+    for source in records.ingredients(LotId.at(records.lots, lot)) { edges.add(Int(source)) }
+  })
+
+  components = recipe.strongly_connected_components()
+
+  var circular = List<LotId>()
+  for lot: LotId, _ in records.lots {
+    if recipe.is_on_cycle(components, Int(lot)) { circular.push(lot) }
+  }
+
+  circular
+}

@@ -40,7 +40,7 @@ pub table File   | columns: Str {
   uses           | "step equipment"
   calibrations   | "equipment status at expires_at"
   cleanings      | "equipment at"
-  rules          | "operation effective_from second_signature clean_hold_hours"
+  rules          | "operation effective_from second_signature clean_hold_hours needs_equipment"
   qualifications | "person operation status at expires_at"
 }
 
@@ -176,6 +176,7 @@ fn Loader.add_rule(edit self, row: Row) {
   rule = Rule {
     effective_from: row.time("effective_from"),
     needs_second_signature: row.is_yes("second_signature"),
+    needs_equipment: row.is_yes("needs_equipment"),
     clean_hold: 1h * row.whole_number("clean_hold_hours"),
   }
 

@@ -45,7 +45,7 @@ test "a calibration has to make sense" {
 }
 
 test "two versions of a rule can't start together" {
-  expect refusal_of_row(:rules, "mix,@0,no,5")
+  expect refusal_of_row(:rules, "mix,@0,no,5,yes")
     == "rules.csv:4: mix already has a rule from that time"
 }
 

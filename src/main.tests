@@ -1,5 +1,5 @@
 // These tests run the real main on a simulated machine, on the records in example/.
-import server/scenarios { CommandResult, run_command, write_file }
+import server/scenarios { CommandResult, read_file, run_command, write_file }
 
 const example = embed "../example/"
 
@@ -74,6 +74,15 @@ test "the exit code is for the batches that were named" with scenarios {
     expect run_command("check site TAB-101")
       == CommandResult { stdout: "TAB-101: no faults\n0 faults, affecting 0 of 1 finished batch\n" }
     expect run_command("check site TAB-101 TAB-103").exit_code == 1
+  })
+}
+
+test "a batch with no records doesn't pass" with scenarios {
+  with_example(() => {
+    lots = read_file("site/lots.csv") else panic("the example has lots")
+    write_file("site/lots.csv", lots + "TAB-104,tablets,finished,1,,2029-01-01T00:00:00Z\n")
+    result = run_command("check site TAB-104")
+    expect result.exit_code == 1 and result.stdout.starts_with("1. no-steps in TAB-104\n")
   })
 }
 

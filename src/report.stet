@@ -44,8 +44,11 @@ fn by_name(records: Records, lots: [LotId]) -> List<LotId> {
 }
 
 fn describe_fault(records: Records, fault: Fault, heirs: [LotId]) -> Text {
-  place =
-    "{records.lots[fault.lot].name}, step {records.steps[fault.step].name}, at {stamp(fault.at)}"
+  var place = copy records.lots[fault.lot].name
+  if fault.occasion is some(occasion) {
+    place.add(", step {records.steps[occasion.step].name}, at {stamp(occasion.at)}")
+  }
+
   names = heirs.map(heir => records.lots[heir].name[..]).join(", ")
   inheritance = if heirs.is_empty() { "in no finished batch yet" } else { "inherited by {names}" }
   "{fault.breach.code()} in {place}\n   {fault.detail}\n   {inheritance}\n"

@@ -1,3 +1,4 @@
+import ./faults { Occasion }
 import ./records { StepId }
 import ./sites { Site, shortened }
 
@@ -11,8 +12,7 @@ fn report_on(site: Site, steps: [Str], chosen: [Str] = []) -> Text {
     faults.push(Fault {
       breach: :expired_material,
       lot: step.lot,
-      step: StepId.at(records.steps, index),
-      at: step.started_at,
+      occasion: Occasion { step: StepId.at(records.steps, index), at: step.started_at },
       detail: "why",
     })
   }

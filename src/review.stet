@@ -1,8 +1,9 @@
 // Tests each step against the rules, as things stood when it was done.
 import ./cleaning { Cleanings, Use, UseLog }
-import ./faults { Fault, Breach }
+import ./faults { Fault, Breach, Occasion }
+import ./lineage { circular_lots }
 import ./people { Person }
-import ./records { Draw, Equipment, Lot, Records, Skill, Step, StepId }
+import ./records { Draw, Equipment, Lot, LotId, Records, Skill, Step, StepId }
 import ./history { History, Lapse }
 import ./signatures { second_signature_flaw }
 import ./span { Span, stamp }
@@ -10,28 +11,21 @@ import ./stock
 
 type Review { records: read Records, qualifications: Map<Skill, History>, faults: List<Fault> = [] }
 
-// Returns the faults in the order in which they happened.
+// Returns the faults in whole lots, and then the others in the order in which they happened.
 pub fn find_faults(records: Records) -> List<Fault> {
   qualifications =
     Map.of_pairs(records.qualifications.map((skill, entries) => (skill, History.of(entries))))
   var review = Review { records, qualifications }
+  review.check_origins()
   for id: StepId, step in records.steps {
-    if records.rule_for(step) is none {
-      review.flag(:no_rule, id, step.started_at, "no rule for {step.operation} was in force")
-    }
-
+    review.check_step_record(id, step)
     review.check_signatures(id, step)
-    if step.performed_by is some(person) {
-      review.check_qualified(id, "performer", person, step.span())
-    }
-
-    if step.verified_by is some(person) and step.verified_at is some(at) {
-      review.check_qualified(id, "verifier", person, Span.instant(at))
-    }
+    review.check_qualifications(id, step)
   }
 
   for source, draws in records.steps.flat_map(step => step.draws).group_by(draw => draw.lot) {
     review.check_draws(records.lots[source], draws)
+    review.check_made_before_use(records.lots[source], draws)
     review.check_signed_before_use(records.lots[source], draws)
   }
 
@@ -41,12 +35,56 @@ pub fn find_faults(records: Records) -> List<Fault> {
   }
 
   review.faults.sorted_by(fault => {
-    (fault.at, records.steps[fault.step].name[..], Int(fault.breach), fault.detail[..])
+    when = match fault.occasion {
+      none => (Int.min_value(), records.lots[fault.lot].name[..])
+      some(occasion) => (occasion.at.micros(), records.steps[occasion.step].name[..])
+    }
+
+    (when, Int(fault.breach), fault.detail[..])
   })
 }
 
 fn Review.flag(edit self, breach: Breach, step: StepId, at: Moment, take detail: Text) {
-  @faults.push(Fault { breach, lot: @records.steps[step].lot, step, at, detail })
+  @faults.push(Fault {
+    breach,
+    lot: @records.steps[step].lot,
+    occasion: Occasion { step, at },
+    detail,
+  })
+}
+
+fn Review.flag_lot(edit self, breach: Breach, lot: LotId, take detail: Text) {
+  @faults.push(Fault { breach, lot, occasion: none, detail })
+}
+
+// Every trail has to lead back to raw materials. One that stops short would otherwise look clean.
+fn Review.check_origins(edit self) {
+  for id: LotId, lot in @records.lots {
+    if lot.kind is :raw(_) { continue }
+    if lot.made_by.is_empty() {
+      @flag_lot(:no_steps, id, "no step is recorded as making it")
+    } else if @records.ingredients(id).is_empty() {
+      @flag_lot(:no_ingredients, id, "its steps have no draws")
+    }
+  }
+
+  for id in circular_lots(@records) { @flag_lot(:circular, id, "it's among its own ingredients") }
+}
+
+fn Review.check_step_record(edit self, id: StepId, step: Step) {
+  match @records.rule_for(step) {
+    none => @flag(:no_rule, id, step.started_at, "no rule for {step.operation} was in force")
+    some(rule) => if rule.needs_equipment and step.equipment.is_empty() {
+      @flag(:no_equipment, id, step.started_at, "no equipment is recorded for it")
+    }
+  }
+
+  for draw in step.draws {
+    if not step.started_at <= draw.at <= step.ended_at {
+      detail = "{@records.lots[draw.lot].name} was drawn while the step wasn't under way"
+      @flag(:draw_outside_step, id, draw.at, detail)
+    }
+  }
 }
 
 // Checks all the draws from one lot.
@@ -83,6 +121,20 @@ fn Review.check_draws(edit self, source: Lot, draws: [Draw]) {
     detail = "{overdraft.total.text().with_commas()} mg of {source.name} had been drawn, "
       + "but only {source.amount.with_commas()} mg was received"
     @flag(:overdrawn, overdraft.draw.step, overdraft.draw.at, detail)
+  }
+}
+
+fn Review.check_made_before_use(edit self, source: Lot, draws: [Draw]) {
+  ready_at = source.made_by.map(step => @records.steps[step].ended_at).max() else return
+  for draw in draws {
+    if draw.at < ready_at {
+      @flag(
+        :not_ready,
+        draw.step,
+        draw.at,
+        "{source.name} was still being made until {stamp(ready_at)}",
+      )
+    }
   }
 }
 
@@ -162,6 +214,13 @@ fn Review.check_signed_before_use(edit self, source: Lot, draws: [Draw]) {
       detail = "{source.name}'s step {last_signed} wasn't verified until {stamp(signed_at)}"
       @flag(:verified_late, draw.step, draw.at, detail)
     }
+  }
+}
+
+fn Review.check_qualifications(edit self, id: StepId, step: Step) {
+  if step.performed_by is some(person) { @check_qualified(id, "performer", person, step.span()) }
+  if step.verified_by is some(person) and step.verified_at is some(at) {
+    @check_qualified(id, "verifier", person, Span.instant(at))
   }
 }
 

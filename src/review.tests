@@ -94,21 +94,21 @@ test "a signature that's added later doesn't excuse the draws before it" {
   expect Site.sound().changed(:steps, "bo,@4", "bo,@6").faults() == ""
   site = Site.sound().changed(:steps, "bo,@4", "bo,@7")
   expect site.faults() == "A1 verified-late: MIX's step M1 wasn't verified until @7"
-  expect site.plus(:rules, ["mix,@1,no,5"]).faults() == ""
+  expect site.plus(:rules, ["mix,@1,no,5,yes"]).faults() == ""
 }
 
 test "a step is held to the rule that was in force when it started" {
   site = Site.sound().changed(:steps, "ann,@9", ",").changed(:steps, "ann,@13", ",")
-  expect site.plus(:rules, ["press,@7,no,5"]).faults()
+  expect site.plus(:rules, ["press,@7,no,5,yes"]).faults()
     == "A1 not-verified: the second signature is missing"
-  expect site.plus(:rules, ["press,@7,yes,5", "press,@6,no,5"]).faults()
+  expect site.plus(:rules, ["press,@7,yes,5,yes", "press,@6,no,5,yes"]).faults()
     == "B1 not-verified: the second signature is missing"
   expect Site.sound().changed(:rules, "press,@0", "press,@7").faults()
     == "A1 no-rule: no rule for press was in force"
 }
 
 test "nobody verifies their own step, even if it needs no second signature" {
-  site = Site.sound().plus(:rules, ["press,@1,no,5"]).changed(:steps, "ann,@9", "bo,@9")
+  site = Site.sound().plus(:rules, ["press,@1,no,5,yes"]).changed(:steps, "ann,@9", "bo,@9")
   expect site.faults() == "A1 self-verified: the same person performed and verified it"
 }
 
@@ -159,5 +159,36 @@ test "two lots that are in the equipment at once both have a fault" {
 test "a cleaning stays good for as long as the rule says" {
   expect Site.sound().changed(:cleanings, "@1", "@0").faults()
     == "A1 cleaning-expired: PRESS's cleaning was only good until @5"
-  expect Site.sound().plus(:rules, ["press,@1,yes,9223372036854775807"]).faults() == ""
+  expect Site.sound().plus(:rules, ["press,@1,yes,9223372036854775807,yes"]).faults() == ""
+}
+
+test "a trail that stops short is a fault" {
+  site = Site.sound().plus(:lots, ["C,tablets,finished,1,,@23"])
+  expect site.faults() == "C no-steps: no step is recorded as making it"
+  expect site.plus(:steps, ["C1,C,mix,@2,@4,ann,bo,@4"]).faults() == """
+    C no-ingredients: its steps have no draws
+    C1 no-equipment: no equipment is recorded for it
+    """
+}
+
+test "an operation may need no equipment" {
+  expect Site.sound().changed(:uses, "M1", "A1").plus(:rules, ["mix,@1,yes,5,no"]).faults() == ""
+}
+
+test "a lot can't be among its own ingredients" {
+  faults = Site.sound().plus(:draws, ["M1,A,1,@3"]).faults()
+  expect faults.starts_with("A circular: it's among its own ingredients\nMIX circular: ")
+  expect not faults.contains("B circular")
+  expect Site.sound().plus(:draws, ["B1,B,1,@12"]).faults().starts_with("B circular: ")
+}
+
+test "a draw happens during its step" {
+  expect Site.sound().changed(:draws, "@3", each("@2", "@4")).faults() == ""
+  expect Site.sound().changed(:draws, "@3", each("@1", "@5")).faults()
+    == "M1 draw-outside-step: RAW was drawn while the step wasn't under way"
+}
+
+test "a mixture isn't drawn until its last step has ended" {
+  site = Site.sound().plus(:rules, ["mix,@5,no,5,no"]).plus(:steps, ["M2,MIX,mix,@5,@7,ann,,"])
+  expect site.faults() == "A1 not-ready: MIX was still being made until @7"
 }

@@ -3,6 +3,7 @@
 pub data Rule {
   effective_from: Moment,
   needs_second_signature: Bool,
+  needs_equipment: Bool,
   clean_hold: Duration,  // How long after its cleaning equipment may still start a step.
 }
 

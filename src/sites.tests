@@ -26,7 +26,7 @@ pub fn Site.sound() -> Site {
     .plus(:uses, ["M1,SCOOP", "A1,PRESS", "B1,PRESS"])
     .plus(:calibrations, ["PRESS,passed,@1,@12"])
     .plus(:cleanings, ["PRESS,@1", "PRESS,@8"])
-    .plus(:rules, ["mix,@0,yes,5", "press,@0,yes,5"])
+    .plus(:rules, ["mix,@0,yes,5,yes", "press,@0,yes,5,yes"])
     .plus(:qualifications, [
       "ann,mix,qualified,@0,@23",
       "ann,press,qualified,@0,@23",
@@ -71,11 +71,17 @@ fn in_full(cell: Str) -> Text {
 
 pub fn Site.records(self) -> Records { load.load(file => @text(file)) }
 
-// Each fault on a line, as "STEP breach: detail", with its times shortened as in a row.
+// Each fault on a line, as "STEP-OR-LOT breach: detail", with its times shortened as in a row.
 pub fn Site.faults(self) -> Text {
   records = @records()
   lines = find_faults(records).map(fault => {
-    "{records.steps[fault.step].name} {fault.breach.code()}: {fault.detail}"
+    place = if fault.occasion is some(occasion) {
+      records.steps[occasion.step].name
+    } else {
+      records.lots[fault.lot].name
+    }
+
+    "{place} {fault.breach.code()}: {fault.detail}"
   })
 
   shortened(lines.join("\n"))
