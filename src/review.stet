@@ -1,10 +1,10 @@
 // Tests each step against the rules, as things stood when it was done.
 import ./cleaning { Cleanings, Use, UseLog }
-import ./faults { Fault, Breach, Occasion }
+import ./faults { Breach, Fault, Occasion }
+import ./history { History, Lapse }
 import ./lineage { circular_lots }
 import ./people { Person }
 import ./records { Draw, Equipment, Lot, LotId, Records, Skill, Step, StepId }
-import ./history { History, Lapse }
 import ./signatures { second_signature_flaw }
 import ./span { Span, stamp }
 import ./stock
@@ -53,6 +53,10 @@ fn Review.flag(edit self, breach: Breach, step: StepId, at: Moment, take detail:
   })
 }
 
+fn Review.flag_draw(edit self, breach: Breach, draw: Draw, take detail: Text) {
+  @flag(breach, draw.step, draw.at, detail)
+}
+
 fn Review.flag_lot(edit self, breach: Breach, lot: LotId, take detail: Text) {
   @faults.push(Fault { breach, lot, occasion: none, detail })
 }
@@ -82,7 +86,7 @@ fn Review.check_step_record(edit self, id: StepId, step: Step) {
   for draw in step.draws {
     if not step.started_at <= draw.at <= step.ended_at {
       detail = "{@records.lots[draw.lot].name} was drawn while the step wasn't under way"
-      @flag(:draw_outside_step, id, draw.at, detail)
+      @flag_draw(:draw_outside_step, draw, detail)
     }
   }
 }
@@ -92,25 +96,15 @@ fn Review.check_draws(edit self, source: Lot, draws: [Draw]) {
   approvals = History.of(source.approvals)
   for draw in draws {
     if source.kind is :raw(received_at) and draw.at < received_at {
-      @flag(
-        :not_received,
-        draw.step,
-        draw.at,
-        "{source.name} wasn't received until {stamp(received_at)}",
-      )
+      @flag_draw(:not_received, draw, "{source.name} wasn't received until {stamp(received_at)}")
     }
 
     if draw.at >= source.expires_at {
-      @flag(
-        :expired_material,
-        draw.step,
-        draw.at,
-        "{source.name} expired at {stamp(source.expires_at)}",
-      )
+      @flag_draw(:expired_material, draw, "{source.name} expired at {stamp(source.expires_at)}")
     }
 
     if approvals.first_lapse(Span.instant(draw.at)) is some(lapse) {
-      @flag(:not_approved, draw.step, draw.at, match lapse.cause {
+      @flag_draw(:not_approved, draw, match lapse.cause {
         some(entry) => "{source.name} was quarantined or rejected at {stamp(entry.at)}"
         none => "{source.name} hadn't been approved"
       })
@@ -120,7 +114,7 @@ fn Review.check_draws(edit self, source: Lot, draws: [Draw]) {
   for overdraft in stock.overdrafts(source.amount, draws) {
     detail = "{overdraft.total.text().with_commas()} mg of {source.name} had been drawn, "
       + "but only {source.amount.with_commas()} mg was received"
-    @flag(:overdrawn, overdraft.draw.step, overdraft.draw.at, detail)
+    @flag_draw(:overdrawn, overdraft.draw, detail)
   }
 }
 
@@ -128,12 +122,7 @@ fn Review.check_made_before_use(edit self, source: Lot, draws: [Draw]) {
   ready_at = source.made_by.map(step => @records.steps[step].ended_at).max() else return
   for draw in draws {
     if draw.at < ready_at {
-      @flag(
-        :not_ready,
-        draw.step,
-        draw.at,
-        "{source.name} was still being made until {stamp(ready_at)}",
-      )
+      @flag_draw(:not_ready, draw, "{source.name} was still being made until {stamp(ready_at)}")
     }
   }
 }
@@ -166,7 +155,8 @@ fn Review.check_cleaning(edit self, equipment: Equipment) {
 
     since_cleaning = Span { start: cleaned_at, end: use.during.end }
     if log.use_for_other_lot(use.lot, since_cleaning) is some(other) {
-      detail = "{equipment.name} was used for {@records.lots[other.lot].name} after its cleaning at {stamp(cleaned_at)}"
+      detail = "{equipment.name} was used for {@records.lots[other.lot].name} "
+        + "after its cleaning at {stamp(cleaned_at)}"
       @flag(:not_cleaned, use.step, start, detail)
     }
 
@@ -212,7 +202,7 @@ fn Review.check_signed_before_use(edit self, source: Lot, draws: [Draw]) {
   for draw in draws {
     if draw.at < signed_at {
       detail = "{source.name}'s step {last_signed} wasn't verified until {stamp(signed_at)}"
-      @flag(:verified_late, draw.step, draw.at, detail)
+      @flag_draw(:verified_late, draw, detail)
     }
   }
 }
