@@ -35,8 +35,12 @@ pub fn Site.sound() -> Site {
     ])
 }
 
+pub fn Site.add(edit self, file: File, row: Str) { @rows.push((file, row)) }
+
+pub fn Site.reversed(self) -> Site { Site { rows: @rows.reversed() } }
+
 pub fn Site.plus(take self, file: File, rows: [Str]) -> Site {
-  for row in rows { @rows.push((file, row)) }
+  for row in rows { @add(file, row) }
   self
 }
 
