@@ -1,5 +1,5 @@
 // These tests run the real main on a simulated machine, on the records in example/.
-import server/scenarios { CommandResult, read_file, run_command, write_file }
+import server/scenarios { CommandResult, read_file, read_file_bytes, run_command, write_file }
 
 const example = embed "../example/"
 
@@ -83,6 +83,40 @@ test "a batch with no records doesn't pass" with scenarios {
     write_file("site/lots.csv", lots + "TAB-104,tablets,finished,1,,2029-01-01T00:00:00Z\n")
     result = run_command("check site TAB-104")
     expect result.exit_code == 1 and result.stdout.starts_with("1. no-steps in TAB-104\n")
+  })
+}
+
+test "no file may be missing" with scenarios {
+  name = each(load.File.all).file_name()
+  scenarios.run(main, autostart: false, () => {
+    for (other, bytes) in example {
+      if other != name { write_file("site/{other}", bytes) }
+    }
+
+    expect run_command("check site") == refused("site/{name}: no such file or folder")
+  })
+}
+
+// Changes one byte of one file, or cuts the file off there.
+test "damaged records are reviewed or refused, and never crash the checker" (
+  file: load.File,
+  position: u16,
+  new_byte: u8?,
+) with scenarios {
+  with_example(() => {
+    path = "site/{file.file_name()}"
+    var bytes = read_file_bytes(path) else panic("the example has every file")
+    index = Int(position) % bytes.size
+    if new_byte is some(byte) { bytes[index] = byte } else { bytes.truncate(index) }
+    write_file(path, bytes)
+
+    result = run_command("check site")
+    if result.exit_code == 2 {
+      expect result.stdout == "" and result.stderr.starts_with("batchcheck: ")
+    } else {
+      expect result.exit_code == (if result.stdout.starts_with("1. ") { 1 } else { 0 })
+      expect result.stderr == "" and result.stdout.contains(", affecting ")
+    }
   })
 }
 

@@ -18,5 +18,20 @@ expect_text() {
   grep -qF -- "$2" "$1" || { echo "expected '$2' in $1, but got: $(cat "$1")"; exit 1; }
 }
 
+example="$(dirname "$0")/../example"
+expect_exit 1 "$PROGRAM" check "$example"
+expect_text out '4 faults, affecting 2 of 3 finished batches'
+
+expect_exit 0 "$PROGRAM" check "$example" TAB-101
+expect_text out 'TAB-101: no faults'
+
+expect_exit 2 "$PROGRAM" check missing
+expect_text err 'no such file or folder'
+
+# A report that couldn't be written mustn't look like a pass.
+if [ -e /dev/full ]; then
+  expect_exit 3 sh -c '"$0" check "$1" TAB-101 > /dev/full' "$PROGRAM" "$example"
+fi
+
 expect_exit 0 "$PROGRAM" --help
 expect_text out usage

@@ -1,0 +1,86 @@
+#!/usr/bin/env python3
+"""Runs the built program on years of a busy site's records, and on one very long chain of mixtures."""
+import os
+import subprocess
+import sys
+from collections import defaultdict
+from datetime import datetime, timedelta
+
+HEADERS = {
+    "lots": "lot,material,kind,amount_mg,received_at,expires_at",
+    "steps": "step,lot,operation,started_at,ended_at,performed_by,verified_by,verified_at",
+    "draws": "step,lot,amount_mg,drawn_at",
+    "approvals": "lot,status,at",
+    "equipment": "equipment,needs_calibration,needs_cleaning",
+    "uses": "step,equipment",
+    "calibrations": "equipment,status,at,expires_at",
+    "cleanings": "equipment,at",
+    "rules": "operation,effective_from,second_signature,clean_hold_hours,needs_equipment",
+    "qualifications": "person,operation,status,at,expires_at",
+}
+FAR = "2999-01-01T00:00:00Z"
+
+
+def at(minute):
+    return (datetime(2020, 1, 1) + timedelta(minutes=minute)).isoformat() + "Z"
+
+
+class Site:
+    """Makes one lot after another, all in the same mixer."""
+
+    def __init__(self):
+        self.minute = 0
+        self.rows = defaultdict(list)
+        self.rows["equipment"] = ["MIXER,yes,yes"]
+        self.rows["rules"] = [f"mix,{at(0)},yes,1,yes"]
+        self.rows["qualifications"] = [f"{name},mix,qualified,{at(0)},{FAR}" for name in ("ann", "bo")]
+
+    def receive(self, lot, amount):
+        self.rows["lots"].append(f"{lot},powder,raw,{amount},{at(0)},{FAR}")
+        self.rows["approvals"].append(f"{lot},approved,{at(0)}")
+
+    def make(self, lot, kind, source, verifier="bo"):
+        start, end = at(self.minute), at(self.minute + 30)
+        self.minute += 30
+        self.rows["lots"].append(f"{lot},blend,{kind},10,,{FAR}")
+        self.rows["steps"].append(f"{lot},{lot},mix,{start},{end},ann,{verifier},{end}")
+        self.rows["draws"].append(f"{lot},{source},1,{start}")
+        self.rows["approvals"].append(f"{lot},approved,{end}")
+        self.rows["uses"].append(f"{lot},MIXER")
+        self.rows["calibrations"].append(f"MIXER,passed,{start},{end}")
+        self.rows["cleanings"].append(f"MIXER,{start}")
+
+    def save(self, folder):
+        os.mkdir(folder)
+        for name, header in HEADERS.items():
+            with open(f"{folder}/{name}.csv", "w") as file:
+                file.write("\n".join([header] + self.rows[name]) + "\n")
+
+
+def expect(arguments, exit_code, last_line):
+    run = subprocess.run([os.environ["PROGRAM"], *arguments], capture_output=True, text=True, timeout=50)
+    got = (run.returncode, run.stdout.splitlines()[-1:])
+    if got != (exit_code, [last_line]):
+        sys.exit(f"{arguments}: expected {exit_code} and {last_line!r}, but got {got}: {run.stderr}")
+
+
+# Each mixture draws 1 mg of the raw lot, which is enough for all but the last ten.
+busy = Site()
+busy.receive("RAW", 49_990)
+for n in range(50_000):
+    busy.make(f"M{n}", "intermediate", "RAW")
+    busy.make(f"A{n}", "finished", f"M{n}")
+    busy.make(f"B{n}", "finished", f"M{n}")
+busy.save("busy")
+expect(["check", "busy"], 1, "10 faults, affecting 20 of 100,000 finished batches")
+expect(["check", "busy", "A0"], 0, "0 faults, affecting 0 of 1 finished batch")
+
+# A fault at the start of the chain has to reach the batch at its end.
+deep = Site()
+deep.receive("M0", 1)
+for n in range(1, 100_000):
+    deep.make(f"M{n}", "intermediate", f"M{n - 1}", verifier="ann" if n == 1 else "bo")
+deep.make("A", "finished", "M99999")
+deep.save("deep")
+expect(["check", "deep"], 1, "1 fault, affecting 1 of 1 finished batch")
+expect(["trace", "deep", "A"], 0, f"M0: powder, 1 mg, received {at(0)}")
