@@ -1,29 +1,101 @@
 // Follows a lot forward, through any number of mixtures, to the finished batches that contain it.
 import graph
-import ./records { LotId, Records }
+import ./records { LotId, Records, Step }
+
+// Whether one of these steps drew from `source` to make `product`.
+pub spec fn feeds(steps: [Step], source: LotId, product: LotId) -> Bool {
+  any step in steps {
+    step.lot == product and any draw in step.draws { draw.lot == source }
+  }
+}
 
 // For each lot, the lots that were made by drawing from it.
 pub type Lineage { products: Map<LotId, List<LotId>> }
 
+spec fn has_link(products: Map<LotId, List<LotId>>, source: LotId, product: LotId) -> Bool {
+  products.get(source) is some(made) and made.has(product)
+}
+
+pub spec fn Lineage.describes(self, steps: [Step]) -> Bool {
+  every source: LotId, product: LotId {
+    has_link(@products, source, product) == feeds(steps, source, product)
+  }
+}
+
 pub fn Lineage.of(records: Records) -> Lineage {
+  claim result.describes(records.steps)
+
   var products = Map<LotId, List<LotId>>()
-  for step in records.steps {
-    for draw in step.draws { products.get_or_insert(draw.lot, []).push(step.lot) }
+  for done, step in records.steps {
+    invariant every source: LotId, product: LotId {
+      has_link(products, source, product) == feeds(records.steps[..done], source, product)
+    }
+
+    for drawn, draw in step.draws {
+      invariant every source: LotId, product: LotId {
+        has_link(products, source, product)
+          == (feeds(records.steps[..done], source, product)
+            or (product == step.lot
+              and any earlier in step.draws[..drawn] { earlier.lot == source }))
+      }
+
+      products.get_or_insert(draw.lot, []).push(step.lot)
+    }
   }
 
   Lineage { products }
 }
 
-fn Lineage.products_of(self, lot: LotId) -> List<LotId> { @products.get(lot) else [] }
+fn Lineage.products_of(self, lot: LotId) -> List<LotId> {
+  claim every product: LotId { result.has(product) == has_link(@products, lot, product) }
 
-// Returns `lot` and every lot that contains some of it.
-pub fn Lineage.descendants(self, lot: LotId) -> Set<LotId> {
-  graph.reachable([lot], source => @products_of(source))
+  @products.get(lot) else []
+}
+
+// Whether `lots` are exactly `origin` and all that was made from it, however indirectly: none is
+// left out, and each of the others was fed by one that comes before it.
+pub spec fn are_descendants(lots: [LotId], steps: [Step], origin: LotId) -> Bool {
+  lots.has(origin)
+    and (every source in lots {
+      every product: LotId {
+        if feeds(steps, source, product) { lots.has(product) }
+      }
+    })
+    and every index, lot in lots {
+      lot == origin or any earlier in 0..index { feeds(steps, lots[earlier], lot) }
+    }
+}
+
+pub fn Lineage.descendants(self, lot: LotId) -> List<LotId> {
+  claim every steps: List<Step> {
+    if @describes(steps) { are_descendants(result, steps, lot) }
+  }
+
+  reached = graph.reachable([lot], source => @products_of(source))
+  lots = reached.keys()
+  prove every source in lots {
+    every product in @products_of(source) { reached.has(product) }
+  }
+
+  prove every source in lots {
+    every product: LotId {
+      if has_link(@products, source, product) { lots.has(product) }
+    }
+  } by {
+    prove @products_of(source).has(product)
+    prove reached.has(product)
+  }
+
+  lots
 }
 
 // Returns the finished batches that inherit a fault in `lot`. That includes `lot` if it's one.
 pub fn Lineage.heirs(self, records: Records, lot: LotId) -> List<LotId> {
-  @descendants(lot).keys().filter(heir => records.lots[heir].kind is :finished)
+  claim every heir: LotId {
+    result.has(heir) == (@descendants(lot).has(heir) and records.lots[heir].kind is :finished)
+  }
+
+  @descendants(lot).filter(heir => records.lots[heir].kind is :finished)
 }
 
 // Returns the lots that the records list among their own ingredients, however far back.
