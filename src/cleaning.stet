@@ -65,10 +65,7 @@ pub fn UseLog.of(unsorted: [Use]) -> UseLog {
 
   uses = unsorted.sorted_by(use => use.during.start)
   var so_far = List<LastUses>()
-  for index, use in uses {
-    invariant so_far.size == index
-    invariant every i in 0..index { so_far[i].summarizes(uses[..i + 1]) }
-
+  for use in uses {
     so_far.push(so_far.last()?.including(use) else LastUses { last: use, runner_up: none })
   }
 

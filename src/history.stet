@@ -65,7 +65,8 @@ pub fn History.first_lapse(self, during: Span) -> Lapse? {
 
   var at = during.start
   while at < during.end {
-    invariant during.start <= at
+    // The standing can only change at an entry or an expiry, so the loop jumps from one to the
+    // next.
     invariant every moment: Moment {
       if during.start <= moment < at { is_good(@entries, moment) }
     }

@@ -27,10 +27,6 @@ pub fn Lineage.of(records: Records) -> Lineage {
 
   var products = Map<LotId, List<LotId>>()
   for done, step in records.steps {
-    invariant every source: LotId, product: LotId {
-      has_link(products, source, product) == feeds(records.steps[..done], source, product)
-    }
-
     for drawn, draw in step.draws {
       invariant every source: LotId, product: LotId {
         has_link(products, source, product)
@@ -73,17 +69,11 @@ pub fn Lineage.descendants(self, lot: LotId) -> List<LotId> {
 
   reached = graph.reachable([lot], source => @products_of(source))
   lots = reached.keys()
-  prove every source in lots {
-    every product in @products_of(source) { reached.has(product) }
-  }
 
   prove every source in lots {
     every product: LotId {
       if has_link(@products, source, product) { lots.has(product) }
     }
-  } by {
-    prove @products_of(source).has(product)
-    prove reached.has(product)
   }
 
   lots

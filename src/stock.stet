@@ -26,8 +26,6 @@ pub fn overdrafts(received: Milligrams, draws: [Draw]) -> List<Overdraft> {
   claim if result.is_empty() { draws.sum(draw => draw.amount) <= received }
 
   ordered = draws.sorted_by(draw => draw.at)
-  prove every at: Moment { drawn_by(ordered, at) == drawn_by(draws, at) }
-  prove ordered.sum(draw => draw.amount) == draws.sum(draw => draw.amount)
   var found = List<Overdraft>(), total: i128 = 0, counted = 0
   for index, draw in ordered {
     invariant index <= counted <= ordered.size
@@ -38,16 +36,8 @@ pub fn overdrafts(received: Milligrams, draws: [Draw]) -> List<Overdraft> {
       if drawn_by(ordered, earlier.at) > received { found.any(flagged => flagged.draw == earlier) }
     }
 
-    invariant every flagged in found {
-      ordered.has(flagged.draw)
-        and flagged.total == drawn_by(ordered, flagged.draw.at)
-        and flagged.total > received
-    }
-
     while counted < ordered.size and ordered[counted].at <= draw.at {
-      invariant index <= counted <= ordered.size
       invariant total == ordered[..counted].sum(earlier => earlier.amount)
-      invariant every i in 0..counted { ordered[i].at <= draw.at }
 
       total += ordered[counted].amount
       counted += 1
