@@ -4,8 +4,11 @@
 - **Should bad news reach back?** The spec tests each step "as things stood then". So a lot that is
   rejected after it was drawn, or an instrument that fails its next calibration, puts no fault on
   the earlier step. A site will want to look into those batches, and this checker doesn't name them.
-- **What are the site's rules?** The spec doesn't list them. The checker reads, for each operation
-  and from a given time, whether it needs a second signature and how long a cleaning stays good.
+- **What are the site's rules?** The spec doesn't list them. rules.csv gives, for each operation and
+  from a given time, whether it needs a second signature, whether it needs equipment, and how long a
+  cleaning stays good. The other checks always apply.
+- **Does "no faults" mean "release"?** It covers what went into the batch. A finished batch's own
+  status and expiry are only looked at if it's drawn from, as in rework.
 
 ## Rules that must always hold
 1. A later approval, calibration or qualification never excuses an earlier use.
@@ -13,4 +16,24 @@
 3. Nobody verifies their own step, and a step that needs a second signature doesn't pass without one.
 4. A draw is flagged as soon as the total drawn from its lot exceeds what was received, and no sooner.
 5. Each fault is listed with all the finished batches that inherit it, and with no others.
-6. A batch never passes because a record is missing or can't be read.
+6. A batch never passes because a record can't be read, or because its trail stops short.
+
+## Other rules
+- A row that's malformed, repeats a lot, step, equipment or rule, or names an unknown lot, step or
+  equipment stops the whole run, with its file and line. So does a missing file, a calibration for
+  equipment that needs none, or a withdrawn qualification that no row grants.
+- There are no recipes, so a draw or a use that was never written down goes unnoticed if there are others.
+- People's names match whatever their case. Other names have to match exactly. Cells are trimmed.
+- A record takes effect at its own time, and an expiry from its own time. A step doesn't include the
+  moment at which it ends, unless it also started then. Times may be as fine as a microsecond.
+- The latest approval, calibration or qualification replaces those before it, even one that would
+  have lasted longer. Of two at the same time, the less generous decides.
+- A renewal during a step counts if it leaves no gap.
+- A lot is tested at the moment of the draw, so it may expire later in that step.
+- Draws from a lot at the same moment count together, and are all flagged. Every later draw is too.
+- A second signature has no deadline until its lot is drawn from. One that wasn't needed still has
+  to be sound if any of it is there. A step with no rule in force needs one.
+- Steps for the same lot need no cleaning between them, but each has to start within the hold time.
+  A different lot always needs one, even if it's made from the first.
+- A fault belongs to the whole of the lot being made. One that has reached no finished batch is
+  still listed, and gives exit code 1, unless batches were named.

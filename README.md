@@ -1,3 +1,93 @@
 # batchcheck
 
-Checks the records of everything that went into a batch of medicine. See SPEC.md.
+Checks the records of everything that went into a batch of medicine. It follows intermediate
+mixtures back to their sources, tests each step against the site's rules as things stood then, and
+lists each fault with all the finished batches that inherit it.
+
+## Running it
+
+Build it with `stet build -o tmp/batchcheck`, and try it on the records in example/.
+
+    tmp/batchcheck check example            # every fault, and a verdict for each finished batch
+    tmp/batchcheck check example TAB-102    # just the batches named, and the faults they inherit
+    tmp/batchcheck trace example TAB-102    # the steps, equipment and lots that went into a lot
+
+The second prints:
+
+    1. expired-material in GRAN-2, step S3, at 2027-01-04T08:20:00Z
+       STARCH-3 expired at 2027-01-04T00:00:00Z
+       inherited by TAB-102, TAB-103
+
+    2. not-verified in TAB-102, step S4, at 2027-01-05T11:00:00Z
+       the second signature is missing
+       inherited by TAB-102
+
+    TAB-102: HOLD for faults 1, 2
+    2 faults, affecting 1 of 1 finished batch
+
+`check` exits with 0 if it lists no faults, and 1 if it lists any. Both commands exit with 2 if the
+records or the arguments are refused, and 3 if the output couldn't be written.
+
+## The records
+
+The folder has these ten CSV files, in UTF-8, each with a header. Rows and columns may be in any
+order, and other columns are ignored. Times have a zone, as in `2027-01-04T09:00:00+01:00`, and are
+printed in UTC. Amounts are whole milligrams.
+
+| File | Columns | |
+|-|-|-|
+| lots.csv | lot, material, kind, amount_mg, received_at, expires_at | kind is `raw`, `intermediate` or `finished`. Only a raw lot has received_at. A made lot's amount is its yield. |
+| steps.csv | step, lot, operation, started_at, ended_at, performed_by, verified_by, verified_at | lot is the one being made, which may take several steps. The last three may be blank. |
+| draws.csv | step, lot, amount_mg, drawn_at | What a step took from a lot. |
+| approvals.csv | lot, status, at | status is `approved`, `quarantined` or `rejected`. |
+| equipment.csv | equipment, needs_calibration, needs_cleaning | The last two are `yes` or `no`. |
+| uses.csv | step, equipment | What a step used. |
+| calibrations.csv | equipment, status, at, expires_at | status is `passed`, or `failed`, which needs no expires_at. |
+| cleanings.csv | equipment, at | When a cleaning was completed. |
+| qualifications.csv | person, operation, status, at, expires_at | status is `qualified`, or `withdrawn`, which needs no expires_at. |
+| rules.csv | operation, effective_from, second_signature, clean_hold_hours, needs_equipment | The site's rules. A step is held to the latest row for its operation when it started. second_signature and needs_equipment are `yes` or `no`. |
+
+## The faults
+
+| Fault | Meaning |
+|-|-|
+| expired-material | A lot was drawn at or after its expiry. |
+| not-approved | A lot, raw or made, was drawn when its latest status wasn't `approved`. |
+| overdrawn | With this draw, the total taken from a lot is more than its amount. |
+| not-received, not-ready | A lot was drawn before it arrived, or before its last step ended. |
+| not-calibrated | At some time in the step, the equipment's latest calibration was missing, failed or lapsed. |
+| not-cleaned | The equipment hadn't been cleaned, or another lot was in it between its cleaning and the step's end. |
+| cleaning-expired | The step started more than clean_hold_hours after the cleaning. |
+| unsigned | Nobody signed as the performer. |
+| not-verified | The second signature is missing, has no time, or was given before the step ended. |
+| self-verified | The same person performed and verified the step. |
+| verified-late | A lot was drawn before one of its steps got the second signature that it needed. |
+| not-qualified | The performer wasn't qualified for the operation throughout the step, or the verifier wasn't on signing. |
+| no-rule | No rule for the operation was in force. |
+| no-equipment | The rule calls for equipment, and none is recorded. |
+| draw-outside-step | A draw is dated before its step started, or after it ended. |
+| no-steps, no-ingredients, circular | A made lot has no steps, has no draws, or is among its own ingredients. |
+
+NOTES.md has the finer points.
+
+## What's proved, and what's tested
+
+These are proved of the functions that decide them, for any records:
+- A use passes only if its approval, calibration or qualification was good at every moment of it,
+  and otherwise the first bad moment is the one found. An entry made after a moment can't change
+  whether it was good at that moment.
+- Among a lot's draws, those flagged are exactly the ones by which the total exceeds its amount.
+- A step whose two signers are the same person never passes. Nor does one that needs a second
+  signature and lacks one dated at or after its end. Telling that two names are one person is only
+  tested.
+- A fault's batches are exactly the finished ones among its lot and all that was made from it.
+- The rule and the cleaning that are found for a given time are the latest by then, and another
+  lot's use of the equipment in a given period is found if there was one.
+
+Reading the files, passing the right records to those functions, the other faults and writing the
+report are only tested: by examples, on damaged files, and against a separate slow model on
+generated sites.
+
+A site with 150,000 steps takes about half a second and 140 MB. The time grows with the number of
+lots downstream of each faulty lot, so an unbroken chain of tens of thousands of mixtures that are
+all faulty is slow.
