@@ -8,7 +8,13 @@ type Hour = Int where 0 <= it <= 9
 type Few = Int where 0 <= it <= 4
 type Staff = ann | bo
 type Operation = mix | press
-type Machine = mill | oven
+
+table Machine | needs_calibration: Bool | needs_cleaning: Bool {
+  mill        | true                    | true
+  balance     | true                    | false
+  mixer       | false                   | true
+  scoop       | false                   | false
+}
 
 // R is raw, M and N are intermediates, and A and B are finished batches.
 const lot_names: [Str; 5] = ["R", "M", "N", "A", "B"]
@@ -25,7 +31,7 @@ data Work {
   performer: Staff?,
   verifier: Staff?,
   verified: Hour?,
-  machine: Machine?,
+  machines: [Machine?; 3],
   takings: [Taking?; 2],
 }
 
@@ -48,6 +54,7 @@ data World {
 fn Work.end(self) -> Int { @start + @hours }
 fn Work.busy_hours(self) -> List<Int> { List.filled_by(max(@hours, 1), i => @start + i) }
 fn Work.draws(self) -> List<Taking> { @takings.filter_map(taking => taking) }
+fn Work.equipment(self) -> List<Machine> { Machine.all.filter(machine => @machines.has(machine)) }
 
 // The loader refuses two policies from the same time, so only the first of them is written.
 fn World.distinct_policies(self) -> List<Policy> {
@@ -63,7 +70,12 @@ fn Ruling.cells(self, granted: Str, withdrawn: Str) -> Text {
 }
 
 fn World.site(self) -> Site {
-  var site = Site.empty().plus(:equipment, ["mill,yes,yes", "oven,yes,yes"])
+  var site = Site.empty()
+  for machine in Machine.all {
+    needs = "{yes_or_no(machine.needs_calibration)},{yes_or_no(machine.needs_cleaning)}"
+    site.add(:equipment, "{machine.name},{needs}")
+  }
+
   for lot, name in lot_names {
     kind = if lot == 0 { "raw" } else if lot < 3 { "intermediate" } else { "finished" }
     received = if lot == 0 { "@{@received}" } else { "" }
@@ -75,7 +87,7 @@ fn World.site(self) -> Site {
     signed = "{work.performer?.name else ""},{work.verifier?.name else ""},{verified}"
     times = "@{work.start},@{work.end()}"
     site.add(:steps, "S{n},{lot_names[work.lot]},{work.operation.name},{times},{signed}")
-    if work.machine is some(machine) { site.add(:uses, "S{n},{machine.name}") }
+    for machine in work.machines.filter_map(used => used) { site.add(:uses, "S{n},{machine.name}") }
     for draw in work.draws() {
       site.add(:draws, "S{n},{lot_names[draw.lot]},{draw.amount},@{draw.at}")
     }
@@ -89,6 +101,7 @@ fn World.site(self) -> Site {
   }
 
   for (machine, ruling) in @calibrations {
+    if not machine.needs_calibration { continue }  // The loader would refuse the row.
     site.add(:calibrations, "{machine.name},{ruling.cells("passed", "failed")}")
   }
 
@@ -163,15 +176,17 @@ fn World.draw_breaches(self, work: Work, draw: Taking) -> List<(Text, Bool)> {
 fn World.machine_breaches(self, work: Work, machine: Machine) -> List<(Text, Bool)> {
   rulings = @calibrations.filter(c => c.0 == machine).map(c => c.1)
   cleanings = @cleanings.filter(c => c.0 == machine and c.1 <= work.start).map(c => c.1)
-  others = @works.filter(other => other.machine == machine and other.lot != work.lot)
+  others = @works.filter(other => other.equipment().has(machine) and other.lot != work.lot)
   soiled = others
     .flat_map(other => other.busy_hours())
     .filter(hour => work.busy_hours().any(own => hour <= own))
   is_stale = @policy(work) is some(policy) and cleanings.all(at => at + policy.hold < work.start)
+  is_calibrated = work.busy_hours().all(hour => holds(rulings, hour))
+  is_clean = cleanings.any(at => soiled.all(hour => hour < at))
   [
-    ("not-calibrated", not work.busy_hours().all(hour => holds(rulings, hour))),
-    ("not-cleaned", not cleanings.any(at => soiled.all(hour => hour < at))),
-    ("cleaning-expired", not cleanings.is_empty() and is_stale),
+    ("not-calibrated", machine.needs_calibration and not is_calibrated),
+    ("not-cleaned", machine.needs_cleaning and not is_clean),
+    ("cleaning-expired", machine.needs_cleaning and not cleanings.is_empty() and is_stale),
   ]
 }
 
@@ -181,7 +196,10 @@ fn World.work_breaches(self, work: Work) -> List<(Text, Bool)> {
   is_signed = work.verifier is not none and work.verified is some(at) and at >= work.end()
   var breaches: List<(Text, Bool)> = [
     ("no-rule", @policy(work) is none),
-    ("no-equipment", @policy(work) is some(policy) and policy.equipped and work.machine is none),
+    (
+      "no-equipment",
+      @policy(work) is some(policy) and policy.equipped and work.equipment().is_empty(),
+    ),
     ("unsigned", work.performer is none),
     ("self-verified", is_own),
     ("not-verified", is_asked and not is_signed and not is_own),
@@ -191,7 +209,7 @@ fn World.work_breaches(self, work: Work) -> List<(Text, Bool)> {
       work.verifier is some(v) and work.verified is some(t) and not @is_qualified(v, work, [t]),
     ),
   ]
-  if work.machine is some(machine) { breaches += @machine_breaches(work, machine) }
+  for machine in work.equipment() { breaches += @machine_breaches(work, machine) }
   breaches + work.draws().flat_map(draw => @draw_breaches(work, draw))
 }
 
@@ -258,8 +276,8 @@ test "the order of the rows doesn't change the faults" (world: World) {
 test "nothing that's recorded after all the work changes a fault" (world: World) {
   late = world.site()
     .plus(:approvals, ["R,approved,@14", "M,approved,@14", "N,rejected,@14"])
-    .plus(:calibrations, ["mill,passed,@14,@23", "oven,failed,@14,"])
-    .plus(:cleanings, ["mill,@14", "oven,@14"])
+    .plus(:calibrations, ["mill,passed,@14,@23", "balance,failed,@14,"])
+    .plus(:cleanings, ["mill,@14", "mixer,@14"])
     .plus(:qualifications, ["ann,mix,qualified,@14,@23", "bo,press,qualified,@14,@23"])
     .plus(:rules, ["mix,@14,no,99,no", "press,@14,yes,0,yes"])
   expect late.faults() == world.site().faults()

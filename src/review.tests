@@ -162,6 +162,27 @@ test "a cleaning stays good for as long as the rule says" {
   expect Site.sound().plus(:rules, ["press,@1,yes,9223372036854775807,yes"]).faults() == ""
 }
 
+test "equipment is checked for just what it needs" {
+  site = Site.sound().plus(:equipment, ["BALANCE,yes,no", "MIXER,no,yes"])
+  expect site.plus(:uses, ["M1,BALANCE"]).faults()
+    == "M1 not-calibrated: BALANCE hadn't been calibrated"
+  expect site.plus(:uses, ["M1,MIXER"]).faults() == "M1 not-cleaned: MIXER hadn't been cleaned"
+}
+
+test "every piece of equipment that a step used is checked, on its own records" {
+  site = Site.sound()
+    .plus(:equipment, ["BALANCE,yes,no", "MIXER,no,yes", "SIEVE,yes,yes"])
+    .plus(:uses, ["A1,BALANCE", "A1,MIXER", "A1,SIEVE"])
+    .plus(:calibrations, ["BALANCE,passed,@1,@7"])
+    .plus(:cleanings, ["MIXER,@0"])
+  expect each(site, site.reversed()).faults() == """
+    A1 not-calibrated: SIEVE hadn't been calibrated
+    A1 not-cleaned: SIEVE hadn't been cleaned
+    A1 cleaning-expired: MIXER's cleaning was only good until @5
+    A1 not-calibrated: BALANCE's calibration lapsed at @7
+    """
+}
+
 test "a trail that stops short is a fault" {
   site = Site.sound().plus(:lots, ["C,tablets,finished,1,,@23"])
   expect site.faults() == "C no-steps: no step is recorded as making it"
