@@ -2,7 +2,7 @@
 // goes through the day an hour at a time, and calls nothing of the checker's.
 import ./report { write_report }
 import ./review { find_faults }
-import ./sites { Site }
+import ./sites { Site, shortened }
 
 type Hour = Int where 0 <= it <= 9
 type Few = Int where 0 <= it <= 4
@@ -20,6 +20,13 @@ table Machine | needs_calibration: Bool | needs_cleaning: Bool {
 const lot_names: [Str; 5] = ["R", "M", "N", "A", "B"]
 type AnyLot = Int where 0 <= it <= 4
 type MadeLot = Int where 1 <= it <= 4
+
+pub table Batch | lot: Int {
+  a             | 3
+  b             | 4
+}
+
+pub fn Batch.label(self) -> Text { lot_names[@lot] }
 
 data Taking { lot: AnyLot, amount: Few, at: Hour }
 
@@ -39,7 +46,7 @@ data Work {
 data Ruling { at: Hour, hours: Hour }
 data Policy { operation: Operation, from: Few, countersigned: Bool, hold: Few, equipped: Bool }
 
-data World {
+pub type World {
   received: Few,
   amounts: [Hour; 5],
   expiries: [Hour; 5],
@@ -69,7 +76,7 @@ fn Ruling.cells(self, granted: Str, withdrawn: Str) -> Text {
   if @hours == 0 { "{withdrawn},@{@at}," } else { "{granted},@{@at},@{@at + @hours}" }
 }
 
-fn World.site(self) -> Site {
+pub fn World.site(self) -> Site {
   var site = Site.empty()
   for machine in Machine.all {
     needs = "{yes_or_no(machine.needs_calibration)},{yes_or_no(machine.needs_cleaning)}"
@@ -139,9 +146,9 @@ fn World.policy(self, work: Work) -> Policy? {
 
 fn World.is_countersigned(self, work: Work) -> Bool { @policy(work)?.countersigned else true }
 
-fn World.is_qualified(self, person: Staff, work: Work, hours: [Int]) -> Bool {
+fn World.first_unqualified(self, person: Staff, work: Work, hours: [Int]) -> Int? {
   rulings = @qualifications.filter(q => q.0 == person and q.1 == work.operation).map(q => q.2)
-  hours.all(hour => holds(rulings, hour))
+  hours.first_where(hour => not holds(rulings, hour))
 }
 
 // Whether `source` went into `lot` through at most `depth` draws.
@@ -152,63 +159,72 @@ fn World.went_into(self, source: Int, lot: Int, depth: Int = 5) -> Bool {
   })
 }
 
-fn World.draw_breaches(self, work: Work, draw: Taking) -> List<(Text, Bool)> {
+// A kind of fault, and the hour at which it happened, if it did.
+type Outcome = (Text, Int?)
+
+fn only_if(is_breached: Bool, hour: Int) -> Int? {
+  if is_breached { hour } else { none }
+}
+
+fn World.draw_breaches(self, work: Work, draw: Taking) -> List<Outcome> {
   makers = @works.filter(maker => maker.lot == draw.lot)
   so_far =
     @works.flat_map(other => other.draws()).filter(d => d.lot == draw.lot and d.at <= draw.at)
   decisions = @approvals.filter(a => a.0 == draw.lot and a.1 <= draw.at)
   is_approved =
     not decisions.is_empty() and decisions.all(a => a.2 or decisions.any(b => b.1 > a.1))
+  is_signed_late = makers.any(m => @is_countersigned(m) and m.verified is some(at) and at > draw.at)
   [
-    ("not-received", draw.lot == 0 and draw.at < @received),
-    ("expired-material", draw.at >= @expiries[draw.lot]),
-    ("not-approved", not is_approved),
-    ("overdrawn", so_far.sum(d => d.amount) > @amounts[draw.lot]),
-    ("draw-outside-step", draw.at < work.start or draw.at > work.end()),
-    ("not-ready", makers.any(maker => maker.end() > draw.at)),
-    (
-      "verified-late",
-      makers.any(m => @is_countersigned(m) and m.verified is some(at) and at > draw.at),
-    ),
+    ("not-received", only_if(draw.lot == 0 and draw.at < @received, draw.at)),
+    ("expired-material", only_if(draw.at >= @expiries[draw.lot], draw.at)),
+    ("not-approved", only_if(not is_approved, draw.at)),
+    ("overdrawn", only_if(so_far.sum(d => d.amount) > @amounts[draw.lot], draw.at)),
+    ("draw-outside-step", only_if(draw.at < work.start or draw.at > work.end(), draw.at)),
+    ("not-ready", only_if(makers.any(maker => maker.end() > draw.at), draw.at)),
+    ("verified-late", only_if(is_signed_late, draw.at)),
   ]
 }
 
-fn World.machine_breaches(self, work: Work, machine: Machine) -> List<(Text, Bool)> {
+fn World.machine_breaches(self, work: Work, machine: Machine) -> List<Outcome> {
   rulings = @calibrations.filter(c => c.0 == machine).map(c => c.1)
+  lapse =
+    work.busy_hours().first_where(hour => machine.needs_calibration and not holds(rulings, hour))
   cleanings = @cleanings.filter(c => c.0 == machine and c.1 <= work.start).map(c => c.1)
   others = @works.filter(other => other.equipment().has(machine) and other.lot != work.lot)
   soiled = others
     .flat_map(other => other.busy_hours())
     .filter(hour => work.busy_hours().any(own => hour <= own))
-  is_stale = @policy(work) is some(policy) and cleanings.all(at => at + policy.hold < work.start)
-  is_calibrated = work.busy_hours().all(hour => holds(rulings, hour))
   is_clean = cleanings.any(at => soiled.all(hour => hour < at))
+  is_stale = not cleanings.is_empty()
+    and @policy(work) is some(policy)
+    and cleanings.all(at => at + policy.hold < work.start)
   [
-    ("not-calibrated", machine.needs_calibration and not is_calibrated),
-    ("not-cleaned", machine.needs_cleaning and not is_clean),
-    ("cleaning-expired", machine.needs_cleaning and not cleanings.is_empty() and is_stale),
+    ("not-calibrated", lapse),
+    ("not-cleaned", only_if(machine.needs_cleaning and not is_clean, work.start)),
+    ("cleaning-expired", only_if(machine.needs_cleaning and is_stale, work.start)),
   ]
 }
 
-fn World.work_breaches(self, work: Work) -> List<(Text, Bool)> {
+fn World.work_breaches(self, work: Work) -> List<Outcome> {
   is_own = work.performer is not none and work.performer == work.verifier
   is_asked = @is_countersigned(work) or work.verifier is not none or work.verified is not none
   is_signed = work.verifier is not none and work.verified is some(at) and at >= work.end()
-  var breaches: List<(Text, Bool)> = [
-    ("no-rule", @policy(work) is none),
-    (
-      "no-equipment",
-      @policy(work) is some(policy) and policy.equipped and work.equipment().is_empty(),
-    ),
-    ("unsigned", work.performer is none),
-    ("self-verified", is_own),
-    ("not-verified", is_asked and not is_signed and not is_own),
-    ("not-qualified", work.performer is some(p) and not @is_qualified(p, work, work.busy_hours())),
-    (
-      "not-qualified",
-      work.verifier is some(v) and work.verified is some(t) and not @is_qualified(v, work, [t]),
-    ),
+  is_bare = @policy(work) is some(policy) and policy.equipped and work.equipment().is_empty()
+  var breaches: List<Outcome> = [
+    ("no-rule", only_if(@policy(work) is none, work.start)),
+    ("no-equipment", only_if(is_bare, work.start)),
+    ("unsigned", only_if(work.performer is none, work.end())),
+    ("self-verified", only_if(is_own, work.end())),
+    ("not-verified", only_if(is_asked and not is_signed and not is_own, work.end())),
   ]
+  if work.performer is some(person) {
+    breaches.push(("not-qualified", @first_unqualified(person, work, work.busy_hours())))
+  }
+
+  if work.verifier is some(person) and work.verified is some(hour) {
+    breaches.push(("not-qualified", @first_unqualified(person, work, [hour])))
+  }
+
   for machine in work.equipment() { breaches += @machine_breaches(work, machine) }
   breaches + work.draws().flat_map(draw => @draw_breaches(work, draw))
 }
@@ -222,55 +238,105 @@ fn World.lot_breaches(self, lot: Int) -> List<(Text, Bool)> {
   ]
 }
 
-// Each fault as "CODE in PLACE: INHERITANCE", sorted.
-fn World.expected_faults(self) -> List<Text> {
-  var lines = List<Text>()
+// The order of one step's faults at one time, or of one lot's.
+const code_order = "not-received expired-material not-approved overdrawn not-calibrated "
+  + "not-cleaned cleaning-expired no-rule unsigned not-verified self-verified verified-late "
+  + "not-qualified no-equipment draw-outside-step not-ready no-steps no-ingredients circular"
+
+// `place` is a step, or else the lot as a whole, and then `hour` is -1.
+data Finding { code: Text, lot: Int, place: Text, hour: Int }
+
+fn World.findings(self) -> List<Finding> {
+  var found = List<Finding>()
   for lot in 1..5 {
-    heirs =
-      [3, 4].filter(batch => batch == lot or @went_into(lot, batch)).map(batch => lot_names[batch])
-    inheritance = if heirs.is_empty() {
-      "in no finished batch yet"
-    } else {
-      "inherited by {heirs.join(", ")}"
-    }
-
-    var places: List<(Text, List<(Text, Bool)>)> = [("", @lot_breaches(lot))]
-    for n, work in @works {
-      if work.lot == lot { places.push((", step S{n}", @work_breaches(work))) }
-    }
-
-    for (step, breaches) in places {
-      for (code, is_breached) in breaches {
-        if is_breached {
-          lines.push("{code} in {lot_names[lot]}{step}: {inheritance}")
-        }
+    for (code, is_breached) in @lot_breaches(lot) {
+      if is_breached {
+        found.push(Finding { code, lot, place: lot_names[lot], hour: -1 })
       }
     }
   }
 
-  lines.sorted()
+  for n, work in @works {
+    for (code, when) in @work_breaches(work) {
+      if when is some(hour) {
+        found.push(Finding { code, lot: work.lot, place: "S{n}", hour })
+      }
+    }
+  }
+
+  codes = code_order.words().list()
+  found.sorted_by(finding => {
+    rank = codes.find(finding.code) else panic("code_order has every code")
+    (finding.hour, finding.place[..], rank)
+  })
 }
 
-// The same, read back from the checker's report.
-fn reported_faults(site: Site) -> List<Text> {
-  records = site.records()
-  report = write_report(records, find_faults(records), Set()).text
-  paragraphs = report.split_text("\n\n").list()
-  paragraphs[..paragraphs.size - 1]
-    .map(paragraph => {
-      [heading, _, inheritance] = paragraph.lines() else panic("a fault takes three lines")
-      title = heading.cut(' ').1 else panic("a fault has a number")
-      "{title.cut_text(", at ").0}: {inheritance.trim()}"
+fn World.heirs(self, lot: Int) -> List<Batch> {
+  Batch.all.filter(batch => batch.lot == lot or @went_into(lot, batch.lot))
+}
+
+// The whole report, as `outline` leaves it.
+pub fn World.expected_report(self, named: [Batch]) -> Text {
+  listed = @findings().filter(finding => {
+    named.is_empty() or @heirs(finding.lot).any(heir => named.has(heir))
+  })
+
+  var text = ""
+  for index, finding in listed {
+    step = if finding.hour < 0 { "" } else { ", step {finding.place}, at @{finding.hour}" }
+    heirs = @heirs(finding.lot).map(heir => heir.label()).join(", ")
+    text.add("{index + 1}. {finding.code} in {lot_names[finding.lot]}{step}\n")
+    text.add(
+      if heirs == "" { "   in no finished batch yet\n\n" } else { "   inherited by {heirs}\n\n" }
+    )
+  }
+
+  var held = 0
+  batches = Batch.all.filter(batch => named.is_empty() or named.has(batch))
+  for batch in batches {
+    numbers = List
+      .filled_by(listed.size, index => index + 1)
+      .filter(number => @heirs(listed[number - 1].lot).has(batch))
+      .map(number => "{number}")
+    if not numbers.is_empty() { held += 1 }
+    text.add(
+      "{batch.label()}: " + match numbers.size {
+        0 => "no faults\n"
+        1 => "HOLD for fault {numbers[0]}\n"
+        else => "HOLD for faults {numbers.join(", ")}\n"
+      }
+    )
+  }
+
+  faults = if listed.size == 1 { "1 fault" } else { "{listed.size.with_commas()} faults" }
+  total = if batches.size == 1 { "1 finished batch" } else { "2 finished batches" }
+  text + "{faults}, affecting {held} of {total}\n"
+}
+
+// A report with its times shortened, and without each fault's second line, which explains it.
+pub fn outline(report: Str) -> Text {
+  shortened(report)
+    .split_text("\n\n")
+    .map(paragraph => match paragraph.lines() {
+      [heading, detail, inheritance] if detail.starts_with("   ") => "{heading}\n{inheritance}"
+      else => "{paragraph}"
     })
-    .sorted()
+    .join("\n\n")
 }
 
-test "the report has the model's faults, each with the model's batches" (world: World) {
-  expect reported_faults(world.site()) == world.expected_faults()
+fn report_on(site: Site, named: [Batch]) -> Text {
+  records = site.records()
+  chosen = named.map(batch => records.find_lot(batch.label()) else panic("a site has each batch"))
+  outline(write_report(records, find_faults(records), Set.of(chosen)).text)
 }
 
-test "the order of the rows doesn't change the faults" (world: World) {
-  expect reported_faults(world.site().reversed()) == reported_faults(world.site())
+test "the report is the model's, whichever batches are named" (world: World, named: List<Batch>) {
+  expect report_on(world.site(), []) == world.expected_report([])
+  expect report_on(world.site(), named) == world.expected_report(named)
+}
+
+test "the order of the rows doesn't change the report" (world: World) {
+  expect report_on(world.site().reversed(), []) == report_on(world.site(), [])
 }
 
 test "nothing that's recorded after all the work changes a fault" (world: World) {
