@@ -1,5 +1,6 @@
 // These tests run the real main on a simulated machine, on the records in example/.
 import server/scenarios { CommandResult, read_file, read_file_bytes, run_command, write_file }
+import ./model { Batch, Slip, World, outline }
 
 const example = embed "../example/"
 
@@ -74,6 +75,25 @@ test "the exit code is for the batches that were named" with scenarios {
     expect run_command("check site TAB-101")
       == CommandResult { stdout: "TAB-101: no faults\n0 faults, affecting 0 of 1 finished batch\n" }
     expect run_command("check site TAB-101 TAB-103").exit_code == 1
+  })
+}
+
+// A site that's generated whole has faults nearly everywhere. These sites have few or none, so a
+// batch often passes beside one that's held, and a single missed fault changes a verdict.
+test "on a nearly sound site, the report and the exit code are the model's" (
+  slips: [Slip?; 3],
+  named: List<Batch>,
+) with scenarios {
+  world = World.sound().with_slips(slips.filter_map(slip => slip))
+  site = world.site()
+  scenarios.run(main, autostart: false, () => {
+    for file in load.File.all { write_file("site/{file.file_name()}", site.text(file)) }
+    result = run_command("check site {named.map(batch => batch.label()).join(" ")}")
+    expected = world.expected_report(named)
+    expect CommandResult { ..result, stdout: outline(result.stdout) } == CommandResult {
+      stdout: expected,
+      exit_code: if expected.starts_with("1. ") { 1 } else { 0 },
+    }
   })
 }
 

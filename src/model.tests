@@ -68,6 +68,91 @@ fn World.distinct_policies(self) -> List<Policy> {
   @policies.group_by(policy => (policy.operation, policy.from)).map((_, same) => same[0])
 }
 
+// A site with no faults. R goes into M and N, M into both batches, and N into B alone.
+pub fn World.sound() -> World {
+  all_day = Ruling { at: 0, hours: 9 }
+  World {
+    received: 0,
+    amounts: [8, 4, 2, 2, 4],
+    expiries: [9; 5],
+    works: [
+      sound_work(1, :mix, 1, [:mixer, :balance, :scoop], [taking(0, 4, 1), none]),
+      sound_work(2, :mix, 3, [:scoop, :balance, :mixer], [taking(0, 2, 3), taking(0, 2, 4)]),
+      sound_work(3, :press, 4, [:mill, none, none], [taking(1, 2, 4), none]),
+      sound_work(4, :press, 6, [:balance, :mill, none], [taking(2, 2, 6), taking(1, 2, 7)]),
+    ],
+    approvals: [(0, 0, true), (1, 3, true), (2, 5, true)],
+    calibrations: [(:mill, all_day), (:balance, all_day)],
+    cleanings: [(:mixer, 0), (:mixer, 2), (:mill, 2), (:mill, 5)],
+    qualifications: Staff.all.flat_map(person => Operation.all.map(job => (person, job, all_day))),
+    policies: Operation.all.map(operation => {
+      Policy { operation, from: 0, countersigned: true, hold: 2, equipped: true }
+    }),
+  }
+}
+
+fn taking(lot: AnyLot, amount: Few, at: Hour) -> Taking { Taking { lot, amount, at } }
+
+fn sound_work(
+  lot: MadeLot,
+  operation: Operation,
+  start: Hour,
+  machines: [Machine?; 3],
+  takings: [Taking?; 2],
+) -> Work {
+  Work {
+    lot,
+    operation,
+    start,
+    hours: 1,
+    performer: :ann,
+    verifier: :bo,
+    verified: start + 1,
+    machines,
+    takings,
+  }
+}
+
+type SoundWork = Int where 0 <= it <= 3
+
+// One change to the sound site's records, which may or may not cause a fault.
+pub type Slip =
+  | receipt(Few)
+  | amount(AnyLot, Hour)
+  | expiry(AnyLot, Hour)
+  | timing(SoundWork, start: Hour, hours: Few)
+  | signers(SoundWork, performer: Staff?, verifier: Staff?)
+  | signing(SoundWork, Hour?)
+  | machines(SoundWork, [Machine?; 3])
+  | draw(SoundWork, is_second: Bool, Taking?)
+  | approval(AnyLot, Hour, Bool)
+  | calibration(Machine, Ruling)
+  | cleaning(Machine, Hour)
+  | qualification(Staff, Operation, Ruling)
+  | policy(Policy)
+
+pub fn World.with_slips(take self, slips: [Slip]) -> World {
+  for slip in slips {
+    match slip {
+      :receipt(hour) => @received = hour
+      :amount(lot, amount) => @amounts[lot] = amount
+      :expiry(lot, hour) => @expiries[lot] = hour
+      :timing(n, start, hours) => @works[n] = Work { ..@works[n], start, hours }
+      :signers(n, performer, verifier) => @works[n] = Work { ..@works[n], performer, verifier }
+      :signing(n, hour) => @works[n].verified = hour
+      :machines(n, machines) => @works[n].machines = machines
+      :draw(n, is_second, draw) => @works[n].takings[if is_second { 1 } else { 0 }] = draw
+      :approval(lot, hour, is_approved) => @approvals.push((lot, hour, is_approved))
+      :calibration(machine, ruling) => @calibrations.push((machine, ruling))
+      :cleaning(machine, hour) => @cleanings.push((machine, hour))
+      :qualification(person, operation, ruling) => @qualifications.push((person, operation, ruling))
+      :policy(policy) => @policies.insert(0, policy)
+    }
+  }
+
+  self
+}
+
 fn yes_or_no(is_so: Bool) -> Str {
   if is_so { "yes" } else { "no" }
 }
@@ -329,6 +414,9 @@ fn report_on(site: Site, named: [Batch]) -> Text {
   chosen = named.map(batch => records.find_lot(batch.label()) else panic("a site has each batch"))
   outline(write_report(records, find_faults(records), Set.of(chosen)).text)
 }
+
+expect World.sound().expected_report([])
+  == "A: no faults\nB: no faults\n0 faults, affecting 0 of 2 finished batches\n"
 
 test "the report is the model's, whichever batches are named" (world: World, named: List<Batch>) {
   expect report_on(world.site(), []) == world.expected_report([])
