@@ -29,6 +29,8 @@ type Loader {
   // For each skill that hasn't been granted so far, the refusal of the row that withdrew it.
   stray_withdrawals: Map<Skill, BadRecord> = Map(),
 }
+  claim @records.is_linked()
+  claim every _, lot in @lots.ids { Int(lot) < @records.lots.size }
 
 // The files, in an order in which each refers only to those before it.
 pub table File   | columns: Str {
@@ -47,6 +49,8 @@ pub table File   | columns: Str {
 pub fn File.file_name(self) -> Text { "{@name}.csv" }
 
 pub fn load(read_file: fn(File) -> Text fails io.Error) -> Records {
+  claim if succeeds { result.is_linked() }
+
   var loader = Loader {}
   for file in File.all {
     each_row(file.file_name(), read_file(file), file.columns.words().list(), row => match file {
@@ -106,8 +110,8 @@ fn Loader.add_step(edit self, row: Row) {
   })
 
   step = StepId.at(@records.steps, @records.steps.size - 1)
-  @steps.define(row, "step", step)
   @records.lots[lot].made_by.push(step)
+  @steps.define(row, "step", step)
 }
 
 // A blank isn't refused, since a missing signature is a fault for the review to report.
@@ -204,6 +208,8 @@ fn Loader.add_qualification(edit self, row: Row) {
 
 // Puts in order what the files may have listed in any order.
 fn Loader.finish(take self) -> Records {
+  claim if succeeds { result.is_linked() }
+
   if @stray_withdrawals.values().min_by(refusal => refusal.line) is some(first) { fail first }
   var records = take @records
   for edit lot in records.lots { lot.made_by.sort_by(step => records.steps[step].started_at) }

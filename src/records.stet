@@ -59,6 +59,38 @@ pub data Equipment {
 // What a qualification is for: one person, by their key, and one operation.
 pub data Skill { person: Text, operation: Text }
 
+// Some links are kept at both ends. The review follows one end, and the report or the trace the
+// other, so a fault could fall between them if they disagreed.
+pub spec fn Records.is_linked(self) -> Bool {
+  @lots_match_steps() and @equipment_matches_steps() and @draws_match_steps()
+}
+
+spec fn Records.lots_match_steps(self) -> Bool {
+  (every id: StepId, step in @steps {
+    Int(step.lot) < @lots.size and @lots[step.lot].made_by.has(id)
+  })
+    and every id: LotId, lot in @lots {
+      every step in lot.made_by { Int(step) < @steps.size and @steps[step].lot == id }
+    }
+}
+
+spec fn Records.equipment_matches_steps(self) -> Bool {
+  (every id: StepId, step in @steps {
+    every used in step.equipment {
+      Int(used) < @equipment.size and @equipment[used].used_by.has(id)
+    }
+  })
+    and every id: EquipmentId, piece in @equipment {
+      every step in piece.used_by { Int(step) < @steps.size and @steps[step].equipment.has(id) }
+    }
+}
+
+spec fn Records.draws_match_steps(self) -> Bool {
+  every id: StepId, step in @steps {
+    every draw in step.draws { draw.step == id and Int(draw.lot) < @lots.size }
+  }
+}
+
 pub fn Step.span(self) -> Span { Span.between(@started_at, @ended_at) }
 
 pub fn Records.rule_for(self, step: Step) -> Rule? {
