@@ -59,10 +59,18 @@ pub data Equipment {
 // What a qualification is for: one person, by their key, and one operation.
 pub data Skill { person: Text, operation: Text }
 
+// An id has 32 bits, so a claim about every id covers a list only if it's no longer than this.
+const id_count = 1 << 32
+
 // Some links are kept at both ends. The review follows one end, and the report or the trace the
 // other, so a fault could fall between them if they disagreed.
 pub spec fn Records.is_linked(self) -> Bool {
-  @lots_match_steps() and @equipment_matches_steps() and @draws_match_steps()
+  @lots.size <= id_count
+    and @steps.size <= id_count
+    and @equipment.size <= id_count
+    and @lots_match_steps()
+    and @equipment_matches_steps()
+    and @draws_match_steps()
 }
 
 spec fn Records.lots_match_steps(self) -> Bool {
@@ -94,6 +102,15 @@ spec fn Records.draws_match_steps(self) -> Bool {
 pub fn Step.span(self) -> Span { Span.between(@started_at, @ended_at) }
 
 pub fn Records.rule_for(self, step: Step) -> Rule? {
+  // It's the latest version of the operation's rule that had taken effect when the step started.
+  spec versions = @rules.get(step.operation) else []
+  claim (result is none) == versions.all(rule => rule.effective_from > step.started_at)
+  claim if result is some(chosen) {
+    versions.has(chosen)
+      and chosen.effective_from <= step.started_at
+      and not versions.any(rule => chosen.effective_from < rule.effective_from <= step.started_at)
+  }
+
   rule_in_force(try @rules.get(step.operation), step.started_at)
 }
 

@@ -1,4 +1,5 @@
 // Tests each step against the rules, as things stood when it was done.
+import ./breaches { draw_breaks, draws_from, flags_draw, needs_verifier }
 import ./cleaning { Cleanings, Use, UseLog }
 import ./faults { Breach, Fault, Occasion }
 import ./history { History, Lapse }
@@ -10,9 +11,35 @@ import ./span { Span, stamp }
 import ./stock
 
 type Review { records: read Records, qualifications: Map<Skill, History>, faults: List<Fault> = [] }
+  claim @records.is_linked()
+  claim every method {
+    identical(@records, old @records)
+      and identical(@qualifications, old @qualifications)
+      and every fault in old @faults { @faults.has(fault) }
+  }
+
+// Whether each of these draws has been flagged for each of these reasons that applies to it.
+spec fn Review.covers_draws(self, draws: [Draw], breaches: [Breach]) -> Bool {
+  every draw in draws {
+    every breach in breaches {
+      if draw_breaks(@records, draw, breach) { flags_draw(@faults, @records, draw, breach) }
+    }
+  }
+}
 
 // Returns the faults in whole lots, and then the others in the order in which they happened.
 pub fn find_faults(records: Records) -> List<Fault> {
+  proved require records.is_linked()
+
+  // No draw that broke a rule goes unreported.
+  claim every step in records.steps {
+    every draw in step.draws {
+      every breach: Breach {
+        if draw_breaks(records, draw, breach) { flags_draw(result, records, draw, breach) }
+      }
+    }
+  }
+
   qualifications =
     Map.of_pairs(records.qualifications.map((skill, entries) => (skill, History.of(entries))))
   var review = Review { records, qualifications }
@@ -23,13 +50,23 @@ pub fn find_faults(records: Records) -> List<Fault> {
     review.check_qualifications(id, step)
   }
 
-  for source, draws in records.steps.flat_map(step => step.draws).group_by(draw => draw.lot) {
-    review.check_draws(records.lots[source], draws)
-    review.check_made_before_use(records.lots[source], draws)
-    review.check_signed_before_use(records.lots[source], draws)
+  draws_by_lot = records.steps.flat_map(step => step.draws).group_by(draw => draw.lot)
+  for source, draws in draws_by_lot {
+    invariant identical(review.records, records)
+    invariant every lot, drawn in draws_by_lot {
+      _rest.has(lot) or review.covers_draws(drawn, Breach.all)
+    }
+
+    review.check_draws(source, draws)
+    review.check_made_before_use(source, draws)
+    review.check_signed_before_use(source, draws)
   }
 
+  prove every step in records.steps { review.covers_draws(step.draws, Breach.all) }
   for equipment in records.equipment {
+    invariant identical(review.records, records)
+    invariant every step in records.steps { review.covers_draws(step.draws, Breach.all) }
+
     if equipment.needs_calibration { review.check_calibration(equipment) }
     if equipment.needs_cleaning { review.check_cleaning(equipment) }
   }
@@ -54,6 +91,8 @@ fn Review.flag(edit self, breach: Breach, step: StepId, at: Moment, take detail:
 }
 
 fn Review.flag_draw(edit self, breach: Breach, draw: Draw, take detail: Text) {
+  claim flags_draw(@faults, @records, draw, breach)
+
   @flag(breach, draw.step, draw.at, detail)
 }
 
@@ -92,9 +131,15 @@ fn Review.check_step_record(edit self, id: StepId, step: Step) {
 }
 
 // Checks all the draws from one lot.
-fn Review.check_draws(edit self, source: Lot, draws: [Draw]) {
+fn Review.check_draws(edit self, lot: LotId, draws: [Draw]) {
+  proved require draws == draws_from(@records, lot)
+  claim @covers_draws(draws, [:not_received, :expired_material, :not_approved, :overdrawn])
+
+  source = @records.lots[lot]
   approvals = History.of(source.approvals)
-  for draw in draws {
+  for done, draw in draws {
+    invariant @covers_draws(draws[..done], [:not_received, :expired_material, :not_approved])
+
     if source.kind is :raw(received_at) and draw.at < received_at {
       @flag_draw(:not_received, draw, "{source.name} wasn't received until {stamp(received_at)}")
     }
@@ -111,18 +156,44 @@ fn Review.check_draws(edit self, source: Lot, draws: [Draw]) {
     }
   }
 
-  for overdraft in stock.overdrafts(source.amount, draws) {
+  overdrafts = stock.overdrafts(source.amount, draws)
+  for done, overdraft in overdrafts {
+    invariant @covers_draws(draws, [:not_received, :expired_material, :not_approved])
+    invariant every earlier in overdrafts[..done] {
+      flags_draw(@faults, @records, earlier.draw, :overdrawn)
+    }
+
     detail = "{overdraft.total.text().with_commas()} mg of {source.name} had been drawn, "
       + "but only {source.amount.with_commas()} mg was received"
     @flag_draw(:overdrawn, overdraft.draw, detail)
   }
 }
 
-fn Review.check_made_before_use(edit self, source: Lot, draws: [Draw]) {
-  ready_at = source.made_by.map(step => @records.steps[step].ended_at).max() else return
-  for draw in draws {
+// When the last of a lot's steps ended.
+fn Review.ready_at(self, lot: LotId) -> Moment? {
+  claim every draw: Draw {
+    if draw.lot == lot {
+      draw_breaks(@records, draw, :not_ready) == (result is some(at) and draw.at < at)
+    }
+  }
+
+  @records.lots[lot].made_by.map(step => @records.steps[step].ended_at).max()
+}
+
+fn Review.check_made_before_use(edit self, lot: LotId, draws: [Draw]) {
+  proved require every draw in draws { draw.lot == lot }
+  claim @covers_draws(draws, [:not_ready])
+
+  ready_at = @ready_at(lot) else return
+  for done, draw in draws {
+    invariant @covers_draws(draws[..done], [:not_ready])
+
     if draw.at < ready_at {
-      @flag_draw(:not_ready, draw, "{source.name} was still being made until {stamp(ready_at)}")
+      @flag_draw(
+        :not_ready,
+        draw,
+        "{@records.lots[lot].name} was still being made until {stamp(ready_at)}",
+      )
     }
   }
 }
@@ -171,6 +242,8 @@ fn Review.check_cleaning(edit self, equipment: Equipment) {
 
 // With no rule to waive it, a second signature is needed.
 fn Review.needs_second_signature(self, step: Step) -> Bool {
+  claim result == needs_verifier(@records, step)
+
   @records.rule_for(step)?.needs_second_signature else true
 }
 
@@ -186,22 +259,35 @@ fn Review.check_signatures(edit self, id: StepId, step: Step) {
   }
 }
 
-// A signature that was added after a mixture was drawn doesn't excuse that draw. One that was never
-// added is a fault in the mixture itself, which its products inherit.
-fn Review.check_signed_before_use(edit self, source: Lot, draws: [Draw]) {
-  signings = source.made_by.filter_map(id => {
-    step = @records.steps[id]
-    if @needs_second_signature(step) {
-      step.verified_at.map(at => (at, step.name[..]))
-    } else {
-      none
+// When the last of the second signatures that a lot's steps needed was given, and for which step.
+fn Review.last_signing(self, lot: LotId) -> (Moment, Text)? {
+  claim every draw: Draw {
+    if draw.lot == lot {
+      draw_breaks(@records, draw, :verified_late) == (result is some((at, _)) and draw.at < at)
     }
+  }
+
+  signings = @records.lots[lot].made_by.filter_map(id => {
+    step = @records.steps[id]
+    if @needs_second_signature(step) { step.verified_at.map(at => (at, step.name)) } else { none }
   })
 
-  (signed_at, last_signed) = signings.max() else return
-  for draw in draws {
+  signings.max()
+}
+
+// A signature that was added after a mixture was drawn doesn't excuse that draw. One that was never
+// added is a fault in the mixture itself, which its products inherit.
+fn Review.check_signed_before_use(edit self, lot: LotId, draws: [Draw]) {
+  proved require every draw in draws { draw.lot == lot }
+  claim @covers_draws(draws, [:verified_late])
+
+  (signed_at, last_signed) = @last_signing(lot) else return
+  for done, draw in draws {
+    invariant @covers_draws(draws[..done], [:verified_late])
+
     if draw.at < signed_at {
-      detail = "{source.name}'s step {last_signed} wasn't verified until {stamp(signed_at)}"
+      detail =
+        "{@records.lots[lot].name}'s step {last_signed} wasn't verified until {stamp(signed_at)}"
       @flag_draw(:verified_late, draw, detail)
     }
   }

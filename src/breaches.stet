@@ -1,0 +1,47 @@
+// What each kind of fault means, in terms of the records alone. The review's claims are stated
+// against this, so it's kept slow and plain, and it shares none of the review's tests.
+import ./faults { Breach, Fault }
+import ./history { is_good }
+import ./records { Draw, LotId, Records, Step }
+import ./stock { drawn_by }
+
+pub spec fn draws_from(records: Records, lot: LotId) -> [Draw] {
+  records.steps.flat_map(step => step.draws).filter(draw => draw.lot == lot)
+}
+
+// Whether this draw shouldn't have been taken from its lot, for this reason.
+pub spec fn draw_breaks(records: Records, draw: Draw, breach: Breach) -> Bool {
+  source = records.lots.get(Int(draw.lot)) else return false
+  match breach {
+    :not_received => source.kind is :raw(received_at) and draw.at < received_at
+    :expired_material => draw.at >= source.expires_at
+    :not_approved => not is_good(source.approvals, draw.at)
+    :overdrawn => drawn_by(draws_from(records, draw.lot), draw.at) > source.amount
+    :not_ready => any maker in records.steps { maker.lot == draw.lot and draw.at < maker.ended_at }
+    :verified_late => any maker in records.steps {
+      maker.lot == draw.lot
+        and needs_verifier(records, maker)
+        and maker.verified_at is some(signed_at)
+        and draw.at < signed_at
+    }
+    else => false
+  }
+}
+
+// Only a rule that was in force can waive the second signature.
+pub spec fn needs_verifier(records: Records, step: Step) -> Bool {
+  not (records.rule_for(step) is some(rule) and not rule.needs_second_signature)
+}
+
+// Whether one of the faults is this breach by this draw, at its time and against the lot being
+// made.
+pub spec fn flags_draw(faults: [Fault], records: Records, draw: Draw, breach: Breach) -> Bool {
+  any fault in faults {
+    fault.breach == breach
+      and fault.occasion is some(occasion)
+      and occasion.step == draw.step
+      and occasion.at == draw.at
+      and records.steps.get(Int(draw.step)) is some(step)
+      and fault.lot == step.lot
+  }
+}
