@@ -2,7 +2,7 @@
 // against this, so it's kept slow and plain, and it shares none of the review's tests.
 import ./faults { Breach, Fault }
 import ./history { is_good }
-import ./records { Draw, LotId, Records, Step }
+import ./records { Draw, EquipmentId, LotId, Records, Step, StepId }
 import ./stock { drawn_by }
 
 pub spec fn draws_from(records: Records, lot: LotId) -> [Draw] {
@@ -28,6 +28,45 @@ pub spec fn draw_breaks(records: Records, draw: Draw, breach: Breach) -> Bool {
   }
 }
 
+// Whether the step had yet to finish. One that took no time still takes up the moment of its start.
+pub spec fn is_unfinished_at(step: Step, moment: Moment) -> Bool {
+  moment < step.ended_at or moment <= step.started_at
+}
+
+pub spec fn is_during(step: Step, moment: Moment) -> Bool {
+  step.started_at <= moment and is_unfinished_at(step, moment)
+}
+
+// Whether this step shouldn't have used this equipment, for this reason.
+pub spec fn use_breaks(records: Records, step: Step, used: EquipmentId, breach: Breach) -> Bool {
+  equipment = records.equipment.get(Int(used)) else return false
+  match breach {
+    :not_calibrated => equipment.needs_calibration and any moment: Moment {
+      is_during(step, moment) and not is_good(equipment.calibrations, moment)
+    }
+    :not_cleaned => equipment.needs_cleaning and every cleaned_at in equipment.cleanings {
+      cleaned_at > step.started_at or is_soiled(records, step, used, cleaned_at)
+    }
+    :cleaning_expired => equipment.needs_cleaning
+      and records.rule_for(step) is some(rule)
+      and (any cleaned_at in equipment.cleanings { cleaned_at <= step.started_at })
+      and every cleaned_at in equipment.cleanings {
+        cleaned_at > step.started_at or step.started_at - cleaned_at > rule.clean_hold
+      }
+    else => false
+  }
+}
+
+// Whether another lot was in the equipment at some time from this cleaning to the end of the step.
+pub spec fn is_soiled(records: Records, step: Step, used: EquipmentId, cleaned_at: Moment) -> Bool {
+  any other in records.steps {
+    other.equipment.has(used)
+      and other.lot != step.lot
+      and is_unfinished_at(other, cleaned_at)
+      and is_unfinished_at(step, other.started_at)
+  }
+}
+
 // Only a rule that was in force can waive the second signature.
 pub spec fn needs_verifier(records: Records, step: Step) -> Bool {
   not (records.rule_for(step) is some(rule) and not rule.needs_second_signature)
@@ -42,6 +81,16 @@ pub spec fn flags_draw(faults: [Fault], records: Records, draw: Draw, breach: Br
       and occasion.step == draw.step
       and occasion.at == draw.at
       and records.steps.get(Int(draw.step)) is some(step)
+      and fault.lot == step.lot
+  }
+}
+
+pub spec fn flags_step(faults: [Fault], records: Records, id: StepId, breach: Breach) -> Bool {
+  any fault in faults {
+    fault.breach == breach
+      and fault.occasion is some(occasion)
+      and occasion.step == id
+      and records.steps.get(Int(id)) is some(step)
       and fault.lot == step.lot
   }
 }

@@ -1,11 +1,13 @@
 // Tests each step against the rules, as things stood when it was done.
-import ./breaches { draw_breaks, draws_from, flags_draw, needs_verifier }
+import ./breaches {
+  draw_breaks, draws_from, flags_draw, flags_step, is_soiled, needs_verifier, use_breaks,
+}
 import ./cleaning { Cleanings, Use, UseLog }
 import ./faults { Breach, Fault, Occasion }
 import ./history { History, Lapse }
 import ./lineage { circular_lots }
 import ./people { Person }
-import ./records { Draw, Equipment, Lot, LotId, Records, Skill, Step, StepId }
+import ./records { Draw, EquipmentId, LotId, Records, Skill, Step, StepId }
 import ./signatures { second_signature_flaw }
 import ./span { Span, stamp }
 import ./stock
@@ -27,6 +29,17 @@ spec fn Review.covers_draws(self, draws: [Draw], breaches: [Breach]) -> Bool {
   }
 }
 
+// The same for these steps' uses of one piece of equipment.
+spec fn Review.covers_uses(self, used: EquipmentId, steps: [StepId], breaches: [Breach]) -> Bool {
+  every id in steps {
+    every breach in breaches {
+      if @records.steps.get(Int(id)) is some(step) and use_breaks(@records, step, used, breach) {
+        flags_step(@faults, @records, id, breach)
+      }
+    }
+  }
+}
+
 // Returns the faults in whole lots, and then the others in the order in which they happened.
 pub fn find_faults(records: Records) -> List<Fault> {
   proved require records.is_linked()
@@ -36,6 +49,15 @@ pub fn find_faults(records: Records) -> List<Fault> {
     every draw in step.draws {
       every breach: Breach {
         if draw_breaks(records, draw, breach) { flags_draw(result, records, draw, breach) }
+      }
+    }
+  }
+
+  // Nor does any use of any piece of equipment.
+  claim every id: StepId, step in records.steps {
+    every used in step.equipment {
+      every breach: Breach {
+        if use_breaks(records, step, used, breach) { flags_step(result, records, id, breach) }
       }
     }
   }
@@ -63,12 +85,16 @@ pub fn find_faults(records: Records) -> List<Fault> {
   }
 
   prove every step in records.steps { review.covers_draws(step.draws, Breach.all) }
-  for equipment in records.equipment {
+  for id: EquipmentId, equipment in records.equipment {
+    invariant every earlier: EquipmentId, piece in records.equipment {
+      if Int(earlier) < id { review.covers_uses(earlier, piece.used_by, Breach.all) }
+    }
+
     invariant identical(review.records, records)
     invariant every step in records.steps { review.covers_draws(step.draws, Breach.all) }
 
-    if equipment.needs_calibration { review.check_calibration(equipment) }
-    if equipment.needs_cleaning { review.check_cleaning(equipment) }
+    if equipment.needs_calibration { review.check_calibration(id) }
+    if equipment.needs_cleaning { review.check_cleaning(id) }
   }
 
   review.faults.sorted_by(fault => {
@@ -82,6 +108,11 @@ pub fn find_faults(records: Records) -> List<Fault> {
 }
 
 fn Review.flag(edit self, breach: Breach, step: StepId, at: Moment, take detail: Text) {
+  claim flags_step(@faults, @records, step, breach)
+  claim every draw: Draw {
+    if draw.step == step and draw.at == at { flags_draw(@faults, @records, draw, breach) }
+  }
+
   @faults.push(Fault {
     breach,
     lot: @records.steps[step].lot,
@@ -198,9 +229,14 @@ fn Review.check_made_before_use(edit self, lot: LotId, draws: [Draw]) {
   }
 }
 
-fn Review.check_calibration(edit self, equipment: Equipment) {
+fn Review.check_calibration(edit self, id: EquipmentId) {
+  claim @covers_uses(id, @records.equipment[id].used_by, [:not_calibrated])
+
+  equipment = @records.equipment[id]
   calibrations = History.of(equipment.calibrations)
-  for step in equipment.used_by {
+  for done, step in equipment.used_by {
+    invariant @covers_uses(id, equipment.used_by[..done], [:not_calibrated])
+
     lapse = calibrations.first_lapse(@records.steps[step].span()) else continue
     @flag(:not_calibrated, step, lapse.at, match lapse.cause {
       none => "{equipment.name} hadn't been calibrated"
@@ -211,13 +247,43 @@ fn Review.check_calibration(edit self, equipment: Equipment) {
   }
 }
 
-fn Review.check_cleaning(edit self, equipment: Equipment) {
-  cleanings = Cleanings.of(equipment.cleanings)
-  log = UseLog.of(equipment.used_by.map(id => {
-    Use { step: id, lot: @records.steps[id].lot, during: @records.steps[id].span() }
-  }))
+fn Review.use_log(self, id: EquipmentId) -> UseLog {
+  claim every step in @records.equipment[id].used_by {
+    any use in result.uses { use.step == step }
+  }
 
-  for use in log.uses {
+  claim every use in result.uses {
+    @records.equipment[id].used_by.has(use.step)
+      and use.lot == @records.steps[use.step].lot
+      and use.during == @records.steps[use.step].span()
+  }
+
+  claim every use in result.uses {
+    every cleaned_at: Moment {
+      is_soiled(@records, @records.steps[use.step], id, cleaned_at) == any other in result.uses {
+        other.lot != use.lot
+          and other.during.start < use.during.end
+          and cleaned_at < other.during.end
+      }
+    }
+  }
+
+  UseLog.of(@records.equipment[id].used_by.map(step => {
+    Use { step, lot: @records.steps[step].lot, during: @records.steps[step].span() }
+  }))
+}
+
+fn Review.check_cleaning(edit self, id: EquipmentId) {
+  claim @covers_uses(id, @records.equipment[id].used_by, [:not_cleaned, :cleaning_expired])
+
+  equipment = @records.equipment[id]
+  cleanings = Cleanings.of(equipment.cleanings)
+  log = @use_log(id)
+  for done, use in log.uses {
+    invariant every earlier in log.uses[..done] {
+      @covers_uses(id, [earlier.step], [:not_cleaned, :cleaning_expired])
+    }
+
     start = use.during.start
     cleaned_at = cleanings.last_by(start) else {
       @flag(:not_cleaned, use.step, start, "{equipment.name} hadn't been cleaned")
