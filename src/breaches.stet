@@ -2,7 +2,8 @@
 // against this, so it's kept slow and plain, and it shares none of the review's tests.
 import ./faults { Breach, Fault }
 import ./history { is_good }
-import ./records { Draw, EquipmentId, LotId, Records, Step, StepId }
+import ./people { Person }
+import ./records { Draw, EquipmentId, LotId, Records, Skill, Step, StepId }
 import ./stock { drawn_by }
 
 pub spec fn draws_from(records: Records, lot: LotId) -> [Draw] {
@@ -17,6 +18,8 @@ pub spec fn draw_breaks(records: Records, draw: Draw, breach: Breach) -> Bool {
     :expired_material => draw.at >= source.expires_at
     :not_approved => not is_good(source.approvals, draw.at)
     :overdrawn => drawn_by(draws_from(records, draw.lot), draw.at) > source.amount
+    :draw_outside_step => records.steps.get(Int(draw.step)) is some(step)
+      and (draw.at < step.started_at or draw.at > step.ended_at)
     :not_ready => any maker in records.steps { maker.lot == draw.lot and draw.at < maker.ended_at }
     :verified_late => any maker in records.steps {
       maker.lot == draw.lot
@@ -65,6 +68,43 @@ pub spec fn is_soiled(records: Records, step: Step, used: EquipmentId, cleaned_a
       and is_unfinished_at(other, cleaned_at)
       and is_unfinished_at(step, other.started_at)
   }
+}
+
+// Whether this step's own record is at fault, for this reason.
+pub spec fn step_breaks(records: Records, step: Step, breach: Breach) -> Bool {
+  match breach {
+    :no_rule => records.rule_for(step) is none
+    :no_equipment =>
+      records.rule_for(step) is some(rule) and rule.needs_equipment and step.equipment.size == 0
+    :unsigned => step.performed_by is none
+    :self_verified => is_own_work(step)
+    :not_verified => not is_own_work(step)
+      and (needs_verifier(records, step)
+        or step.verified_by is not none
+        or step.verified_at is not none)
+      and not (step.verified_by is not none
+        and step.verified_at is some(at)
+        and at >= step.ended_at)
+    :not_qualified => (step.performed_by is some(performer) and any moment: Moment {
+      is_during(step, moment) and not is_qualified(records, performer, step, moment)
+    })
+      or (step.verified_by is some(verifier)
+        and step.verified_at is some(at)
+        and not is_qualified(records, verifier, step, at))
+    else => false
+  }
+}
+
+spec fn is_own_work(step: Step) -> Bool {
+  step.performed_by is some(performer)
+    and step.verified_by is some(verifier)
+    and performer.key == verifier.key
+}
+
+pub spec fn is_qualified(records: Records, person: Person, step: Step, moment: Moment) -> Bool {
+  records.qualifications.get(Skill { person: person.key, operation: step.operation })
+      is some(entries)
+    and is_good(entries, moment)
 }
 
 // Only a rule that was in force can waive the second signature.

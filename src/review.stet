@@ -1,10 +1,11 @@
 // Tests each step against the rules, as things stood when it was done.
 import ./breaches {
-  draw_breaks, draws_from, flags_draw, flags_step, is_soiled, needs_verifier, use_breaks,
+  draw_breaks, draws_from, flags_draw, flags_step, is_qualified, is_soiled, step_breaks,
+  needs_verifier, use_breaks,
 }
 import ./cleaning { Cleanings, Use, UseLog }
 import ./faults { Breach, Fault, Occasion }
-import ./history { History, Lapse }
+import ./history { History, Lapse, is_good }
 import ./lineage { circular_lots }
 import ./people { Person }
 import ./records { Draw, EquipmentId, LotId, Records, Skill, Step, StepId }
@@ -14,6 +15,10 @@ import ./stock
 
 type Review { records: read Records, qualifications: Map<Skill, History>, faults: List<Fault> = [] }
   claim @records.is_linked()
+  claim every skill: Skill, moment: Moment {
+    (@qualifications.get(skill) is some(history) and is_good(history.entries, moment))
+      == (@records.qualifications.get(skill) is some(entries) and is_good(entries, moment))
+  }
   claim every method {
     identical(@records, old @records)
       and identical(@qualifications, old @qualifications)
@@ -40,6 +45,15 @@ spec fn Review.covers_uses(self, used: EquipmentId, steps: [StepId], breaches: [
   }
 }
 
+// The same for one step's own record.
+spec fn Review.covers_step(self, id: StepId, breaches: [Breach]) -> Bool {
+  every breach in breaches {
+    if @records.steps.get(Int(id)) is some(step) and step_breaks(@records, step, breach) {
+      flags_step(@faults, @records, id, breach)
+    }
+  }
+}
+
 // Returns the faults in whole lots, and then the others in the order in which they happened.
 pub fn find_faults(records: Records) -> List<Fault> {
   proved require records.is_linked()
@@ -62,41 +76,20 @@ pub fn find_faults(records: Records) -> List<Fault> {
     }
   }
 
+  // Nor does a step with no rule, no equipment, a bad signature or an unqualified signer.
+  claim every id: StepId, step in records.steps {
+    every breach: Breach {
+      if step_breaks(records, step, breach) { flags_step(result, records, id, breach) }
+    }
+  }
+
   qualifications =
     Map.of_pairs(records.qualifications.map((skill, entries) => (skill, History.of(entries))))
   var review = Review { records, qualifications }
   review.check_origins()
-  for id: StepId, step in records.steps {
-    review.check_step_record(id, step)
-    review.check_signatures(id, step)
-    review.check_qualifications(id, step)
-  }
-
-  draws_by_lot = records.steps.flat_map(step => step.draws).group_by(draw => draw.lot)
-  for source, draws in draws_by_lot {
-    invariant identical(review.records, records)
-    invariant every lot, drawn in draws_by_lot {
-      _rest.has(lot) or review.covers_draws(drawn, Breach.all)
-    }
-
-    review.check_draws(source, draws)
-    review.check_made_before_use(source, draws)
-    review.check_signed_before_use(source, draws)
-  }
-
-  prove every step in records.steps { review.covers_draws(step.draws, Breach.all) }
-  for id: EquipmentId, equipment in records.equipment {
-    invariant every earlier: EquipmentId, piece in records.equipment {
-      if Int(earlier) < id { review.covers_uses(earlier, piece.used_by, Breach.all) }
-    }
-
-    invariant identical(review.records, records)
-    invariant every step in records.steps { review.covers_draws(step.draws, Breach.all) }
-
-    if equipment.needs_calibration { review.check_calibration(id) }
-    if equipment.needs_cleaning { review.check_cleaning(id) }
-  }
-
+  review.check_steps()
+  review.check_sources()
+  review.check_equipment()
   review.faults.sorted_by(fault => {
     when = match fault.occasion {
       none => (Int.min_value(), records.lots[fault.lot].name[..])
@@ -105,6 +98,63 @@ pub fn find_faults(records: Records) -> List<Fault> {
 
     (when, Int(fault.breach), fault.detail[..])
   })
+}
+
+fn Review.check_steps(edit self) {
+  claim every id: StepId, step in @records.steps {
+    @covers_step(id, Breach.all) and @covers_draws(step.draws, [:draw_outside_step])
+  }
+
+  for id: StepId, _ in @records.steps {
+    invariant every earlier: StepId, step in @records.steps {
+      if Int(earlier) < id {
+        @covers_step(earlier, Breach.all) and @covers_draws(step.draws, [:draw_outside_step])
+      }
+    }
+
+    @check_step_record(id)
+    @check_signatures(id)
+    @check_qualifications(id)
+  }
+}
+
+const breaches_of_source: [Breach; 6] = [
+  :not_received,
+  :expired_material,
+  :not_approved,
+  :overdrawn,
+  :not_ready,
+  :verified_late,
+]
+
+fn Review.check_sources(edit self) {
+  claim every step in @records.steps { @covers_draws(step.draws, breaches_of_source) }
+
+  draws_by_lot = @records.steps.flat_map(step => step.draws).group_by(draw => draw.lot)
+  for source, draws in draws_by_lot {
+    invariant every lot, drawn in draws_by_lot {
+      _rest.has(lot) or @covers_draws(drawn, breaches_of_source)
+    }
+
+    @check_draws(source, draws)
+    @check_made_before_use(source, draws)
+    @check_signed_before_use(source, draws)
+  }
+}
+
+fn Review.check_equipment(edit self) {
+  claim every id: EquipmentId, piece in @records.equipment {
+    @covers_uses(id, piece.used_by, Breach.all)
+  }
+
+  for id: EquipmentId, equipment in @records.equipment {
+    invariant every earlier: EquipmentId, piece in @records.equipment {
+      if Int(earlier) < id { @covers_uses(earlier, piece.used_by, Breach.all) }
+    }
+
+    if equipment.needs_calibration { @check_calibration(id) }
+    if equipment.needs_cleaning { @check_cleaning(id) }
+  }
 }
 
 fn Review.flag(edit self, breach: Breach, step: StepId, at: Moment, take detail: Text) {
@@ -145,7 +195,11 @@ fn Review.check_origins(edit self) {
   for id in circular_lots(@records) { @flag_lot(:circular, id, "it's among its own ingredients") }
 }
 
-fn Review.check_step_record(edit self, id: StepId, step: Step) {
+fn Review.check_step_record(edit self, id: StepId) {
+  claim @covers_step(id, [:no_rule, :no_equipment])
+  claim @covers_draws(@records.steps[id].draws, [:draw_outside_step])
+
+  step = @records.steps[id]
   match @records.rule_for(step) {
     none => @flag(:no_rule, id, step.started_at, "no rule for {step.operation} was in force")
     some(rule) => if rule.needs_equipment and step.equipment.is_empty() {
@@ -153,7 +207,10 @@ fn Review.check_step_record(edit self, id: StepId, step: Step) {
     }
   }
 
-  for draw in step.draws {
+  for done, draw in step.draws {
+    invariant @covers_step(id, [:no_rule, :no_equipment])
+    invariant @covers_draws(step.draws[..done], [:draw_outside_step])
+
     if not step.started_at <= draw.at <= step.ended_at {
       detail = "{@records.lots[draw.lot].name} was drawn while the step wasn't under way"
       @flag_draw(:draw_outside_step, draw, detail)
@@ -313,7 +370,10 @@ fn Review.needs_second_signature(self, step: Step) -> Bool {
   @records.rule_for(step)?.needs_second_signature else true
 }
 
-fn Review.check_signatures(edit self, id: StepId, step: Step) {
+fn Review.check_signatures(edit self, id: StepId) {
+  claim @covers_step(id, [:unsigned, :not_verified, :self_verified])
+
+  step = @records.steps[id]
   at = step.ended_at
   if step.performed_by is none { @flag(:unsigned, id, at, "nobody signed as the performer") }
   match second_signature_flaw(step, @needs_second_signature(step)) {
@@ -359,7 +419,10 @@ fn Review.check_signed_before_use(edit self, lot: LotId, draws: [Draw]) {
   }
 }
 
-fn Review.check_qualifications(edit self, id: StepId, step: Step) {
+fn Review.check_qualifications(edit self, id: StepId) {
+  claim @covers_step(id, [:not_qualified])
+
+  step = @records.steps[id]
   if step.performed_by is some(person) { @check_qualified(id, "performer", person, step.span()) }
   if step.verified_by is some(person) and step.verified_at is some(at) {
     @check_qualified(id, "verifier", person, Span.instant(at))
@@ -367,6 +430,13 @@ fn Review.check_qualifications(edit self, id: StepId, step: Step) {
 }
 
 fn Review.check_qualified(edit self, id: StepId, role: Str, person: Person, during: Span) {
+  claim every moment: Moment {
+    if during.start <= moment < during.end
+        and not is_qualified(@records, person, @records.steps[id], moment) {
+      flags_step(@faults, @records, id, :not_qualified)
+    }
+  }
+
   operation = @records.steps[id].operation
   lapse = match @qualifications.get(Skill { person: person.key, operation }) {
     some(history) => history.first_lapse(during) else return
