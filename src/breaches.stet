@@ -95,6 +95,19 @@ pub spec fn step_breaks(records: Records, step: Step, breach: Breach) -> Bool {
   }
 }
 
+// Whether the trail stops short at this lot, for this reason.
+pub spec fn lot_breaks(records: Records, id: LotId, breach: Breach) -> Bool {
+  lot = records.lots.get(Int(id)) else return false
+  is_made = any step in records.steps { step.lot == id }
+  match breach {
+    :no_steps => lot.kind is not :raw(_) and not is_made
+    :no_ingredients => lot.kind is not :raw(_)
+      and is_made
+      and every step in records.steps { step.lot != id or step.draws.size == 0 }
+    else => false
+  }
+}
+
 spec fn is_own_work(step: Step) -> Bool {
   step.performed_by is some(performer)
     and step.verified_by is some(verifier)
@@ -132,5 +145,55 @@ pub spec fn flags_step(faults: [Fault], records: Records, id: StepId, breach: Br
       and occasion.step == id
       and records.steps.get(Int(id)) is some(step)
       and fault.lot == step.lot
+  }
+}
+
+pub spec fn flags_lot(faults: [Fault], lot: LotId, breach: Breach) -> Bool {
+  any fault in faults {
+    fault.breach == breach and fault.occasion is none and fault.lot == lot
+  }
+}
+
+// Whether no breach in the records is missing from these faults.
+pub spec fn flags_everything(faults: [Fault], records: Records) -> Bool {
+  flags_every_lot(faults, records)
+    and flags_every_step(faults, records)
+    and flags_every_draw(faults, records)
+    and flags_every_use(faults, records)
+}
+
+pub spec fn flags_every_lot(faults: [Fault], records: Records) -> Bool {
+  every id: LotId, _ in records.lots {
+    every breach: Breach {
+      if lot_breaks(records, id, breach) { flags_lot(faults, id, breach) }
+    }
+  }
+}
+
+pub spec fn flags_every_step(faults: [Fault], records: Records) -> Bool {
+  every id: StepId, step in records.steps {
+    every breach: Breach {
+      if step_breaks(records, step, breach) { flags_step(faults, records, id, breach) }
+    }
+  }
+}
+
+pub spec fn flags_every_draw(faults: [Fault], records: Records) -> Bool {
+  every step in records.steps {
+    every draw in step.draws {
+      every breach: Breach {
+        if draw_breaks(records, draw, breach) { flags_draw(faults, records, draw, breach) }
+      }
+    }
+  }
+}
+
+pub spec fn flags_every_use(faults: [Fault], records: Records) -> Bool {
+  every id: StepId, step in records.steps {
+    every used in step.equipment {
+      every breach: Breach {
+        if use_breaks(records, step, used, breach) { flags_step(faults, records, id, breach) }
+      }
+    }
   }
 }

@@ -120,5 +120,7 @@ pub fn Records.find_lot(self, name: Str) -> LotId? {
 
 // The lots that were drawn from to make `lot`, once for each draw.
 pub fn Records.ingredients(self, lot: LotId) -> List<LotId> {
+  claim result.is_empty() == every step in @lots[lot].made_by { @steps[step].draws.is_empty() }
+
   @lots[lot].made_by.flat_map(step => @steps[step].draws.map(draw => draw.lot))
 }

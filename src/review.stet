@@ -1,7 +1,8 @@
 // Tests each step against the rules, as things stood when it was done.
 import ./breaches {
-  draw_breaks, draws_from, flags_draw, flags_step, is_qualified, is_soiled, step_breaks,
-  needs_verifier, use_breaks,
+  draw_breaks, draws_from, flags_draw, flags_step, flags_everything, flags_every_lot,
+  flags_every_step, flags_every_draw, flags_every_use, flags_lot, lot_breaks, is_qualified,
+  is_soiled, step_breaks, needs_verifier, use_breaks,
 }
 import ./cleaning { Cleanings, Use, UseLog }
 import ./faults { Breach, Fault, Occasion }
@@ -54,34 +55,20 @@ spec fn Review.covers_step(self, id: StepId, breaches: [Breach]) -> Bool {
   }
 }
 
+// The same for the first `count` lots as a whole.
+spec fn Review.covers_lots(self, count: Int) -> Bool {
+  every id: LotId, _ in @records.lots {
+    every breach: Breach {
+      if Int(id) < count and lot_breaks(@records, id, breach) { flags_lot(@faults, id, breach) }
+    }
+  }
+}
+
 // Returns the faults in whole lots, and then the others in the order in which they happened.
 pub fn find_faults(records: Records) -> List<Fault> {
   proved require records.is_linked()
 
-  // No draw that broke a rule goes unreported.
-  claim every step in records.steps {
-    every draw in step.draws {
-      every breach: Breach {
-        if draw_breaks(records, draw, breach) { flags_draw(result, records, draw, breach) }
-      }
-    }
-  }
-
-  // Nor does any use of any piece of equipment.
-  claim every id: StepId, step in records.steps {
-    every used in step.equipment {
-      every breach: Breach {
-        if use_breaks(records, step, used, breach) { flags_step(result, records, id, breach) }
-      }
-    }
-  }
-
-  // Nor does a step with no rule, no equipment, a bad signature or an unqualified signer.
-  claim every id: StepId, step in records.steps {
-    every breach: Breach {
-      if step_breaks(records, step, breach) { flags_step(result, records, id, breach) }
-    }
-  }
+  claim flags_everything(result, records)
 
   qualifications =
     Map.of_pairs(records.qualifications.map((skill, entries) => (skill, History.of(entries))))
@@ -90,7 +77,18 @@ pub fn find_faults(records: Records) -> List<Fault> {
   review.check_steps()
   review.check_sources()
   review.check_equipment()
-  review.faults.sorted_by(fault => {
+  prove flags_every_lot(review.faults, records)
+  prove flags_every_step(review.faults, records)
+  prove flags_every_draw(review.faults, records)
+  prove flags_every_use(review.faults, records)
+  in_order(records, review.faults)
+}
+
+fn in_order(records: Records, faults: [Fault]) -> List<Fault> {
+  claim every fault in faults { result.has(fault) }
+  claim every fault in result { faults.has(fault) }
+
+  faults.sorted_by(fault => {
     when = match fault.occasion {
       none => (Int.min_value(), records.lots[fault.lot].name[..])
       some(occasion) => (occasion.at.micros(), records.steps[occasion.step].name[..])
@@ -178,12 +176,18 @@ fn Review.flag_draw(edit self, breach: Breach, draw: Draw, take detail: Text) {
 }
 
 fn Review.flag_lot(edit self, breach: Breach, lot: LotId, take detail: Text) {
+  claim flags_lot(@faults, lot, breach)
+
   @faults.push(Fault { breach, lot, occasion: none, detail })
 }
 
 // Every trail has to lead back to raw materials. One that stops short would otherwise look clean.
 fn Review.check_origins(edit self) {
+  claim @covers_lots(@records.lots.size)
+
   for id: LotId, lot in @records.lots {
+    invariant @covers_lots(id)
+
     if lot.kind is :raw(_) { continue }
     if lot.made_by.is_empty() {
       @flag_lot(:no_steps, id, "no step is recorded as making it")
@@ -192,7 +196,11 @@ fn Review.check_origins(edit self) {
     }
   }
 
-  for id in circular_lots(@records) { @flag_lot(:circular, id, "it's among its own ingredients") }
+  for id in circular_lots(@records) {
+    invariant @covers_lots(@records.lots.size)
+
+    @flag_lot(:circular, id, "it's among its own ingredients")
+  }
 }
 
 fn Review.check_step_record(edit self, id: StepId) {
