@@ -197,3 +197,19 @@ pub spec fn flags_every_use(faults: [Fault], records: Records) -> Bool {
     }
   }
 }
+
+// Whether the records bear this fault out. A circular one is taken on trust, since the library's
+// search for cycles makes no claims.
+pub spec fn is_founded(records: Records, fault: Fault) -> Bool {
+  occasion = fault.occasion
+    else return fault.breach is :circular or lot_breaks(records, fault.lot, fault.breach)
+  step = records.steps.get(Int(occasion.step)) else return false
+  fault.lot == step.lot and is_breached(records, step, occasion.at, fault.breach)
+}
+
+// `at` only picks out one of the step's draws.
+pub spec fn is_breached(records: Records, step: Step, at: Moment, breach: Breach) -> Bool {
+  step_breaks(records, step, breach)
+    or (any used in step.equipment { use_breaks(records, step, used, breach) })
+    or any draw in step.draws { draw.at == at and draw_breaks(records, draw, breach) }
+}

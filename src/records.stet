@@ -99,6 +99,10 @@ spec fn Records.draws_match_steps(self) -> Bool {
   }
 }
 
+pub spec fn Records.has_draw(self, draw: Draw) -> Bool {
+  @steps.get(Int(draw.step)) is some(step) and step.draws.has(draw)
+}
+
 pub fn Step.span(self) -> Span { Span.between(@started_at, @ended_at) }
 
 pub fn Records.rule_for(self, step: Step) -> Rule? {

@@ -1,8 +1,8 @@
 // Tests each step against the rules, as things stood when it was done.
 import ./breaches {
-  draw_breaks, draws_from, flags_draw, flags_step, flags_everything, flags_every_lot,
-  flags_every_step, flags_every_draw, flags_every_use, flags_lot, lot_breaks, is_qualified,
-  is_soiled, step_breaks, needs_verifier, use_breaks,
+  draw_breaks, draws_from, flags_draw, flags_step, flags_everything, is_breached, is_founded,
+  flags_every_lot, flags_every_step, flags_every_draw, flags_every_use, flags_lot, lot_breaks,
+  is_qualified, is_soiled, step_breaks, needs_verifier, use_breaks,
 }
 import ./cleaning { Cleanings, Use, UseLog }
 import ./faults { Breach, Fault, Occasion }
@@ -16,6 +16,7 @@ import ./stock
 
 type Review { records: read Records, qualifications: Map<Skill, History>, faults: List<Fault> = [] }
   claim @records.is_linked()
+  claim every fault in @faults { is_founded(@records, fault) }
   claim every skill: Skill, moment: Moment {
     (@qualifications.get(skill) is some(history) and is_good(history.entries, moment))
       == (@records.qualifications.get(skill) is some(entries) and is_good(entries, moment))
@@ -69,6 +70,7 @@ pub fn find_faults(records: Records) -> List<Fault> {
   proved require records.is_linked()
 
   claim flags_everything(result, records)
+  claim every fault in result { is_founded(records, fault) }
 
   qualifications =
     Map.of_pairs(records.qualifications.map((skill, entries) => (skill, History.of(entries))))
@@ -156,6 +158,8 @@ fn Review.check_equipment(edit self) {
 }
 
 fn Review.flag(edit self, breach: Breach, step: StepId, at: Moment, take detail: Text) {
+  proved require Int(step) < @records.steps.size
+    and is_breached(@records, @records.steps[step], at, breach)
   claim flags_step(@faults, @records, step, breach)
   claim every draw: Draw {
     if draw.step == step and draw.at == at { flags_draw(@faults, @records, draw, breach) }
@@ -170,12 +174,14 @@ fn Review.flag(edit self, breach: Breach, step: StepId, at: Moment, take detail:
 }
 
 fn Review.flag_draw(edit self, breach: Breach, draw: Draw, take detail: Text) {
+  proved require @records.has_draw(draw) and draw_breaks(@records, draw, breach)
   claim flags_draw(@faults, @records, draw, breach)
 
   @flag(breach, draw.step, draw.at, detail)
 }
 
 fn Review.flag_lot(edit self, breach: Breach, lot: LotId, take detail: Text) {
+  proved require breach is :circular or lot_breaks(@records, lot, breach)
   claim flags_lot(@faults, lot, breach)
 
   @faults.push(Fault { breach, lot, occasion: none, detail })
@@ -229,6 +235,7 @@ fn Review.check_step_record(edit self, id: StepId) {
 // Checks all the draws from one lot.
 fn Review.check_draws(edit self, lot: LotId, draws: [Draw]) {
   proved require draws == draws_from(@records, lot)
+  proved require every draw in draws { draw.lot == lot and @records.has_draw(draw) }
   claim @covers_draws(draws, [:not_received, :expired_material, :not_approved, :overdrawn])
 
   source = @records.lots[lot]
@@ -277,7 +284,7 @@ fn Review.ready_at(self, lot: LotId) -> Moment? {
 }
 
 fn Review.check_made_before_use(edit self, lot: LotId, draws: [Draw]) {
-  proved require every draw in draws { draw.lot == lot }
+  proved require every draw in draws { draw.lot == lot and @records.has_draw(draw) }
   claim @covers_draws(draws, [:not_ready])
 
   ready_at = @ready_at(lot) else return
@@ -295,6 +302,7 @@ fn Review.check_made_before_use(edit self, lot: LotId, draws: [Draw]) {
 }
 
 fn Review.check_calibration(edit self, id: EquipmentId) {
+  proved require Int(id) < @records.equipment.size and @records.equipment[id].needs_calibration
   claim @covers_uses(id, @records.equipment[id].used_by, [:not_calibrated])
 
   equipment = @records.equipment[id]
@@ -339,6 +347,7 @@ fn Review.use_log(self, id: EquipmentId) -> UseLog {
 }
 
 fn Review.check_cleaning(edit self, id: EquipmentId) {
+  proved require Int(id) < @records.equipment.size and @records.equipment[id].needs_cleaning
   claim @covers_uses(id, @records.equipment[id].used_by, [:not_cleaned, :cleaning_expired])
 
   equipment = @records.equipment[id]
@@ -349,14 +358,19 @@ fn Review.check_cleaning(edit self, id: EquipmentId) {
       @covers_uses(id, [earlier.step], [:not_cleaned, :cleaning_expired])
     }
 
+    spec step = @records.steps[use.step]
+    prove step.equipment.has(id) and use.during.start == step.started_at
     start = use.during.start
     cleaned_at = cleanings.last_by(start) else {
+      prove use_breaks(@records, step, id, :not_cleaned)
       @flag(:not_cleaned, use.step, start, "{equipment.name} hadn't been cleaned")
       continue
     }
 
     since_cleaning = Span { start: cleaned_at, end: use.during.end }
     if log.use_for_other_lot(use.lot, since_cleaning) is some(other) {
+      prove is_soiled(@records, step, id, cleaned_at)
+      prove use_breaks(@records, step, id, :not_cleaned)
       detail = "{equipment.name} was used for {@records.lots[other.lot].name} "
         + "after its cleaning at {stamp(cleaned_at)}"
       @flag(:not_cleaned, use.step, start, detail)
@@ -364,6 +378,7 @@ fn Review.check_cleaning(edit self, id: EquipmentId) {
 
     if @records.rule_for(@records.steps[use.step]) is some(rule)
         and start - cleaned_at > rule.clean_hold {
+      prove use_breaks(@records, step, id, :cleaning_expired)
       detail =
         "{equipment.name}'s cleaning was only good until {stamp(cleaned_at + rule.clean_hold)}"
       @flag(:cleaning_expired, use.step, start, detail)
@@ -412,7 +427,7 @@ fn Review.last_signing(self, lot: LotId) -> (Moment, Text)? {
 // A signature that was added after a mixture was drawn doesn't excuse that draw. One that was never
 // added is a fault in the mixture itself, which its products inherit.
 fn Review.check_signed_before_use(edit self, lot: LotId, draws: [Draw]) {
-  proved require every draw in draws { draw.lot == lot }
+  proved require every draw in draws { draw.lot == lot and @records.has_draw(draw) }
   claim @covers_draws(draws, [:verified_late])
 
   (signed_at, last_signed) = @last_signing(lot) else return
@@ -438,6 +453,13 @@ fn Review.check_qualifications(edit self, id: StepId) {
 }
 
 fn Review.check_qualified(edit self, id: StepId, role: Str, person: Person, during: Span) {
+  proved require Int(id) < @records.steps.size and every moment: Moment {
+    if during.start <= moment < during.end
+        and not is_qualified(@records, person, @records.steps[id], moment) {
+      step_breaks(@records, @records.steps[id], :not_qualified)
+    }
+  }
+
   claim every moment: Moment {
     if during.start <= moment < during.end
         and not is_qualified(@records, person, @records.steps[id], moment) {
