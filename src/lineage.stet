@@ -9,6 +9,27 @@ pub spec fn feeds(steps: [Step], source: LotId, product: LotId) -> Bool {
   }
 }
 
+// Whether `source` is `product`, or went into it through any number of mixtures.
+pub spec fn is_part_of(steps: [Step], source: LotId, product: LotId) -> Bool {
+  any links: Int { leads_to(steps, source, product, links) }
+}
+
+spec fn leads_to(steps: [Step], source: LotId, product: LotId, max_links: Int) -> Bool {
+  decreases max_links
+
+  source == product
+    or (max_links > 0 and any between: LotId {
+      feeds(steps, between, product) and leads_to(steps, source, between, max_links - 1)
+    })
+}
+
+// Whether `batch` is a finished batch that has `lot` in it.
+pub spec fn inherits_from(records: Records, batch: LotId, lot: LotId) -> Bool {
+  records.lots.get(Int(batch)) is some(found)
+    and found.kind is :finished
+    and is_part_of(records.steps, lot, batch)
+}
+
 // For each lot, the lots that were made by drawing from it.
 pub type Lineage { products: Map<LotId, List<LotId>> }
 
@@ -62,6 +83,35 @@ pub spec fn are_descendants(lots: [LotId], steps: [Step], origin: LotId) -> Bool
     }
 }
 
+proof fn descendants_are_what_it_is_part_of(lots: [LotId], steps: [Step], origin: LotId) {
+  require are_descendants(lots, steps, origin), lots.size <= Int.max_value()
+  claim every lot: LotId { lots.has(lot) == is_part_of(steps, origin, lot) }
+
+  prove every lot: LotId, links: Int {
+    if leads_to(steps, origin, lot, links) { lots.has(lot) }
+  } by {
+    no_descendant_is_missed(lots, steps, origin, links)
+  }
+
+  each_descendant_is_reached(lots, steps, origin, lots.size)
+}
+
+proof fn no_descendant_is_missed(lots: [LotId], steps: [Step], origin: LotId, links: Int) {
+  require are_descendants(lots, steps, origin)
+  claim every lot: LotId {
+    if leads_to(steps, origin, lot, links) { lots.has(lot) }
+  }
+
+  if links > 0 { no_descendant_is_missed(lots, steps, origin, links - 1) }
+}
+
+proof fn each_descendant_is_reached(lots: [LotId], steps: [Step], origin: LotId, count: Int) {
+  require are_descendants(lots, steps, origin), 0 <= count <= lots.size
+  claim every index in 0..count { leads_to(steps, origin, lots[index], count) }
+
+  if count > 0 { each_descendant_is_reached(lots, steps, origin, count - 1) }
+}
+
 pub fn Lineage.descendants(self, lot: LotId) -> List<LotId> {
   claim every steps: List<Step> {
     if @describes(steps) { are_descendants(result, steps, lot) }
@@ -81,11 +131,12 @@ pub fn Lineage.descendants(self, lot: LotId) -> List<LotId> {
 
 // Returns the finished batches that inherit a fault in `lot`. That includes `lot` if it's one.
 pub fn Lineage.heirs(self, records: Records, lot: LotId) -> List<LotId> {
-  claim every heir: LotId {
-    result.has(heir) == (@descendants(lot).has(heir) and records.lots[heir].kind is :finished)
-  }
+  proved require @describes(records.steps)
+  claim every heir: LotId { result.has(heir) == inherits_from(records, heir, lot) }
 
-  @descendants(lot).filter(heir => records.lots[heir].kind is :finished)
+  lots = @descendants(lot)
+  proof descendants_are_what_it_is_part_of(lots, records.steps, lot)
+  lots.filter(heir => records.lots[heir].kind is :finished)
 }
 
 // Returns the lots that the records list among their own ingredients, however far back.
