@@ -51,7 +51,7 @@ fn answer(command: Command) -> Answer {
       report = write_report(records, find_faults(records), chosen)
       Answer {
         text: report.text,
-        exit_code: if report.fault_count > 0 { exit_faults_found } else { 0 },
+        exit_code: if report.listings.is_empty() { 0 } else { exit_faults_found },
       }
     }
     :trace(folder, name) => {

@@ -1,45 +1,169 @@
 // Lists each fault with the finished batches that inherit it, and then each batch with its faults.
 import ./faults { Fault }
-import ./lineage { Lineage }
+import ./lineage { Lineage, inherits_from }
 import ./records { LotId, Records }
 import ./span { stamp }
 
-pub data Report { text: Text, fault_count: Int }
+// A fault, and the finished batches that inherit it. The report numbers these from 1.
+pub data Listing { fault: Fault, heirs: List<LotId> }
+
+pub data Verdict { batch: LotId, fault_numbers: List<Int> }
+
+pub data Report { listings: List<Listing>, verdicts: List<Verdict>, text: Text }
+
+// Whether a report on the `chosen` batches, or on all if there are none, is about this lot.
+pub spec fn is_reviewed(records: Records, chosen: Set<LotId>, id: LotId) -> Bool {
+  records.lots.get(Int(id)) is some(lot)
+    and lot.kind is :finished
+    and (chosen.size == 0 or chosen.has(id))
+}
+
+// Whether such a report has to list this fault.
+pub spec fn is_wanted(records: Records, chosen: Set<LotId>, fault: Fault) -> Bool {
+  chosen.size == 0 or any batch: LotId {
+    chosen.has(batch) and inherits_from(records, batch, fault.lot)
+  }
+}
+
+// Whether these are just the faults that are wanted, each with all of its heirs and no others.
+pub spec fn lists_faults(
+  listings: [Listing],
+  records: Records,
+  faults: [Fault],
+  chosen: Set<LotId>,
+) -> Bool {
+  (every fault in faults {
+    if is_wanted(records, chosen, fault) {
+      any listing in listings { listing.fault == fault }
+    }
+  })
+    and every listing in listings {
+      faults.has(listing.fault)
+        and is_wanted(records, chosen, listing.fault)
+        and are_heirs(listing.heirs, records, listing.fault.lot)
+    }
+}
+
+spec fn are_heirs(heirs: [LotId], records: Records, lot: LotId) -> Bool {
+  every batch: LotId { heirs.has(batch) == inherits_from(records, batch, lot) }
+}
+
+// Whether these are the numbers of just those listings that name `batch`.
+pub spec fn are_numbers_for(numbers: [Int], listings: [Listing], batch: LotId) -> Bool {
+  (every index, listing in listings {
+    if listing.heirs.has(batch) { numbers.has(index + 1) }
+  })
+    and every number in numbers {
+      1 <= number <= listings.size and listings[number - 1].heirs.has(batch)
+    }
+}
+
+// Whether just the batches under review have verdicts, each with its own faults.
+pub spec fn judges_batches(
+  verdicts: [Verdict],
+  listings: [Listing],
+  records: Records,
+  chosen: Set<LotId>,
+) -> Bool {
+  (every batch: LotId {
+    is_reviewed(records, chosen, batch) == any verdict in verdicts { verdict.batch == batch }
+  })
+    and every verdict in verdicts {
+      are_numbers_for(verdict.fault_numbers, listings, verdict.batch)
+    }
+}
 
 // If `chosen` isn't empty, the report covers only those batches and the faults that they inherit.
 pub fn write_report(records: Records, faults: [Fault], chosen: Set<LotId>) -> Report {
-  lineage = Lineage.of(records)
-  var heirs_by_lot = Map<LotId, List<LotId>>(), fault_numbers = Map<LotId, List<Int>>()
-  for id: LotId, lot in records.lots {
-    if lot.kind is :finished and (chosen.is_empty() or chosen.has(id)) { fault_numbers[id] = [] }
+  claim lists_faults(result.listings, records, faults, chosen)
+  claim judges_batches(result.verdicts, result.listings, records, chosen)
+
+  listings = list_faults(records, faults, chosen)
+  verdicts = judge_batches(records, listings, chosen)
+  var text = ""
+  for index, listing in listings {
+    text.add("{index + 1}. {describe_fault(records, listing.fault, listing.heirs)}\n")
   }
 
-  var text = "", fault_count = 0
-  for fault in faults {
+  for verdict in verdicts {
+    text.add("{records.lots[verdict.batch].name}: {describe_verdict(verdict.fault_numbers)}\n")
+  }
+
+  faulty = verdicts.count(verdict => not verdict.fault_numbers.is_empty())
+  text.add("{listings.size.with_noun("fault", "faults")}, affecting {faulty.with_commas()} of ")
+  text.add("{verdicts.size.with_noun("finished batch", "finished batches")}\n")
+  Report { listings, verdicts, text }
+}
+
+fn list_faults(records: Records, faults: [Fault], chosen: Set<LotId>) -> List<Listing> {
+  claim lists_faults(result, records, faults, chosen)
+
+  lineage = Lineage.of(records)
+  var heirs_by_lot = Map<LotId, List<LotId>>(), listings = List<Listing>()
+  for done, fault in faults {
+    invariant every lot, heirs in heirs_by_lot { are_heirs(heirs, records, lot) }
+    invariant lists_faults(listings, records, faults[..done], chosen)
+
     heirs = heirs_by_lot.get_or_insert_by(fault.lot, () => {
       by_name(records, lineage.heirs(records, fault.lot))
     })
 
-    if not chosen.is_empty() and not heirs.any(heir => chosen.has(heir)) { continue }
-
-    fault_count += 1
-    text.add("{fault_count}. {describe_fault(records, fault, heirs)}\n")
-    for heir in heirs {
-      if edit fault_numbers.get(heir) is some(numbers) { numbers.push(fault_count) }
+    prove are_heirs(heirs, records, fault.lot)
+    if chosen.is_empty() or heirs.any(heir => chosen.has(heir)) {
+      listings.push(Listing { fault, heirs })
     }
   }
 
-  for batch in by_name(records, fault_numbers.keys()) {
-    text.add("{records.lots[batch].name}: {describe_verdict(fault_numbers[batch])}\n")
+  listings
+}
+
+fn judge_batches(records: Records, listings: [Listing], chosen: Set<LotId>) -> List<Verdict> {
+  claim judges_batches(result, listings, records, chosen)
+
+  var fault_numbers = Map<LotId, List<Int>>()
+  for id: LotId, lot in records.lots {
+    invariant every batch: LotId {
+      fault_numbers.has(batch) == (Int(batch) < id and is_reviewed(records, chosen, batch))
+    }
+
+    invariant every _, numbers in fault_numbers { numbers.size == 0 }
+
+    if lot.kind is :finished and (chosen.is_empty() or chosen.has(id)) { fault_numbers[id] = [] }
   }
 
-  faulty = fault_numbers.count((_, numbers) => not numbers.is_empty())
-  text.add("{fault_count.with_noun("fault", "faults")}, affecting {faulty.with_commas()} of ")
-  text.add("{fault_numbers.size.with_noun("finished batch", "finished batches")}\n")
-  Report { text, fault_count }
+  for index, listing in listings {
+    invariant every batch: LotId {
+      fault_numbers.has(batch) == is_reviewed(records, chosen, batch)
+    }
+
+    invariant every batch, numbers in fault_numbers {
+      are_numbers_for(numbers, listings[..index], batch)
+    }
+
+    for done, heir in listing.heirs {
+      invariant every batch: LotId {
+        fault_numbers.has(batch) == is_reviewed(records, chosen, batch)
+      }
+
+      invariant every batch, numbers in fault_numbers {
+        are_numbers_for(
+          numbers,
+          if listing.heirs[..done].has(batch) { listings[..index + 1] } else { listings[..index] },
+          batch,
+        )
+      }
+
+      if edit fault_numbers.get(heir) is some(numbers) { numbers.push(index + 1) }
+    }
+  }
+
+  by_name(records, fault_numbers.keys())
+    .map(batch => Verdict { batch, fault_numbers: fault_numbers[batch] })
 }
 
 fn by_name(records: Records, lots: [LotId]) -> List<LotId> {
+  claim every lot: LotId { result.has(lot) == lots.has(lot) }
+
   lots.sorted_by(lot => records.lots[lot].name[..])
 }
 
