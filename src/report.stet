@@ -73,25 +73,29 @@ pub spec fn judges_batches(
     }
 }
 
+// What a reviewer reads about a batch.
+spec fn verdict_line(records: Records, verdict: Verdict) -> [u8] {
+  lot = records.lots.get(Int(verdict.batch)) else return []
+  if verdict.fault_numbers.size == 0 { return lot.name.bytes + ": no faults\n".bytes }
+  lot.name.bytes + ": HOLD for ".bytes + describe_numbers(verdict.fault_numbers).bytes + "\n".bytes
+}
+
 // If `chosen` isn't empty, the report covers only those batches and the faults that they inherit.
 pub fn write_report(records: Records, faults: [Fault], chosen: Set<LotId>) -> Report {
   claim lists_faults(result.listings, records, faults, chosen)
   claim judges_batches(result.verdicts, result.listings, records, chosen)
 
+  // Between the faults and the totals, the text has one line for each verdict and nothing else.
+  claim result.text
+    == describe_listings(records, result.listings)
+      + result.verdicts.flat_map(verdict => verdict_line(records, verdict))
+      + describe_totals(result.listings, result.verdicts)
+
   listings = list_faults(records, faults, chosen)
   verdicts = judge_batches(records, listings, chosen)
-  var text = ""
-  for index, listing in listings {
-    text.add("{index + 1}. {describe_fault(records, listing.fault, listing.heirs)}\n")
-  }
-
-  for verdict in verdicts {
-    text.add("{records.lots[verdict.batch].name}: {describe_verdict(verdict.fault_numbers)}\n")
-  }
-
-  faulty = verdicts.count(verdict => not verdict.fault_numbers.is_empty())
-  text.add("{listings.size.with_noun("fault", "faults")}, affecting {faulty.with_commas()} of ")
-  text.add("{verdicts.size.with_noun("finished batch", "finished batches")}\n")
+  text = describe_listings(records, listings)
+    + describe_verdicts(records, verdicts)
+    + describe_totals(listings, verdicts)
   Report { listings, verdicts, text }
 }
 
@@ -167,6 +171,15 @@ fn by_name(records: Records, lots: [LotId]) -> List<LotId> {
   lots.sorted_by(lot => records.lots[lot].name[..])
 }
 
+fn describe_listings(records: Records, listings: [Listing]) -> Text {
+  var text = ""
+  for index, listing in listings {
+    text.add("{index + 1}. {describe_fault(records, listing.fault, listing.heirs)}\n")
+  }
+
+  text
+}
+
 fn describe_fault(records: Records, fault: Fault, heirs: [LotId]) -> Text {
   var place = copy records.lots[fault.lot].name
   if fault.occasion is some(occasion) {
@@ -178,10 +191,33 @@ fn describe_fault(records: Records, fault: Fault, heirs: [LotId]) -> Text {
   "{fault.breach.code()} in {place}\n   {fault.detail}\n   {inheritance}\n"
 }
 
-fn describe_verdict(fault_numbers: [Int]) -> Text {
-  match fault_numbers {
-    [] => "no faults"
-    [number] => "HOLD for fault {number}"
-    else => "HOLD for faults {fault_numbers.map(number => "{number}").join(", ")}"
+fn describe_verdicts(records: Records, verdicts: [Verdict]) -> Text {
+  claim result == verdicts.flat_map(verdict => verdict_line(records, verdict))
+
+  var text = ""
+  for done, verdict in verdicts {
+    invariant text == verdicts[..done].flat_map(earlier => verdict_line(records, earlier))
+
+    name = records.lots[verdict.batch].name
+    if verdict.fault_numbers.is_empty() {
+      text.add("{name}: no faults\n")
+    } else {
+      text.add("{name}: HOLD for {describe_numbers(verdict.fault_numbers)}\n")
+    }
   }
+
+  text
+}
+
+fn describe_numbers(fault_numbers: [Int]) -> Text {
+  match fault_numbers {
+    [number] => "fault {number}"
+    else => "faults {fault_numbers.map(number => "{number}").join(", ")}"
+  }
+}
+
+fn describe_totals(listings: [Listing], verdicts: [Verdict]) -> Text {
+  faulty = verdicts.count(verdict => not verdict.fault_numbers.is_empty())
+  "{listings.size.with_noun("fault", "faults")}, affecting {faulty.with_commas()} of "
+    + "{verdicts.size.with_noun("finished batch", "finished batches")}\n"
 }
