@@ -4,8 +4,8 @@ import io
 import system
 import ./load
 import ./records { LotId, Records }
-import ./report { write_report }
-import ./review { find_faults }
+import ./release { is_fit, review_batches }
+import ./report { is_reviewed }
 import ./sheet { BadRecord }
 import ./trace { trace_back }
 
@@ -27,6 +27,8 @@ const exit_bad_input = 2
 const exit_output_lost = 3
 
 fn read_records(folder: Path) -> Records {
+  claim if succeeds { result.is_linked() }
+
   load.load(file => io.read_text("{folder}/{file.file_name()}"))
 }
 
@@ -43,16 +45,34 @@ fn find_batch(records: Records, name: Str) -> LotId {
   lot
 }
 
+fn check(records: Records, chosen: Set<LotId>) -> Answer {
+  proved require records.is_linked()
+  claim result.text == review_batches(records, chosen).text
+
+  // A script that goes by the exit code alone never passes an unfit batch.
+  claim every batch: LotId {
+    if result.exit_code == 0 and is_reviewed(records, chosen, batch) { is_fit(records, batch) }
+  }
+
+  report = review_batches(records, chosen)
+  prove every verdict in report.verdicts {
+    if verdict.fault_numbers.size > 0 {
+      report.listings.get(verdict.fault_numbers[0] - 1) is not none
+    }
+  }
+
+  Answer {
+    text: report.text,
+    exit_code: if report.listings.is_empty() { 0 } else { exit_faults_found },
+  }
+}
+
 fn answer(command: Command) -> Answer {
   match command {
     :check(folder, names) => {
       records = read_records(folder.path())
       chosen = Set.of(names.map(name => find_batch(records, name)))
-      report = write_report(records, find_faults(records), chosen)
-      Answer {
-        text: report.text,
-        exit_code: if report.listings.is_empty() { 0 } else { exit_faults_found },
-      }
+      check(records, chosen)
     }
     :trace(folder, name) => {
       records = read_records(folder.path())

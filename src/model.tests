@@ -1,7 +1,6 @@
 // Compares the checker with a slow model of README.md's rules, on small generated sites. The model
 // goes through the day an hour at a time, and calls nothing of the checker's.
-import ./report { write_report }
-import ./review { find_faults }
+import ./release { review_batches }
 import ./sites { Site, shortened }
 
 type Hour = Int where 0 <= it <= 9
@@ -412,7 +411,7 @@ pub fn outline(report: Str) -> Text {
 fn report_on(site: Site, named: [Batch]) -> Text {
   records = site.records()
   chosen = named.map(batch => records.find_lot(batch.label()) else panic("a site has each batch"))
-  outline(write_report(records, find_faults(records), Set.of(chosen)).text)
+  outline(review_batches(records, Set.of(chosen)).text)
 }
 
 expect World.sound().expected_report([])

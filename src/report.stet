@@ -73,6 +73,14 @@ pub spec fn judges_batches(
     }
 }
 
+// Whether, between the faults and the totals, the text has one line for each verdict and no more.
+pub spec fn Report.shows_verdicts(self, records: Records) -> Bool {
+  @text
+    == describe_listings(records, @listings)
+      + @verdicts.flat_map(verdict => verdict_line(records, verdict))
+      + describe_totals(@listings, @verdicts)
+}
+
 // What a reviewer reads about a batch.
 spec fn verdict_line(records: Records, verdict: Verdict) -> [u8] {
   lot = records.lots.get(Int(verdict.batch)) else return []
@@ -84,12 +92,7 @@ spec fn verdict_line(records: Records, verdict: Verdict) -> [u8] {
 pub fn write_report(records: Records, faults: [Fault], chosen: Set<LotId>) -> Report {
   claim lists_faults(result.listings, records, faults, chosen)
   claim judges_batches(result.verdicts, result.listings, records, chosen)
-
-  // Between the faults and the totals, the text has one line for each verdict and nothing else.
-  claim result.text
-    == describe_listings(records, result.listings)
-      + result.verdicts.flat_map(verdict => verdict_line(records, verdict))
-      + describe_totals(result.listings, result.verdicts)
+  claim result.shows_verdicts(records)
 
   listings = list_faults(records, faults, chosen)
   verdicts = judge_batches(records, listings, chosen)

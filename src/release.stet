@@ -1,0 +1,148 @@
+// What a reviewer signs for when they release a batch on the strength of a report.
+import ./breaches {
+  draws_from, flags_everything, draw_breaks, lot_breaks, step_breaks, use_breaks, is_during,
+  is_founded, is_qualified, is_soiled, needs_verifier,
+}
+import ./faults { Fault }
+import ./history { is_good }
+import ./lineage { inherits_from, is_part_of }
+import ./records { Draw, EquipmentId, LotId, Records, Step, StepId }
+import ./report { Report, is_reviewed, write_report }
+import ./review { find_faults }
+import ./stock { drawn_by }
+
+// Reports on the `chosen` batches, or on all of them if there are none.
+pub fn review_batches(records: Records, chosen: Set<LotId>) -> Report {
+  proved require records.is_linked()
+  claim result.shows_verdicts(records)
+
+  // Each batch under review gets a verdict.
+  claim every batch: LotId {
+    is_reviewed(records, chosen, batch) == any verdict in result.verdicts { verdict.batch == batch }
+  }
+
+  // "No faults" is never said of a batch that has anything unfit in it.
+  claim every verdict in result.verdicts {
+    if verdict.fault_numbers.size == 0 { is_fit(records, verdict.batch) }
+  }
+
+  // A batch is only held for a listed fault that the records bear out, in something that's in it.
+  claim every verdict in result.verdicts {
+    every number in verdict.fault_numbers {
+      result.listings.get(number - 1) is some(listing)
+        and is_founded(records, listing.fault)
+        and is_part_of(records.steps, listing.fault.lot, verdict.batch)
+    }
+  }
+
+  faults = find_faults(records)
+  report = write_report(records, faults, chosen)
+  prove every verdict in report.verdicts {
+    if verdict.fault_numbers.size == 0 { is_fit(records, verdict.batch) }
+  } by {
+    prove every fault in faults { not inherits_from(records, verdict.batch, fault.lot) }
+    batch_without_faults_is_fit(records, faults, verdict.batch)
+  }
+
+  report
+}
+
+// Whether all was in order in the making of this batch, and of everything that went into it. This
+// says what mustn't reach a patient, and doesn't go by the kinds of fault that the review knows.
+pub spec fn is_fit(records: Records, batch: LotId) -> Bool {
+  (every step in records.steps {
+    if is_part_of(records.steps, step.lot, batch) { is_fit_step(records, step) }
+  })
+    and every id: LotId, lot in records.lots {
+      if is_part_of(records.steps, id, batch) {
+        lot.kind is :raw(_) or any step in records.steps { step.lot == id and step.draws.size > 0 }
+      }
+    }
+}
+
+spec fn is_fit_step(records: Records, step: Step) -> Bool {
+  is_well_signed(records, step)
+    and (every draw in step.draws { is_fit_draw(records, draw) })
+    and every used in step.equipment { is_fit_equipment(records, step, used) }
+}
+
+spec fn is_fit_draw(records: Records, draw: Draw) -> Bool {
+  source = records.lots.get(Int(draw.lot)) else return false
+  draw.at < source.expires_at
+    and is_good(source.approvals, draw.at)
+    and drawn_by(draws_from(records, draw.lot), draw.at) <= source.amount
+}
+
+spec fn is_fit_equipment(records: Records, step: Step, used: EquipmentId) -> Bool {
+  equipment = records.equipment.get(Int(used)) else return false
+  (if equipment.needs_calibration {
+    every moment: Moment {
+      if is_during(step, moment) { is_good(equipment.calibrations, moment) }
+    }
+  })
+    and if equipment.needs_cleaning {
+      any cleaned_at in equipment.cleanings {
+        cleaned_at <= step.started_at
+          and (records.rule_for(step) is some(rule)
+            and step.started_at - cleaned_at <= rule.clean_hold)
+          and not is_soiled(records, step, used, cleaned_at)
+      }
+    }
+}
+
+spec fn is_well_signed(records: Records, step: Step) -> Bool {
+  performer = step.performed_by else return false
+  (every moment: Moment {
+    if is_during(step, moment) { is_qualified(records, performer, step, moment) }
+  })
+    and match step.verified_by {
+      none => not needs_verifier(records, step)
+      some(verifier) => verifier.key != performer.key
+        and step.verified_at is some(at)
+        and at >= step.ended_at
+        and is_qualified(records, verifier, step, at)
+    }
+}
+
+proof fn batch_without_faults_is_fit(records: Records, faults: [Fault], batch: LotId) {
+  require records.is_linked(), flags_everything(faults, records)
+  require every fault in faults { not is_part_of(records.steps, fault.lot, batch) }
+  claim is_fit(records, batch)
+
+  prove every id: StepId, step in records.steps {
+    if is_part_of(records.steps, step.lot, batch) { is_fit_step(records, step) }
+  } by {
+    step_without_faults_is_fit(records, faults, id)
+  }
+
+  prove every id: LotId, _ in records.lots {
+    if is_part_of(records.steps, id, batch) {
+      not lot_breaks(records, id, :no_steps) and not lot_breaks(records, id, :no_ingredients)
+    }
+  }
+}
+
+proof fn step_without_faults_is_fit(records: Records, faults: [Fault], id: StepId) {
+  require records.is_linked(), flags_everything(faults, records), Int(id) < records.steps.size
+  require every fault in faults { fault.lot != records.steps[id].lot }
+  claim is_fit_step(records, records.steps[id])
+
+  step = records.steps[id]
+  prove not step_breaks(records, step, :no_rule)
+  prove not step_breaks(records, step, :unsigned)
+  prove not step_breaks(records, step, :self_verified)
+  prove not step_breaks(records, step, :not_verified)
+  prove not step_breaks(records, step, :not_qualified)
+  prove is_well_signed(records, step)
+  prove every draw in step.draws { is_fit_draw(records, draw) } by {
+    prove not draw_breaks(records, draw, :expired_material)
+    prove not draw_breaks(records, draw, :not_approved)
+    prove not draw_breaks(records, draw, :overdrawn)
+  }
+
+  prove every used in step.equipment { is_fit_equipment(records, step, used) } by {
+    prove not use_breaks(records, step, used, :not_calibrated)
+    prove not use_breaks(records, step, used, :not_cleaned)
+    prove not use_breaks(records, step, used, :cleaning_expired)
+  }
+}
