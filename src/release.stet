@@ -36,12 +36,13 @@ pub fn review_batches(records: Records, chosen: Set<LotId>) -> Report {
   }
 
   faults = find_faults(records)
+  spec found = faults
   report = write_report(records, faults, chosen)
   prove every verdict in report.verdicts {
     if verdict.fault_numbers.size == 0 { is_fit(records, verdict.batch) }
   } by {
-    prove every fault in faults { not inherits_from(records, verdict.batch, fault.lot) }
-    batch_without_faults_is_fit(records, faults, verdict.batch)
+    prove every fault in found { not inherits_from(records, verdict.batch, fault.lot) }
+    batch_without_faults_is_fit(records, found, verdict.batch)
   }
 
   report

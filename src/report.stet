@@ -89,8 +89,8 @@ spec fn verdict_line(records: Records, verdict: Verdict) -> [u8] {
 }
 
 // If `chosen` isn't empty, the report covers only those batches and the faults that they inherit.
-pub fn write_report(records: Records, faults: [Fault], chosen: Set<LotId>) -> Report {
-  claim lists_faults(result.listings, records, faults, chosen)
+pub fn write_report(records: Records, take faults: List<Fault>, chosen: Set<LotId>) -> Report {
+  claim lists_faults(result.listings, records, old faults, chosen)
   claim judges_batches(result.verdicts, result.listings, records, chosen)
   claim result.shows_verdicts(records)
 
@@ -102,14 +102,14 @@ pub fn write_report(records: Records, faults: [Fault], chosen: Set<LotId>) -> Re
   Report { listings, verdicts, text }
 }
 
-fn list_faults(records: Records, faults: [Fault], chosen: Set<LotId>) -> List<Listing> {
-  claim lists_faults(result, records, faults, chosen)
+fn list_faults(records: Records, take faults: List<Fault>, chosen: Set<LotId>) -> List<Listing> {
+  claim lists_faults(result, records, old faults, chosen)
 
   lineage = Lineage.of(records)
   var heirs_by_lot = Map<LotId, List<LotId>>(), listings = List<Listing>()
-  for done, fault in faults {
+  for done, fault in take faults {
     invariant every lot, heirs in heirs_by_lot { are_heirs(heirs, records, lot) }
-    invariant lists_faults(listings, records, faults[..done], chosen)
+    invariant lists_faults(listings, records, (old faults)[..done], chosen)
 
     heirs = heirs_by_lot.get_or_insert_by(fault.lot, () => {
       by_name(records, lineage.heirs(records, fault.lot))

@@ -86,11 +86,11 @@ pub fn find_faults(records: Records) -> List<Fault> {
   in_order(records, review.faults)
 }
 
-fn in_order(records: Records, faults: [Fault]) -> List<Fault> {
-  claim every fault in faults { result.has(fault) }
-  claim every fault in result { faults.has(fault) }
+fn in_order(records: Records, take faults: List<Fault>) -> List<Fault> {
+  claim every fault in old faults { result.has(fault) }
+  claim every fault in result { (old faults).has(fault) }
 
-  faults.sorted_by(fault => {
+  faults.sort_by(fault => {
     when = match fault.occasion {
       none => (Int.min_value(), records.lots[fault.lot].name[..])
       some(occasion) => (occasion.at.micros(), records.steps[occasion.step].name[..])
@@ -98,6 +98,8 @@ fn in_order(records: Records, faults: [Fault]) -> List<Fault> {
 
     (when, Int(fault.breach), fault.detail[..])
   })
+
+  faults
 }
 
 fn Review.check_steps(edit self) {
