@@ -7,7 +7,35 @@ fn refusal(site: Site) -> Text {
 
 fn refusal_of_row(file: File, row: Str) -> Text { refusal(Site.sound().plus(file, [row])) }
 
+// The cells in which any name will do.
+const free_text = [
+  "lots.lot", "lots.material", "steps.step", "steps.operation", "steps.performed_by",
+  "steps.verified_by", "equipment.equipment", "rules.operation", "qualifications.person",
+  "qualifications.operation",
+]
+
+// A blank in one of these is a fault for the review to report.
+const signatures = ["steps.performed_by", "steps.verified_by", "steps.verified_at"]
+
+test "no cell that can't be read is skipped, or given a default" {
+  for file in File.all {
+    for column in file.columns.words() {
+      cell = "{file.name}.{column}"
+      place = "{file.file_name()}:2: {column} "
+      if not free_text.has(cell) {
+        expect refusal(Site.sound().with_cell(file, column, "what")).starts_with(place)
+      }
+
+      if not signatures.has(cell) {
+        expect refusal(Site.sound().with_cell(file, column, "")).starts_with(place)
+      }
+    }
+  }
+}
+
 test "a name is defined once" {
+  expect refusal_of_row(:equipment, "PRESS,no,no")
+    == "equipment.csv:4: equipment PRESS is listed twice"
   expect refusal_of_row(:lots, "RAW,powder,raw,5,@0,@9") == "lots.csv:6: lot RAW is listed twice"
   expect refusal_of_row(:steps, "M1,MIX,mix,@2,@4,,,") == "steps.csv:5: step M1 is listed twice"
 }
@@ -36,7 +64,7 @@ test "a step may take no time, but can't end before it starts" {
 test "a calibration has to make sense" {
   expect refusal_of_row(:calibrations, "PRES,failed,@2,")
     == "calibrations.csv:3: equipment PRES isn't in equipment.csv"
-  expect refusal_of_row(:calibrations, "PRESS,passed,@2,@2")
+  expect refusal_of_row(:calibrations, "PRESS,passed,@2,{each("@2", "@1")}")
     == "calibrations.csv:3: expires_at must be later than at"
   expect refusal_of_row(:calibrations, "PRESS,passed,@2,")
     .starts_with("calibrations.csv:3: expires_at must be a time")
@@ -56,4 +84,13 @@ test "a withdrawal needs a grant somewhere in the file, in case the name is mist
   expect refusal(Site.sound()
       .plus(:qualifications, ["cy,mix,withdrawn,@2,", "cy,mix,qualified,@1,@9"]))
     == "accepted"
+}
+
+test "a grant to someone else doesn't settle a stray withdrawal, and the first is the one reported" {
+  rows = [
+    "cy,mix,withdrawn,@2,", "di,mix,withdrawn,@2,", "ed,mix,qualified,@1,@9",
+    "cy,press,qualified,@1,@9",
+  ]
+  expect refusal(Site.sound().plus(:qualifications, rows))
+    == "qualifications.csv:6: no row qualifies cy for mix"
 }

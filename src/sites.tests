@@ -54,6 +54,16 @@ pub fn Site.changed(take self, file: File, before: Str, after: Str) -> Site {
   self
 }
 
+// Replaces one cell in the first row of `file`.
+pub fn Site.with_cell(take self, file: File, column: Str, cell: Str) -> Site {
+  position = file.columns.words().list().find(column) else panic("the file has that column")
+  edit row = @rows.first_where(row => row.0 == file) else panic("the file has a row")
+  var cells: List<Text> = row.1.split(',').map(each_cell => "{each_cell}")
+  cells[position] = cell
+  row.1 = cells.join(",")
+  self
+}
+
 pub fn Site.text(self, file: File) -> Text {
   var text = file.columns.replace(" ", ",") + "\n"
   for (row_file, row) in @rows {
