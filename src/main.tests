@@ -143,6 +143,7 @@ test "damaged records are reviewed or refused, and never crash the checker" (
 test "bad input ends with code 2 and no report" with scenarios {
   with_example(() => {
     expect run_command("trace site TAB-9") == refused("TAB-9 isn't in lots.csv")
+    expect run_command("check site TAB-101 TAB-10") == refused("TAB-10 isn't in lots.csv")
     expect run_command("check site GRAN-2") == refused("GRAN-2 isn't a finished batch")
     expect run_command("trace nowhere A") == refused("nowhere/lots.csv: no such file or folder")
     write_file("site/draws.csv", "step,lot\n")

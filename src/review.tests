@@ -52,6 +52,10 @@ test "a quarantine stops the draws that follow it" {
     == "B1 not-approved: MIX was quarantined or rejected at @9"
 }
 
+test "an approval stands until another status replaces it" {
+  expect Site.sound().changed(:approvals, "@1", "0001-01-01T00:00:00Z").faults() == ""
+}
+
 test "a calibration has to last until the step ends" {
   expect Site.sound().changed(:calibrations, "@12", "@11").faults()
     == "B1 not-calibrated: PRESS's calibration lapsed at @11"
@@ -83,6 +87,13 @@ test "a step needs two different people's signatures" {
   expect faults_if_a1_is_signed("bo,,") == "A1 not-verified: the second signature is missing"
   expect faults_if_a1_is_signed("bo,{each("bo", " BO ")},@9")
     == "A1 self-verified: the same person performed and verified it"
+}
+
+test "two people who share a first name are two people" {
+  site = Site.sound()
+    .changed(:steps, "bo,ann,@9", "Ann Lee,Ann Li,@9")
+    .plus(:qualifications, ["ann lee,press,qualified,@0,@23"])
+  expect site.faults() == "A1 not-qualified: the verifier, Ann Li, hadn't qualified for press"
 }
 
 test "the second signature is dated, and comes after the work" {
@@ -180,6 +191,16 @@ test "every piece of equipment that a step used is checked, on its own records" 
     A1 not-cleaned: SIEVE hadn't been cleaned
     A1 cleaning-expired: MIXER's cleaning was only good until @5
     A1 not-calibrated: BALANCE's calibration lapsed at @7
+    """
+}
+
+test "faults of one kind at one time are listed in the same order, whatever the order of the rows" {
+  site = Site.sound()
+    .plus(:equipment, ["SIEVE,yes,no", "BALANCE,yes,no"])
+    .plus(:uses, ["M1,SIEVE", "M1,BALANCE"])
+  expect each(site, site.reversed()).faults() == """
+    M1 not-calibrated: BALANCE hadn't been calibrated
+    M1 not-calibrated: SIEVE hadn't been calibrated
     """
 }
 
