@@ -1,7 +1,7 @@
 // What a reviewer signs for when they release a batch on the strength of a report.
 import ./breaches {
-  draws_from, flags_everything, draw_breaks, lot_breaks, step_breaks, use_breaks, is_during,
-  is_founded, is_qualified, is_soiled, needs_verifier,
+  draw_breaks, draws_from, flags_everything, is_during, is_founded, is_qualified, is_soiled,
+  needs_verifier, step_breaks, use_breaks,
 }
 import ./faults { Fault }
 import ./history { is_good }
@@ -41,6 +41,7 @@ pub fn review_batches(records: Records, chosen: Set<LotId>) -> Report {
   prove every verdict in report.verdicts {
     if verdict.fault_numbers.size == 0 { is_fit(records, verdict.batch) }
   } by {
+    // Any fault in what went into the batch would have been listed, and numbered in its verdict.
     prove every fault in found { not inherits_from(records, verdict.batch, fault.lot) }
     batch_without_faults_is_fit(records, found, verdict.batch)
   }
@@ -115,12 +116,6 @@ proof fn batch_without_faults_is_fit(records: Records, faults: [Fault], batch: L
   } by {
     step_without_faults_is_fit(records, faults, id)
   }
-
-  prove every id: LotId, _ in records.lots {
-    if is_part_of(records.steps, id, batch) {
-      not lot_breaks(records, id, :no_steps) and not lot_breaks(records, id, :no_ingredients)
-    }
-  }
 }
 
 proof fn step_without_faults_is_fit(records: Records, faults: [Fault], id: StepId) {
@@ -130,10 +125,6 @@ proof fn step_without_faults_is_fit(records: Records, faults: [Fault], id: StepI
 
   step = records.steps[id]
   prove not step_breaks(records, step, :no_rule)
-  prove not step_breaks(records, step, :unsigned)
-  prove not step_breaks(records, step, :self_verified)
-  prove not step_breaks(records, step, :not_verified)
-  prove not step_breaks(records, step, :not_qualified)
   prove is_well_signed(records, step)
   prove every draw in step.draws { is_fit_draw(records, draw) } by {
     prove not draw_breaks(records, draw, :expired_material)
@@ -142,7 +133,6 @@ proof fn step_without_faults_is_fit(records: Records, faults: [Fault], id: StepI
   }
 
   prove every used in step.equipment { is_fit_equipment(records, step, used) } by {
-    prove not use_breaks(records, step, used, :not_calibrated)
     prove not use_breaks(records, step, used, :not_cleaned)
     prove not use_breaks(records, step, used, :cleaning_expired)
   }

@@ -198,9 +198,7 @@ fn describe_verdicts(records: Records, verdicts: [Verdict]) -> Text {
   claim result == verdicts.flat_map(verdict => verdict_line(records, verdict))
 
   var text = ""
-  for done, verdict in verdicts {
-    invariant text == verdicts[..done].flat_map(earlier => verdict_line(records, earlier))
-
+  for verdict in verdicts {
     name = records.lots[verdict.batch].name
     if verdict.fault_numbers.is_empty() {
       text.add("{name}: no faults\n")

@@ -1,8 +1,8 @@
 // Tests each step against the rules, as things stood when it was done.
 import ./breaches {
-  draw_breaks, draws_from, flags_draw, flags_step, flags_everything, is_breached, is_founded,
-  flags_every_lot, flags_every_step, flags_every_draw, flags_every_use, flags_lot, lot_breaks,
-  is_qualified, is_soiled, step_breaks, needs_verifier, use_breaks,
+  draw_breaks, draws_from, flags_draw, flags_every_draw, flags_every_lot, flags_every_step,
+  flags_every_use, flags_everything, flags_lot, flags_step, is_breached, is_founded, is_qualified,
+  is_soiled, lot_breaks, needs_verifier, step_breaks, use_breaks,
 }
 import ./cleaning { Cleanings, Use, UseLog }
 import ./faults { Breach, Fault, Occasion }
@@ -69,6 +69,7 @@ spec fn Review.covers_lots(self, count: Int) -> Bool {
 pub fn find_faults(records: Records) -> List<Fault> {
   proved require records.is_linked()
 
+  // No breach goes unreported, and none is made up.
   claim flags_everything(result, records)
   claim every fault in result { is_founded(records, fault) }
 
@@ -120,6 +121,7 @@ fn Review.check_steps(edit self) {
   }
 }
 
+// The breaches that depend on the lot that was drawn from.
 const breaches_of_source: [Breach; 6] = [
   :not_received,
   :expired_material,
@@ -204,11 +206,7 @@ fn Review.check_origins(edit self) {
     }
   }
 
-  for id in circular_lots(@records) {
-    invariant @covers_lots(@records.lots.size)
-
-    @flag_lot(:circular, id, "it's among its own ingredients")
-  }
+  for id in circular_lots(@records) { @flag_lot(:circular, id, "it's among its own ingredients") }
 }
 
 fn Review.check_step_record(edit self, id: StepId) {
@@ -223,10 +221,7 @@ fn Review.check_step_record(edit self, id: StepId) {
     }
   }
 
-  for done, draw in step.draws {
-    invariant @covers_step(id, [:no_rule, :no_equipment])
-    invariant @covers_draws(step.draws[..done], [:draw_outside_step])
-
+  for draw in step.draws {
     if not step.started_at <= draw.at <= step.ended_at {
       detail = "{@records.lots[draw.lot].name} was drawn while the step wasn't under way"
       @flag_draw(:draw_outside_step, draw, detail)
@@ -263,7 +258,6 @@ fn Review.check_draws(edit self, lot: LotId, draws: [Draw]) {
 
   overdrafts = stock.overdrafts(source.amount, draws)
   for done, overdraft in overdrafts {
-    invariant @covers_draws(draws, [:not_received, :expired_material, :not_approved])
     invariant every earlier in overdrafts[..done] {
       flags_draw(@faults, @records, earlier.draw, :overdrawn)
     }
@@ -290,9 +284,7 @@ fn Review.check_made_before_use(edit self, lot: LotId, draws: [Draw]) {
   claim @covers_draws(draws, [:not_ready])
 
   ready_at = @ready_at(lot) else return
-  for done, draw in draws {
-    invariant @covers_draws(draws[..done], [:not_ready])
-
+  for draw in draws {
     if draw.at < ready_at {
       @flag_draw(
         :not_ready,
@@ -433,9 +425,7 @@ fn Review.check_signed_before_use(edit self, lot: LotId, draws: [Draw]) {
   claim @covers_draws(draws, [:verified_late])
 
   (signed_at, last_signed) = @last_signing(lot) else return
-  for done, draw in draws {
-    invariant @covers_draws(draws[..done], [:verified_late])
-
+  for draw in draws {
     if draw.at < signed_at {
       detail =
         "{@records.lots[lot].name}'s step {last_signed} wasn't verified until {stamp(signed_at)}"

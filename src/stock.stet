@@ -28,10 +28,8 @@ pub fn overdrafts(received: Milligrams, draws: [Draw]) -> List<Overdraft> {
   ordered = draws.sorted_by(draw => draw.at)
   var found = List<Overdraft>(), total: i128 = 0, counted = 0
   for index, draw in ordered {
-    invariant index <= counted <= ordered.size
     invariant total == ordered[..counted].sum(earlier => earlier.amount)
     invariant every i in index..counted { index > 0 and ordered[i].at <= ordered[index - 1].at }
-    invariant if found.is_empty() { total <= received }
     invariant every earlier in ordered[..index] {
       if drawn_by(ordered, earlier.at) > received { found.any(flagged => flagged.draw == earlier) }
     }
