@@ -37,3 +37,6 @@
   A different lot always needs one, even if it's made from the first.
 - A fault belongs to the whole of the lot being made. One that has reached no finished batch is
   still listed, and gives exit code 1, unless batches were named.
+- Faults in whole lots are listed first, by name, and then the others by time and step. A draw's
+  fault has the time of the draw, a lapse its first moment, a signature's the end of the step, and
+  any other the start.

@@ -72,21 +72,42 @@ NOTES.md has the finer points.
 
 ## What's proved, and what's tested
 
-These are proved of the functions that decide them, for any records:
-- A use passes only if its approval, calibration or qualification was good at every moment of it,
-  and otherwise the first bad moment is the one found. An entry made after a moment can't change
-  whether it was good at that moment.
-- Among a lot's draws, those flagged are exactly the ones by which the total exceeds its amount.
-- A step whose two signers are the same person never passes. Nor does one that needs a second
-  signature and lacks one dated at or after its end. Telling that two names are one person is only
-  tested.
-- A fault's batches are exactly the finished ones among its lot and all that was made from it.
-- The rule and the cleaning that are found for a given time are the latest by then, and another
-  lot's use of the equipment in a given period is found if there was one.
+The proofs start from the records as they were read, and end at the report's text and the exit code.
+For any records:
+- **A batch that's shown with "no faults" has nothing unfit in it.** In every step that made it or
+  anything that went into it, however far back:
+  - No lot was expired, unapproved or overdrawn when it was drawn.
+  - Each piece of equipment that needs calibration was calibrated throughout. Each that needs
+    cleaning had been cleaned within the hold time, and no other lot had been in it since.
+  - The performer signed, and was qualified throughout. There's a second signature unless the rule
+    waived it, and any verifier is someone else, who was qualified and signed once the step had ended.
 
-Reading the files, passing the right records to those functions, the other faults and writing the
-report are only tested: by examples, on damaged files, and against a separate slow model on
-generated sites.
+  And each lot in it is raw, or has a step that drew something.
+- `check` gives exit code 0 only if all that is true of every batch under review, and each of those
+  batches gets a verdict.
+- Every fault in the table above but `circular` is found wherever it occurs, and is never reported
+  where it doesn't. So a draw is flagged as soon as its lot is overdrawn, and no sooner.
+- Each fault is listed with all the finished batches that inherit it, and no others. A batch is held
+  for exactly the faults that it inherits. If batches are named, just their faults are listed.
+- An approval, a calibration or a qualification that's dated after a moment can't change whether
+  the thing was good at that moment.
+
+src/release.stet states the first of these, and src/breaches.stet defines each fault for the proofs.
+The proofs don't rule out a crash, which would print no report.
+
+These are only tested:
+- Reading the files, and refusing those that can't be read. It's proved only that the loader's
+  lists agree on which steps made each lot and used each piece of equipment.
+- Telling that two names are one person, and finding a batch by its name.
+- Finding `circular` lots.
+- The order of the faults, the time of one that isn't about a draw, and how many are listed when a
+  step has the same kind twice.
+- Putting the faults, their batches, their numbers and the totals into words, and printing the
+  report. Whether a verdict's line says "no faults" or "HOLD" is proved.
+- `trace`.
+
+The tests are examples, damaged files, and a separate slow model. That's compared with all of the
+report but each fault's explanation, on generated sites, both nearly sound and full of faults.
 
 A site with 150,000 steps takes about half a second and 140 MB. The time grows with the number of
 lots downstream of each faulty lot, so an unbroken chain of tens of thousands of mixtures that are
