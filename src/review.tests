@@ -89,6 +89,22 @@ test "a step needs two different people's signatures" {
     == "A1 self-verified: the same person performed and verified it"
 }
 
+test "nobody verifies their own step by typing their name another way" {
+  (first, second) = each(
+    ("Bo Lee", "Bo  Lee"),
+    ("Bo Lee", "Bo\u{a0}Lee"),
+    ("Bo Lee", "Bo Lee\u{200b}"),
+    ("O'Neil", "O\u{2019}Neil"),
+    ("Işık", "IŞIK"),
+  )
+
+  // The qualification was renewed under the second spelling.
+  site = Site.sound()
+    .changed(:steps, "bo,ann,@9", "{first},{second},@9")
+    .plus(:qualifications, ["{first},press,qualified,@0,@23", "{second},press,qualified,@1,@23"])
+  expect site.faults() == "A1 self-verified: the same person performed and verified it"
+}
+
 test "two people who share a first name are two people" {
   site = Site.sound()
     .changed(:steps, "bo,ann,@9", "Ann Lee,Ann Li,@9")
