@@ -1,0 +1,55 @@
+// In each of these, all the spellings look the same in a spreadsheet, or differ only in case.
+// No spelling in one could be taken for a spelling in another.
+const letters: List<List<Text>> = [
+  ["a", "A", "\u{ff41}"],
+  ["e", "E"],
+  ["é", "É", "e\u{301}", "E\u{200d}\u{301}"],
+  ["i", "I", "ı", "İ", "I\u{307}"],
+  ["ş", "Ş", "s\u{327}"],
+  ["σ", "ς", "Σ"],
+  ["1", "\u{ff11}"],
+  ["a b", "A  B", "a\u{a0}b", "a \u{200b} b"],
+  ["ab", "a\u{ad}b", "\u{feff}AB\u{2060}"],
+  ["o'", "O\u{2018}", "o\u{2019}", "o\u{2bc}"],
+  ["o-", "O\u{2010}", "o\u{2011}", "o\u{2013}"],
+]
+
+fn key_of(name: Str) -> Text { Person.named(name).key }
+
+// Each pair picks a letter, and one of its spellings.
+fn typed(picks: [(u8, u8)]) -> Text {
+  picks
+    .map(((letter, spelling)) => {
+      spellings = letters[Int(letter) % letters.size]
+      spellings[Int(spelling) % spellings.size][..]
+    })
+    .join("")
+}
+
+test "a name is one person however it's typed" (picks: List<(u8, u8)>) {
+  expect key_of(typed(picks)) == key_of(typed(picks.map(pick => (pick.0, u8(0)))))
+}
+
+test "names that differ in a letter, an accent or a gap are two people" (
+  before: List<(u8, u8)>,
+  one: (u8, u8),
+  other: (u8, u8),
+  after: List<(u8, u8)>,
+) {
+  is_same = key_of(typed(before + [one] + after)) == key_of(typed(before + [other] + after))
+  expect is_same == (Int(one.0) % letters.size == Int(other.0) % letters.size)
+}
+
+test "no space, invisible character or change of case in all of Unicode makes a second person" {
+  for code in 0..=0x10ffff {
+    char = Char.of(u32(code)) else continue
+    if char.is_space() {
+      expect key_of("{char}bo {char}lee{char}") == key_of("bo lee")
+    }
+
+    if unicode.is_default_ignorable(char) { expect key_of("b{char}o") == key_of("bo") }
+    for other in [unicode.upper_char(char), unicode.lower_char(char)] {
+      if other != char { expect key_of("{char}") == key_of("{other}") }
+    }
+  }
+}
