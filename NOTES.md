@@ -23,7 +23,9 @@
   equipment stops the whole run, with its file and line. So does a missing file, a calibration for
   equipment that needs none, or a withdrawn qualification that no row grants.
 - There are no recipes, so a draw or a use that was never written down goes unnoticed if there are others.
-- People's names match whatever their case. Other names have to match exactly. Cells are trimmed.
+- People's names match whatever their case, spacing, invisible characters and kind of apostrophe or
+  hyphen. Accents count, but the dot on a Turkish i doesn't. Other names have to match exactly.
+  Cells are trimmed.
 - A record takes effect at its own time, and an expiry from its own time. A step doesn't include the
   moment at which it ends, unless it also started then. Times may be as fine as a microsecond.
 - The latest approval, calibration or qualification replaces those before it, even one that would

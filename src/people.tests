@@ -1,3 +1,5 @@
+import unicode
+
 // In each of these, all the spellings look the same in a spreadsheet, or differ only in case.
 // No spelling in one could be taken for a spelling in another.
 const letters: List<List<Text>> = [
