@@ -106,6 +106,22 @@ test "a batch with no records doesn't pass" with scenarios {
   })
 }
 
+test "ditto marks in a column of notes don't hide the draw of an expired lot" with scenarios {
+  with_example(() => {
+    write_file(
+      "site/draws.csv",
+      """
+        step,lot,amount_mg,drawn_at,note
+        S4,GRAN-2,29500000,2027-01-05T08:05:00Z,sieved
+        S3,API-7,50000000,2027-01-04T08:10:00Z,"
+        S3,STARCH-3,9500000,2027-01-04T08:20:00Z,"
+        """,
+    )
+    expect run_command("check site TAB-102")
+      == refused("draws.csv, line 3: a quote runs on into what looks like another row")
+  })
+}
+
 test "no file may be missing" with scenarios {
   name = each(load.File.all).file_name()
   scenarios.run(main, autostart: false, () => {
