@@ -24,6 +24,36 @@ test "a malformed file is refused at its line" {
   expect names("a,A\n1,2\n").starts_with("f.csv:1: ")
 }
 
+// What someone might type in a column of notes, without knowing how CSV treats quotes.
+table Note  | typed: Str                      | is_sound: Bool {
+  blank     | ""                              | true
+  words     | "as above"                      | true
+  quoted    | `"red, ""5 mm"""`               | true
+  two_lines | "\"washed, rinsed\nand dried\"" | true
+  ditto     | `"`                             | false
+  unclosed  | `"red, round`                   | false
+  inches    | `12"`                           | false
+}
+
+type NotePosition = Int where 0 <= it <= 2
+
+test "whatever is typed in the notes, no row is lost: all are read, or the file is refused" (
+  notes: [Note; 5],  // The first is the column's heading.
+  position: NotePosition,
+  is_crlf: Bool,
+) {
+  var text = ""
+  for index, note in notes {
+    var cells: List<Text> = [if index == 0 { "a" } else { "{index}" }, "b"]
+    cells.insert(position, note.typed)
+    text.add(cells.join(",") + if is_crlf { "\r\n" } else { "\n" })
+  }
+
+  is_sound = notes.all(note => note.is_sound)
+  outcome = names(text)
+  expect outcome == "1|2|3|4" or (not is_sound and outcome.starts_with("f.csv:"))
+}
+
 test "a name can't be blank, or break a line of the report" {
   expect names("a,b\n ,1\n") == "f.csv:2: a is blank"
   expect names("a\n\"x\ny\"\n") == "f.csv:2: a has a control character in it"
