@@ -22,6 +22,8 @@
 - A row that's malformed, repeats a lot, step, equipment or rule, or names an unknown lot, step or
   equipment stops the whole run, with its file and line. So does a missing file, a calibration for
   equipment that needs none, or a withdrawn qualification that no row grants.
+- A quoted cell may span lines. But if its commas would make those lines into rows, the file is
+  refused, since that's what two stray quotes or ditto marks look like.
 - There are no recipes, so a draw or a use that was never written down goes unnoticed if there are others.
 - People's names match whatever their case, spacing, invisible characters and kind of apostrophe or
   hyphen. Accents count, but the dot on a Turkish i doesn't. Other names have to match exactly.

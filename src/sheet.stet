@@ -14,6 +14,7 @@ pub type Row { file: Str, reader: csv.Reader }
 pub fn each_row(file: Str, text: Str, columns: [Str], handle: fn(Row) fails BadRecord) {
   {
     var row = Row { file, reader: csv.named_reader(text, ',') }
+    row.refuse_hidden_rows(row.reader.names)
     row.reader.rename_columns(name => name.trim().lower_ascii())
     for column in columns {
       if not row.reader.names.any(name => name == column) {
@@ -24,9 +25,22 @@ pub fn each_row(file: Str, text: Str, columns: [Str], handle: fn(Row) fails BadR
     while row.reader.next() {
       // Spreadsheets save a blank row as a line of commas.
       if not row.reader.row.all(cell => cell.is_blank()) { handle(row) }
+      row.refuse_hidden_rows(row.reader.row)
     }
   } catch csv.ParseError(e) {
     fail BadRecord { file, line: e.line, problem: "{e.kind.message()}" }
+  }
+}
+
+// Two stray quotes in one column, such as ditto marks, make a single cell of all that's between
+// them. That cell starts with the rest of one row, and ends with the start of another.
+fn Row.refuse_hidden_rows(self, cells: [Text]) {
+  for position, cell in cells {
+    (_, some(last_line)) = cell.cut_last('\n') else continue
+    (first_line, _) = cell.cut('\n')
+    if first_line.count(",") >= cells.size - 1 - position and last_line.count(",") == position {
+      fail @refusal("a quote runs on into what looks like another row")
+    }
   }
 }
 
