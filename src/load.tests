@@ -77,6 +77,11 @@ test "two versions of a rule can't start together" {
     == "rules.csv:4: mix already has a rule from that time"
 }
 
+test "a stricter rule isn't passed over because its operation has a capital letter" {
+  expect refusal_of_row(:rules, "Press,@1,yes,0,yes")
+    == "rules.csv:4: operation Press is spelled press in rules.csv, line 3"
+}
+
 test "a withdrawal needs a grant somewhere in the file, in case the name is mistyped" {
   expect refusal_of_row(:qualifications, "ANN,mix,withdrawn,@2,") == "accepted"
   expect refusal_of_row(:qualifications, "an,mix,withdrawn,@2,")
