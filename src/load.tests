@@ -82,6 +82,31 @@ test "a stricter rule isn't passed over because its operation has a capital lett
     == "rules.csv:4: operation Press is spelled press in rules.csv, line 3"
 }
 
+// Each of these rows gives the sound site a fault.
+const bad_news: List<(File, Text)> = [
+  (:steps, "M2,MIX,mix,@2,@4,ann,ann,@4"),
+  (:draws, "M1,RAW,1,@3"),
+  (:approvals, "RAW,rejected,@2"),
+  (:uses, "M1,PRESS"),
+  (:calibrations, "PRESS,failed,@2,"),
+  (:rules, "press,@1,yes,0,yes"),
+  (:qualifications, "bo,press,withdrawn,@1,"),
+  (:qualifications, "bo,press,qualified,@1,@2"),
+]
+
+test "bad news is never lost to the way that a cell was typed: it's a fault, or it's refused" {
+  (file, row) = each(bad_news)
+  cells: List<Text> = row.split(',').map(cell => "{cell}")
+  for position, cell in cells {
+    for retyped in [cell.upper_ascii(), cell.lower_ascii(), "{cell}\u{200b}", "\u{a0}{cell}"] {
+      var changed = copy cells
+      changed[position] = retyped
+      site = Site.sound().plus(file, [changed.join(",")])
+      expect refusal(site) != "accepted" or site.faults() != ""
+    }
+  }
+}
+
 test "a withdrawal needs a grant somewhere in the file, in case the name is mistyped" {
   expect refusal_of_row(:qualifications, "ANN,mix,withdrawn,@2,") == "accepted"
   expect refusal_of_row(:qualifications, "an,mix,withdrawn,@2,")
