@@ -28,6 +28,8 @@
 - People's names match whatever their case, spacing, invisible characters and kind of apostrophe or
   hyphen. Accents count, but the dot on a Turkish i doesn't. Other names have to match exactly.
   Cells are trimmed.
+- If rules.csv and qualifications.csv spell an operation in two ways that would match as people's
+  names, the run stops. In steps.csv, another spelling is another operation, which has no rule.
 - A record takes effect at its own time, and an expiry from its own time. A step doesn't include the
   moment at which it ends, unless it also started then. Times may be as fine as a microsecond.
 - The latest approval, calibration or qualification replaces those before it, even one that would

@@ -6,6 +6,7 @@ import ./people { Person }
 import ./records { Draw, Equipment, EquipmentId, Kind, Lot, LotId, Records, Skill, Step, StepId }
 import ./rules { Rule }
 import ./sheet { BadRecord, Row, each_row }
+import ./spelling { spelling_key }
 
 // The ids of the things that one file defines, by name.
 type Names<Id> { file: Text, ids: Map<Text, Id> = Map() }
@@ -21,11 +22,27 @@ fn Names.find(self, row: Row, column: Str) -> read Id {
   @ids.get(name) else fail row.refusal("{column} {name} isn't in {@file}")
 }
 
+// No file lists the operations. A rule or a qualification that spelled one another way would apply
+// to no step, and would leave the one that it should have replaced in force.
+type Operations { first_spellings: Map<Text, Spelling> = Map() }  // By their keys.
+type Spelling { name: Text, place: Text }
+
+fn Operations.read_name(edit self, row: Row) -> Text {
+  name = row.name("operation")
+  first = @first_spellings.get_or_insert(spelling_key(name), Spelling { name, place: row.place() })
+  if first.name != name {
+    fail row.refusal("operation {name} is spelled {first.name} in {first.place}")
+  }
+
+  name
+}
+
 type Loader {
   records: Records = Records {},
   lots: Names<LotId> = Names { file: "lots.csv" },
   steps: Names<StepId> = Names { file: "steps.csv" },
   equipment: Names<EquipmentId> = Names { file: "equipment.csv" },
+  operations: Operations = Operations {},
   // For each skill that hasn't been granted so far, the refusal of the row that withdrew it.
   stray_withdrawals: Map<Skill, BadRecord> = Map(),
 }
@@ -176,7 +193,7 @@ fn Loader.add_cleaning(edit self, row: Row) {
 }
 
 fn Loader.add_rule(edit self, row: Row) {
-  operation = row.name("operation")
+  operation = @operations.read_name(row)
   rule = Rule {
     effective_from: row.time("effective_from"),
     needs_second_signature: row.is_yes("second_signature"),
@@ -195,7 +212,7 @@ fn Loader.add_rule(edit self, row: Row) {
 // No file lists the staff, so a withdrawal with no grant is the only sign of a mistyped name.
 fn Loader.add_qualification(edit self, row: Row) {
   person = Person.named(row.name("person"))
-  skill = Skill { person: person.key, operation: row.name("operation") }
+  skill = Skill { person: person.key, operation: @operations.read_name(row) }
   entry = read_expiring_entry(row, granted: "qualified", withdrawn: "withdrawn")
   if not entry.is_withdrawal() {
     _ = @stray_withdrawals.swap_remove(skill)

@@ -48,6 +48,8 @@ pub fn Row.refusal(self, problem: Str) -> BadRecord {
   BadRecord { file: @file, line: @reader.line, problem }
 }
 
+pub fn Row.place(self) -> Text { "{@file}, line {@reader.line}" }
+
 fn Row.cell(self, column: Str) -> Str {
   unicode.trim(@reader.get(column) else panic("each_row was told of every column that's read"))
 }
