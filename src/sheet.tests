@@ -78,3 +78,8 @@ test "a time has to name one exact moment" {
   expect moment(each("2027-01-04", "2027-01-04T08:00:00", "2027-02-29T08:00:00Z"))
     == "f.csv:2: a must be a time with its zone, such as 2027-01-04T08:00:00Z"
 }
+
+test "a time isn't refused for a reason that's untrue" {
+  expect moment("2027-01-04T08:00:00.0000000Z") == "2027-01-04T08:00:00.000Z"
+  expect moment("9999-12-31T23:59:59-05:00") == "f.csv:2: a is outside the years 0 to 9999 in UTC"
+}
