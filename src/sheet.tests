@@ -83,3 +83,16 @@ test "a time isn't refused for a reason that's untrue" {
   expect moment("2027-01-04T08:00:00.0000000Z") == "2027-01-04T08:00:00.000Z"
   expect moment("9999-12-31T23:59:59-05:00") == "f.csv:2: a is outside the years 0 to 9999 in UTC"
 }
+
+type Micros = Int where 0 <= it <= 999_999
+type Padding = Int where 0 <= it <= 12
+
+test "a time is read exactly, however it's padded, unless a digit would be lost" (
+  micros: Micros,
+  zeros: Padding,
+) {
+  written = "2027-01-04T09:00:00.{micros.zero_pad(6)}{"0".repeat(zeros)}"
+  eight = time.parse("2027-01-04T08:00:00Z") else panic("that's a time")
+  expect moment("{written}+01:00") == "{eight + 1us * micros}"
+  expect moment("{written}{each(1, 9)}0+01:00") == "f.csv:2: a is finer than a microsecond"
+}
