@@ -89,15 +89,22 @@ pub fn Row.whole_number(self, column: Str) -> Int {
 
 pub fn Row.time(self, column: Str) -> Moment {
   text = @cell(column)
-  at = time.parse(text)
-    else fail @refusal("{column} must be a time with its zone, such as 2027-01-04T08:00:00Z")
-
-  // A Moment would drop the finer digits, and a later record could then tie with an earlier one.
-  if text.cut('.') is (_, some(fraction)) and fraction.skip(0, digits) > 6 {
-    fail @refusal("{column} is finer than a microsecond")
+  at = time.Timestamp.parse(text) catch problem {
+    fail @refusal(match problem {
+      :malformed => "{column} must be a time with its zone, such as 2027-01-04T08:00:00Z"
+      :too_large => "{column} is outside the years 0 to 9999 in UTC"
+    })
   }
 
-  at
+  // A Moment would drop the finer digits, and a later record could then tie with an earlier one.
+  if text.cut('.') is (_, some(rest)) {
+    fraction = rest.bytes[..rest.skip(0, digits)]
+    if fraction.find_last_where(digit => digit != '0') is some(place) and place >= 6 {
+      fail @refusal("{column} is finer than a microsecond")
+    }
+  }
+
+  at.moment()
 }
 
 const digits = ascii_set("0123456789")
