@@ -16,6 +16,10 @@ test "a file as a spreadsheet saves it is read" {
   expect names("\u{feff}note, A \r\nx, one \r\n,\r\ny,\"two, three\"\r\n") == "one|two, three"
 }
 
+test "columns that aren't read may share a name" {
+  expect names("initials,a,initials\nbo,one,cy\n") == "one"
+}
+
 test "a malformed file is refused at its line" {
   expect names("") == "f.csv:1: the header has no column named a"
   expect names("b\n1\n") == "f.csv:1: the header has no column named a"
