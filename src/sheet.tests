@@ -20,6 +20,28 @@ test "columns that aren't read may share a name" {
   expect names("initials,a,initials\nbo,one,cy\n") == "one"
 }
 
+table Heading | typed: Str {
+  blank       | ""
+  space       | " "
+  note        | "note"
+  capitals    | "NOTE"
+  similar     | "a a"
+}
+
+test "other columns change nothing, whatever they're called and wherever they are" (
+  before: List<Heading>,
+  after: List<Heading>,
+) {
+  header = before.map(heading => "{heading.typed},") + ["a"] + after.map(other => ",{other.typed}")
+  row = "x,".repeat(before.size) + "one" + ",x".repeat(after.size)
+  expect names("{header.join("")}\n{row}\n") == "one"
+
+  // But a row has to fill just the header's columns, and there's no choosing between two a's.
+  expect names("{header.join("")}\n{row},x\n").starts_with("f.csv:2: ")
+  expect names("{header.join("")},b\n{row}\n").starts_with("f.csv:2: ")
+  expect names("{header.join("")}, A\n{row},two\n").starts_with("f.csv:1: ")
+}
+
 test "a malformed file is refused at its line" {
   expect names("") == "f.csv:1: the header has no column named a"
   expect names("b\n1\n") == "f.csv:1: the header has no column named a"
