@@ -8,33 +8,47 @@ import unicode
 pub data BadRecord { file: Text, line: Int, problem: Text }
 
 // The current row of a file, whose cells are found by the names of their columns.
-pub type Row { file: Str, reader: csv.Reader }
+pub type Row { file: Str, reader: csv.Reader, headings: List<Text> = [] }
 
-// Calls `handle` with each row after the header, which has to name all of `columns`.
+// Calls `handle` with each row after the header, which has to name each of `columns` once.
 pub fn each_row(file: Str, text: Str, columns: [Str], handle: fn(Row) fails BadRecord) {
   {
-    var row = Row { file, reader: csv.named_reader(text, ',') }
-    row.refuse_hidden_rows(row.reader.names)
-    row.reader.rename_columns(name => name.trim().lower_ascii())
-    for column in columns {
-      if not row.reader.names.any(name => name == column) {
-        fail BadRecord { file, line: 1, problem: "the header has no column named {column}" }
-      }
-    }
-
+    // csv.named_reader would refuse a repeated heading even on columns that aren't read.
+    var row = Row { file, reader: csv.reader(text, ',') }
+    row.read_header(columns)
     while row.reader.next() {
+      if row.reader.row.size != row.headings.size {
+        fail row.refusal("a row has a different number of cells than the header")
+      }
+
       // Spreadsheets save a blank row as a line of commas.
       if not row.reader.row.all(cell => cell.is_blank()) { handle(row) }
-      row.refuse_hidden_rows(row.reader.row)
+      row.refuse_hidden_rows()
     }
   } catch csv.ParseError(e) {
     fail BadRecord { file, line: e.line, problem: "{e.kind.message()}" }
   }
 }
 
+fn Row.read_header(edit self, columns: [Str]) {
+  if @reader.next() {
+    @headings = @reader.row.map(heading => heading.trim().lower_ascii())
+  }
+
+  @refuse_hidden_rows()
+  for column in columns {
+    match @headings.count(heading => heading == column) {
+      0 => fail @refusal("the header has no column named {column}")
+      1 => {}
+      else => fail @refusal("the header has more than one column named {column}")
+    }
+  }
+}
+
 // Two stray quotes in one column, such as ditto marks, make a single cell of all that's between
 // them. That cell starts with the rest of one row, and ends with the start of another.
-fn Row.refuse_hidden_rows(self, cells: [Text]) {
+fn Row.refuse_hidden_rows(self) {
+  cells = @reader.row
   for position, cell in cells {
     (_, some(last_line)) = cell.cut_last('\n') else continue
     (first_line, _) = cell.cut('\n')
@@ -51,7 +65,9 @@ pub fn Row.refusal(self, problem: Str) -> BadRecord {
 pub fn Row.place(self) -> Text { "{@file}, line {@reader.line}" }
 
 fn Row.cell(self, column: Str) -> Str {
-  unicode.trim(@reader.get(column) else panic("each_row was told of every column that's read"))
+  position = @headings.find_where(heading => heading == column)
+    else panic("each_row was told of every column that's read")
+  unicode.trim(@reader.row[position])
 }
 
 pub fn Row.has(self, column: Str) -> Bool { not @cell(column).is_empty() }
