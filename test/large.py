@@ -1,5 +1,5 @@
 #!/usr/bin/env python3
-"""Runs the built program on years of a busy site's records, and on one very long chain of mixtures."""
+"""Runs the built program on years of a busy site's records, and on very long chains of lots."""
 import os
 import subprocess
 import sys
@@ -58,10 +58,23 @@ class Site:
 
 
 def expect(arguments, exit_code, last_line):
+    """Returns the seconds of processor time that the run took."""
+    before = os.times()
     run = subprocess.run([os.environ["PROGRAM"], *arguments], capture_output=True, text=True, timeout=50)
     got = (run.returncode, run.stdout.splitlines()[-1:])
     if got != (exit_code, [last_line]):
-        sys.exit(f"{arguments}: expected {exit_code} and {last_line!r}, but got {got}: {run.stderr}")
+        sys.exit(f"{arguments[:3]}: expected {exit_code} and {last_line!r}, but got {got}: {run.stderr}")
+    after = os.times()
+    return after.children_user + after.children_system - before.children_user - before.children_system
+
+
+def expect_quick(site, raw_lot, batches, exit_code, last_line):
+    """Checking these batches takes little longer than reading the records does."""
+    name, amount = raw_lot
+    reading = expect(["trace", site, name], 0, f"{name}: powder, {amount} mg, received {at(0)}")
+    checking = expect(["check", site, *batches], exit_code, last_line)
+    if checking > 10 * reading + 1:
+        sys.exit(f"{site}: reading took {reading:.1f} s, but checking took {checking:.1f} s")
 
 
 # Each mixture draws 1 mg of the raw lot, which is enough for all but the last ten.
@@ -84,3 +97,11 @@ deep.make("A", "finished", "M99999")
 deep.save("deep")
 expect(["check", "deep"], 1, "1 fault, affecting 1 of 1 finished batch")
 expect(["trace", "deep", "A"], 0, f"M0: powder, 1 mg, received {at(0)}")
+
+# Each batch has some of the one before it, and a fault of its own. Only one of those is in the first.
+rework = Site()
+rework.receive("B0", 1)
+for n in range(1, 20_000):
+    rework.make(f"B{n}", "finished", f"B{n - 1}", verifier="ann")
+rework.save("rework")
+expect_quick("rework", ("B0", 1), ["B1"], 1, "1 fault, affecting 1 of 1 finished batch")
