@@ -18,11 +18,9 @@ pub spec fn is_reviewed(records: Records, chosen: Set<LotId>, id: LotId) -> Bool
     and (chosen.size == 0 or chosen.has(id))
 }
 
-// Whether such a report has to list this fault.
-pub spec fn is_wanted(records: Records, chosen: Set<LotId>, fault: Fault) -> Bool {
-  chosen.size == 0 or any batch: LotId {
-    chosen.has(batch) and inherits_from(records, batch, fault.lot)
-  }
+// Whether such a report has to list the faults in this lot.
+pub spec fn is_wanted(records: Records, chosen: Set<LotId>, lot: LotId) -> Bool {
+  chosen.size == 0 or any batch: LotId { chosen.has(batch) and inherits_from(records, batch, lot) }
 }
 
 // Whether these are just the faults that are wanted, each with all of its heirs and no others.
@@ -33,13 +31,13 @@ pub spec fn lists_faults(
   chosen: Set<LotId>,
 ) -> Bool {
   (every fault in faults {
-    if is_wanted(records, chosen, fault) {
+    if is_wanted(records, chosen, fault.lot) {
       any listing in listings { listing.fault == fault }
     }
   })
     and every listing in listings {
       faults.has(listing.fault)
-        and is_wanted(records, chosen, listing.fault)
+        and is_wanted(records, chosen, listing.fault.lot)
         and are_heirs(listing.heirs, records, listing.fault.lot)
     }
 }
@@ -104,6 +102,9 @@ pub fn write_report(records: Records, take faults: List<Fault>, chosen: Set<LotI
 
 fn list_faults(records: Records, take faults: List<Fault>, chosen: Set<LotId>) -> List<Listing> {
   claim lists_faults(result, records, old faults, chosen)
+
+  // A lot's heirs may be most of the site, so they're only looked for if they'll be printed.
+  claim before Lineage.heirs(_, _, lot) { is_wanted(records, chosen, lot) }
 
   lineage = Lineage.of(records)
   var heirs_by_lot = Map<LotId, List<LotId>>(), listings = List<Listing>()
