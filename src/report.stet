@@ -107,19 +107,20 @@ fn list_faults(records: Records, take faults: List<Fault>, chosen: Set<LotId>) -
   claim before Lineage.heirs(_, _, lot) { is_wanted(records, chosen, lot) }
 
   lineage = Lineage.of(records)
+  batches = chosen.keys().filter(lot => records.lots[lot].kind is :finished)
+  in_chosen = lineage.parts_of(records, batches)
   var heirs_by_lot = Map<LotId, List<LotId>>(), listings = List<Listing>()
   for done, fault in take faults {
     invariant every lot, heirs in heirs_by_lot { are_heirs(heirs, records, lot) }
     invariant lists_faults(listings, records, (old faults)[..done], chosen)
 
+    if not chosen.is_empty() and not in_chosen.has(fault.lot) { continue }
     heirs = heirs_by_lot.get_or_insert_by(fault.lot, () => {
       by_name(records, lineage.heirs(records, fault.lot))
     })
 
     prove are_heirs(heirs, records, fault.lot)
-    if chosen.is_empty() or heirs.any(heir => chosen.has(heir)) {
-      listings.push(Listing { fault, heirs })
-    }
+    listings.push(Listing { fault, heirs })
   }
 
   listings
