@@ -87,6 +87,8 @@ for n in range(50_000):
 busy.save("busy")
 expect(["check", "busy"], 1, "10 faults, affecting 20 of 100,000 finished batches")
 expect(["check", "busy", "A0"], 0, "0 faults, affecting 0 of 1 finished batch")
+many = [f"A{n}" for n in range(30_000, 50_000)]
+expect_quick("busy", ("RAW", "49,990"), many, 1, "10 faults, affecting 10 of 20,000 finished batches")
 
 # A fault at the start of the chain has to reach the batch at its end.
 deep = Site()
