@@ -229,6 +229,7 @@ fn Loader.finish(take self) -> Records {
 
   if @stray_withdrawals.values().min_by(refusal => refusal.line) is some(first) { fail first }
   var records = take @records
+  records.lots_by_name = take @lots.ids
   for edit lot in records.lots { lot.made_by.sort_by(step => records.steps[step].started_at) }
 
   for edit step in records.steps { step.draws.sort_by(draw => draw.at) }

@@ -11,6 +11,7 @@ pub type Milligrams = Int where it >= 0
 
 pub data Records {
   lots: List<Lot> = [],
+  lots_by_name: Map<Text, LotId> = Map(),
   steps: List<Step> = [],
   equipment: List<Equipment> = [],
   rules: Map<Text, List<Rule>> = Map(),  // Every version of each operation's rule.
@@ -118,9 +119,7 @@ pub fn Records.rule_for(self, step: Step) -> Rule? {
   rule_in_force(try @rules.get(step.operation), step.started_at)
 }
 
-pub fn Records.find_lot(self, name: Str) -> LotId? {
-  LotId.at(@lots, try @lots.find_where(lot => lot.name == name))
-}
+pub fn Records.find_lot(self, name: Str) -> LotId? { @lots_by_name.get(name) }
 
 // The lots that were drawn from to make `lot`, once for each draw.
 pub fn Records.ingredients(self, lot: LotId) -> List<LotId> {
