@@ -48,6 +48,7 @@ fn find_batch(records: Records, name: Str) -> LotId {
 fn check(records: Records, chosen: Set<LotId>) -> Answer {
   proved require records.is_linked()
   claim result.text == review_batches(records, chosen).text
+  claim result.exit_code == if review_batches(records, chosen).listings.size == 0 { 0 } else { 1 }
 
   // A script that goes by the exit code alone never passes an unfit batch.
   claim every batch: LotId {

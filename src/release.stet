@@ -7,7 +7,7 @@ import ./faults { Fault }
 import ./history { is_good }
 import ./lineage { inherits_from, is_part_of }
 import ./records { Draw, EquipmentId, LotId, Records, Step, StepId }
-import ./report { Report, is_reviewed, write_report }
+import ./report { Report, is_reviewed, judges_batches, lists_faults, write_report }
 import ./review { find_faults }
 import ./stock { drawn_by }
 
@@ -15,6 +15,10 @@ import ./stock { drawn_by }
 pub fn review_batches(records: Records, chosen: Set<LotId>) -> Report {
   proved require records.is_linked()
   claim result.shows_verdicts(records)
+
+  // No fault is lost between the review and the report, even one that `is_fit` doesn't look at.
+  claim lists_faults(result.listings, records, find_faults(records), chosen)
+  claim judges_batches(result.verdicts, result.listings, records, chosen)
 
   // Each batch under review gets a verdict.
   claim every batch: LotId {
