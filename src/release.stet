@@ -127,6 +127,7 @@ proof fn step_without_faults_is_fit(records: Records, faults: [Fault], id: StepI
   require every fault in faults { fault.lot != records.steps[id].lot }
   claim is_fit_step(records, records.steps[id])
 
+  // The prover can do without some of these. They show which faults keep which part of `is_fit`.
   step = records.steps[id]
   prove not step_breaks(records, step, :no_rule)
   prove is_well_signed(records, step)
