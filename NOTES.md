@@ -8,7 +8,17 @@
   from a given time, whether it needs a second signature, whether it needs equipment, and how long a
   cleaning stays good. The other checks always apply.
 - **Does "no faults" mean "release"?** It covers what went into the batch. A finished batch's own
-  status and expiry are only looked at if it's drawn from, as in rework.
+  status and expiry are only looked at if it's drawn from, as in rework. So a batch that
+  approvals.csv rejects still shows "no faults", with exit code 0.
+- **Should missing rows be noticed?** There are no recipes, and a lot's yield isn't compared with
+  its draws. So a batch passes without the draw of its active ingredient, or with draws of 0 mg, and
+  a file that's cut off after a row just has fewer records. Recipes or row counts would catch those.
+- **Should staff and operations have lists of their own?** A stricter rule for a misspelled
+  operation leaves the old rule in force, without warning. Someone who's qualified as both "Bo Lee"
+  and "B. Lee" can verify their own step. With lists, both rows could be refused.
+- **Are implausible dates faults?** A lot's approval counts even if it's dated before the lot was
+  received or made. A finished batch's second signature counts however late it is, even in the
+  future, as long as the verifier's qualification covers it.
 
 ## Rules that must always hold
 1. A later approval, calibration or qualification never excuses an earlier use.
@@ -24,7 +34,7 @@
   equipment that needs none, or a withdrawn qualification that no row grants.
 - A quoted cell may span lines. But if its commas would make those lines into rows, the file is
   refused, since that's what two stray quotes or ditto marks look like.
-- There are no recipes, so a draw or a use that was never written down goes unnoticed if there are others.
+- A file that's a link to somewhere outside the folder is refused.
 - People's names match whatever their case, spacing, invisible characters and kind of apostrophe or
   hyphen. Accents count, but the dot on a Turkish i doesn't. Other names have to match exactly.
   Cells are trimmed.

@@ -82,9 +82,9 @@ For any records:
   - The performer signed, and was qualified throughout. There's a second signature unless the rule
     waived it, and any verifier is someone else, who was qualified and signed once the step had ended.
 
-  And each lot in it is raw, or has a step that drew something.
+  And each lot in it is raw, or has a step with a draw on record, of whatever amount.
 - `check` gives exit code 0 only if all that is true of every batch under review, and each of those
-  batches gets a verdict.
+  batches gets a verdict. The code is 1 if any fault is listed, and 0 if none is.
 - Every fault in the table above but `circular` is found wherever it occurs, and is never reported
   where it doesn't. So a draw is flagged as soon as its lot is overdrawn, and no sooner.
 - Each fault is listed with all the finished batches that inherit it, and no others. A batch is held
@@ -93,7 +93,8 @@ For any records:
   the thing was good at that moment.
 
 src/release.stet states the first of these, and src/breaches.stet defines each fault for the proofs.
-The proofs don't rule out a crash, which would print no report.
+The proofs don't rule out a crash, which would print no report. And they can't speak for a record
+that's missing or filed under the wrong name: see the questions at the top of NOTES.md.
 
 These are only tested:
 - Reading the files, and refusing those that can't be read. It's proved only that the loader's
@@ -109,6 +110,6 @@ These are only tested:
 The tests are examples, damaged files, and a separate slow model. That's compared with all of the
 report but each fault's explanation, on generated sites, both nearly sound and full of faults.
 
-A site with 150,000 steps takes about half a second and 140 MB. The time grows with the number of
-lots downstream of each faulty lot, so an unbroken chain of tens of thousands of mixtures that are
-all faulty is slow.
+A site with 150,000 steps takes under a second and 140 MB. The time grows with the number of lots
+downstream of each lot whose faults are listed, so an unbroken chain of 20,000 mixtures that are all
+faulty takes about 12 seconds.
