@@ -1,5 +1,6 @@
 // What each kind of fault means, in terms of the records alone. The review's claims are stated
 // against this, so it's kept slow and plain, and it shares none of the review's tests.
+import ./approvals { is_approved }
 import ./faults { Breach, Fault }
 import ./history { is_good }
 import ./people { Person }
@@ -16,7 +17,7 @@ pub spec fn draw_breaks(records: Records, draw: Draw, breach: Breach) -> Bool {
   match breach {
     :not_received => source.kind is :raw(received_at) and draw.at < received_at
     :expired_material => draw.at >= source.expires_at
-    :not_approved => not is_good(source.approvals, draw.at)
+    :not_approved => not is_approved(source.decisions, draw.at)
     :overdrawn => drawn_by(draws_from(records, draw.lot), draw.at) > source.amount
     :draw_outside_step => records.steps.get(Int(draw.step)) is some(step)
       and (draw.at < step.started_at or draw.at > step.ended_at)

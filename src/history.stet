@@ -9,8 +9,8 @@ pub fn Entry.withdrawal(at: Moment) -> Entry { Entry { at, until: at } }
 
 pub fn Entry.is_withdrawal(self) -> Bool { @until == @at }
 
-// A grant that lasts beyond any time that a record can name.
-pub fn Entry.open_ended(at: Moment) -> Entry { Entry { at, until: at + 24h * 366 * 10_000 } }
+// A grant that lasts until the last moment that there is, since the sum stops there.
+pub fn Entry.open_ended(at: Moment) -> Entry { Entry { at, until: at + 24h * 366 * 40_000 } }
 
 // Whether the thing was good at that moment, going by entries in any order. If the latest entries
 // were made at the same time, they all have to agree that it was.

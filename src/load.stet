@@ -1,6 +1,7 @@
 // Turns a folder's CSV files into Records. It refuses any row that names something unknown, since
 // skipping a mistyped row could hide a fault.
 import io
+import ./approvals { Decision, Status }
 import ./history { Entry }
 import ./people { Person }
 import ./records { Draw, Equipment, EquipmentId, Kind, Lot, LotId, Records, Skill, Step, StepId }
@@ -148,9 +149,13 @@ fn Loader.add_draw(edit self, row: Row) {
 
 fn Loader.add_approval(edit self, row: Row) {
   at = row.time("at")
-  is_approved = row.choice("status", ["approved", "quarantined", "rejected"]) == "approved"
-  entry = if is_approved { Entry.open_ended(at) } else { Entry.withdrawal(at) }
-  @records.lots[@lots.find(row, "lot")].approvals.push(entry)
+  status: Status = match row.choice("status", ["approved", "quarantined", "rejected"]) {
+    "approved" => :approved
+    "quarantined" => :quarantined
+    else => :rejected
+  }
+
+  @records.lots[@lots.find(row, "lot")].decisions.push(Decision { status, at })
 }
 
 fn Loader.add_equipment(edit self, row: Row) {

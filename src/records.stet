@@ -1,4 +1,5 @@
 // A site's records, with every name resolved to what it refers to.
+import ./approvals { Decision }
 import ./history { Entry }
 import ./people { Person }
 import ./rules { Rule, rule_in_force }
@@ -28,7 +29,7 @@ pub data Lot {
   amount: Milligrams,  // What was received into stock, from the supplier or from production.
   expires_at: Moment,
   made_by: List<StepId> = [],  // Earliest first.
-  approvals: List<Entry> = [],
+  decisions: List<Decision> = [],
 }
 
 // One piece of work toward making `lot`.

@@ -1,4 +1,5 @@
 // What a reviewer signs for when they release a batch on the strength of a report.
+import ./approvals { is_approved }
 import ./breaches {
   draw_breaks, draws_from, flags_everything, is_during, is_founded, is_qualified, is_soiled,
   needs_verifier, step_breaks, use_breaks,
@@ -75,7 +76,7 @@ spec fn is_fit_step(records: Records, step: Step) -> Bool {
 spec fn is_fit_draw(records: Records, draw: Draw) -> Bool {
   source = records.lots.get(Int(draw.lot)) else return false
   draw.at < source.expires_at
-    and is_good(source.approvals, draw.at)
+    and is_approved(source.decisions, draw.at)
     and drawn_by(draws_from(records, draw.lot), draw.at) <= source.amount
 }
 

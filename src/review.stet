@@ -1,4 +1,5 @@
 // Tests each step against the rules, as things stood when it was done.
+import ./approvals { approval_history }
 import ./breaches {
   draw_breaks, draws_from, flags_draw, flags_every_draw, flags_every_lot, flags_every_step,
   flags_every_use, flags_everything, flags_lot, flags_step, is_breached, is_founded, is_qualified,
@@ -236,7 +237,7 @@ fn Review.check_draws(edit self, lot: LotId, draws: [Draw]) {
   claim @covers_draws(draws, [:not_received, :expired_material, :not_approved, :overdrawn])
 
   source = @records.lots[lot]
-  approvals = History.of(source.approvals)
+  approvals = approval_history(source.decisions)
   for done, draw in draws {
     invariant @covers_draws(draws[..done], [:not_received, :expired_material, :not_approved])
 

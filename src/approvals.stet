@@ -1,0 +1,38 @@
+// What was decided about a lot, in the rows of approvals.csv.
+import ./history { Entry, History, is_good }
+
+pub type Status = approved | quarantined | rejected
+
+pub data Decision { status: Status, at: Moment }
+
+// Whether a lot had been approved by that moment, and not quarantined or rejected then or since.
+pub spec fn is_approved(decisions: [Decision], moment: Moment) -> Bool {
+  any approval in decisions {
+    approval.status is :approved and approval.at <= moment and every other in decisions {
+      other.status is :approved or not approval.at <= other.at <= moment
+    }
+  }
+}
+
+pub proof fn later_decisions_excuse_nothing(
+  decisions: [Decision],
+  later: [Decision],
+  moment: Moment,
+) {
+  require every decision in later { decision.at > moment }
+  claim is_approved(decisions + later, moment) == is_approved(decisions, moment)
+}
+
+pub fn approval_history(decisions: [Decision]) -> History {
+  // No span includes the very last moment that there is, so nothing asks about that one.
+  claim every moment: Moment {
+    if moment < moment + 1us {
+      is_good(result.entries, moment) == is_approved(decisions, moment)
+    }
+  }
+
+  History.of(decisions.map(decision => match decision.status {
+    :approved => Entry.open_ended(decision.at)
+    :quarantined | :rejected => Entry.withdrawal(decision.at)
+  }))
+}
