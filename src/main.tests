@@ -1,6 +1,7 @@
 // These tests run the real main on a simulated machine, on the records in example/.
 import server/scenarios { CommandResult, read_file, read_file_bytes, run_command, write_file }
 import ./model { Batch, Slip, World, outline }
+import ./sites { Site }
 
 const example = embed "../example/"
 
@@ -10,6 +11,23 @@ fn with_example(scene: fn()) {
     scene()
   })
 }
+
+// Replaces `before`, which has to be there once, in one of the example's files.
+fn change(file: load.File, before: Str, after: Str) {
+  path = "site/{file.file_name()}"
+  text = read_file(path) else panic("the example has every file")
+  expect text.count(before) == 1
+  write_file(path, text.replace(before, after))
+}
+
+fn with_site(site: Site, scene: fn()) {
+  scenarios.run(main, autostart: false, () => {
+    for file in load.File.all { write_file("site/{file.file_name()}", site.text(file)) }
+    scene()
+  })
+}
+
+fn held(report: Str) -> CommandResult { CommandResult { exit_code: 1, stdout: "{report}\n" } }
 
 fn refused(message: Str) -> CommandResult {
   CommandResult { exit_code: 2, stderr: "batchcheck: {message}\n" }
@@ -85,9 +103,7 @@ test "on a nearly sound site, the report and the exit code are the model's" (
   named: List<Batch>,
 ) with scenarios {
   world = World.sound().with_slips(slips.filter_map(slip => slip))
-  site = world.site()
-  scenarios.run(main, autostart: false, () => {
-    for file in load.File.all { write_file("site/{file.file_name()}", site.text(file)) }
+  with_site(world.site(), () => {
     result = run_command("check site {named.map(batch => batch.label()).join(" ")}")
     expected = world.expected_report(named)
     expect CommandResult { ..result, stdout: outline(result.stdout) } == CommandResult {
@@ -103,6 +119,55 @@ test "a batch with no records doesn't pass" with scenarios {
     write_file("site/lots.csv", lots + "TAB-104,tablets,finished,1,,2029-01-01T00:00:00Z\n")
     result = run_command("check site TAB-104")
     expect result.exit_code == 1 and result.stdout.starts_with("1. no-steps in TAB-104\n")
+  })
+}
+
+test "an approval whose year was mistyped doesn't pass an earlier draw" with scenarios {
+  with_example(() => {
+    change(:approvals, "GRAN-1,approved,2027-01-02", "GRAN-1,approved,2026-01-04")
+    expect run_command("check site TAB-101") == held("""
+      1. not-approved in TAB-101, step S2, at 2027-01-03T08:05:00Z
+         GRAN-1's approval is dated before it was made
+         inherited by TAB-101
+
+      TAB-101: HOLD for fault 1
+      1 fault, affecting 1 of 1 finished batch
+      """)
+  })
+}
+
+test "an approval counts from the moment that its lot is there, and no sooner" with scenarios {
+  site = Site.tablets()
+    .changed(:approvals, "2027-01-02T09:00", "2027-01-01T08:59")
+    .changed(:approvals, "2027-01-04T12:00", "2027-01-04T10:00")
+  with_site(site, () => {
+    expect run_command("check site") == held("""
+      1. not-approved in GRAN, step S1, at 2027-01-04T08:10:00Z
+         API's approval is dated before it was received
+         inherited by TAB-1, TAB-2
+
+      TAB-1: HOLD for fault 1
+      TAB-2: HOLD for fault 1
+      1 fault, affecting 2 of 2 finished batches
+      """)
+  })
+}
+
+test "an early approval isn't made good by one that comes after the draw" with scenarios {
+  site = Site.tablets()
+    .changed(:approvals, "2027-01-02T09:00", "2027-01-01T09:00")
+    .changed(:approvals, "2027-01-04T12:00", "2027-01-04T09:00")
+    .plus(:approvals, ["GRAN,approved,2027-01-05T12:00:00Z"])
+  with_site(site, () => {
+    expect run_command("check site") == held("""
+      1. not-approved in TAB-1, step S2, at 2027-01-05T08:10:00Z
+         GRAN's approval is dated before it was made
+         inherited by TAB-1
+
+      TAB-1: HOLD for fault 1
+      TAB-2: no faults
+      1 fault, affecting 1 of 2 finished batches
+      """)
   })
 }
 

@@ -1,4 +1,4 @@
-// A small site whose records have no faults, for tests to spoil.
+// Small sites whose records have no faults, for tests to spoil.
 import ./load { File }
 import ./records { Records }
 import ./review { find_faults }
@@ -32,6 +32,36 @@ pub fn Site.sound() -> Site {
       "ann,press,qualified,@0,@23",
       "bo,mix,qualified,@0,@23",
       "bo,press,qualified,@0,@23",
+    ])
+}
+
+// API goes into GRAN, and GRAN into TAB-1 and TAB-2, over several days and with no equipment.
+pub fn Site.tablets() -> Site {
+  (start, expiry) = ("2027-01-01T00:00:00Z", "2028-01-04T00:00:00Z")
+  Site.empty()
+    .plus(:lots, [
+      "API,paracetamol,raw,1000,2027-01-01T09:00:00Z,{expiry}",
+      "GRAN,granules,intermediate,800,,{expiry}",
+      "TAB-1,tablets,finished,400,,{expiry}",
+      "TAB-2,tablets,finished,400,,{expiry}",
+    ])
+    .plus(:steps, [
+      "S1,GRAN,granulate,2027-01-04T08:00:00Z,2027-01-04T10:00:00Z,ann,bo,2027-01-04T10:00:00Z",
+      "S2,TAB-1,compress,2027-01-05T08:00:00Z,2027-01-05T10:00:00Z,ann,bo,2027-01-05T10:00:00Z",
+      "S3,TAB-2,compress,2027-01-06T08:00:00Z,2027-01-06T10:00:00Z,ann,bo,2027-01-06T10:00:00Z",
+    ])
+    .plus(:draws, [
+      "S1,API,800,2027-01-04T08:10:00Z",
+      "S2,GRAN,400,2027-01-05T08:10:00Z",
+      "S3,GRAN,400,2027-01-06T08:10:00Z",
+    ])
+    .plus(:approvals, ["API,approved,2027-01-02T09:00:00Z", "GRAN,approved,2027-01-04T12:00:00Z"])
+    .plus(:rules, ["granulate,{start},yes,72,no", "compress,{start},yes,72,no"])
+    .plus(:qualifications, [
+      "ann,granulate,qualified,{start},{expiry}",
+      "bo,granulate,qualified,{start},{expiry}",
+      "ann,compress,qualified,{start},{expiry}",
+      "bo,compress,qualified,{start},{expiry}",
     ])
 }
 
