@@ -1,6 +1,6 @@
 // What each kind of fault means, in terms of the records alone. The review's claims are stated
 // against this, so it's kept slow and plain, and it shares none of the review's tests.
-import ./approvals { is_approved }
+import ./approvals { Decision, is_approved }
 import ./faults { Breach, Fault }
 import ./history { is_good }
 import ./people { Person }
@@ -11,13 +11,24 @@ pub spec fn draws_from(records: Records, lot: LotId) -> [Draw] {
   records.steps.flat_map(step => step.draws).filter(draw => draw.lot == lot)
 }
 
+// An approval counts for nothing if the lot had yet to be received, or was still being made.
+pub spec fn counted_decisions(records: Records, id: LotId) -> [Decision] {
+  lot = records.lots.get(Int(id)) else return []
+  lot.decisions.filter(
+    decision => decision.status is not :approved or match lot.kind {
+      :raw(received_at) => received_at <= decision.at
+      else => records.steps.all(step => step.lot != id or step.ended_at <= decision.at)
+    }
+  )
+}
+
 // Whether this draw shouldn't have been taken from its lot, for this reason.
 pub spec fn draw_breaks(records: Records, draw: Draw, breach: Breach) -> Bool {
   source = records.lots.get(Int(draw.lot)) else return false
   match breach {
     :not_received => source.kind is :raw(received_at) and draw.at < received_at
     :expired_material => draw.at >= source.expires_at
-    :not_approved => not is_approved(source.decisions, draw.at)
+    :not_approved => not is_approved(counted_decisions(records, draw.lot), draw.at)
     :overdrawn => drawn_by(draws_from(records, draw.lot), draw.at) > source.amount
     :draw_outside_step => records.steps.get(Int(draw.step)) is some(step)
       and (draw.at < step.started_at or draw.at > step.ended_at)

@@ -250,11 +250,22 @@ fn only_if(is_breached: Bool, hour: Int) -> Int? {
   if is_breached { hour } else { none }
 }
 
+// Whether the lot had been received by that hour, or all its steps had ended.
+fn World.is_there(self, lot: Int, hour: Int) -> Bool {
+  if lot == 0 { return @received <= hour }
+  @works.all(work => work.lot != lot or work.end() <= hour)
+}
+
+// A lot's rows in approvals.csv, without the approvals that count for nothing.
+fn World.decisions(self, lot: Int) -> List<(AnyLot, Hour, Bool)> {
+  @approvals.filter(a => a.0 == lot and (not a.2 or @is_there(lot, a.1)))
+}
+
 fn World.draw_breaches(self, work: Work, draw: Taking) -> List<Outcome> {
   makers = @works.filter(maker => maker.lot == draw.lot)
   so_far =
     @works.flat_map(other => other.draws()).filter(d => d.lot == draw.lot and d.at <= draw.at)
-  decisions = @approvals.filter(a => a.0 == draw.lot and a.1 <= draw.at)
+  decisions = @decisions(draw.lot).filter(a => a.1 <= draw.at)
   is_approved =
     not decisions.is_empty() and decisions.all(a => a.2 or decisions.any(b => b.1 > a.1))
   is_signed_late = makers.any(m => @is_countersigned(m) and m.verified is some(at) and at > draw.at)

@@ -1,5 +1,5 @@
 // What a reviewer signs for when they release a batch on the strength of a report.
-import ./approvals { is_approved }
+import ./approvals { Decision, is_approved }
 import ./breaches {
   draw_breaks, draws_from, flags_everything, is_during, is_founded, is_qualified, is_soiled,
   needs_verifier, step_breaks, use_breaks,
@@ -77,7 +77,19 @@ spec fn is_fit_draw(records: Records, draw: Draw) -> Bool {
   source = records.lots.get(Int(draw.lot)) else return false
   draw.at < source.expires_at
     and is_approved(source.decisions, draw.at)
+    and (any approval in source.decisions {
+      approves_what_was_there(records, draw.lot, approval) and approval.at <= draw.at
+    })
     and drawn_by(draws_from(records, draw.lot), draw.at) <= source.amount
+}
+
+// Nobody can have tested a lot that hadn't arrived, or that wasn't yet what it would become.
+spec fn approves_what_was_there(records: Records, id: LotId, decision: Decision) -> Bool {
+  lot = records.lots.get(Int(id)) else return false
+  decision.status is :approved and match lot.kind {
+    :raw(received_at) => decision.at >= received_at
+    else => not any step in records.steps { step.lot == id and decision.at < step.ended_at }
+  }
 }
 
 spec fn is_fit_equipment(records: Records, step: Step, used: EquipmentId) -> Bool {
