@@ -16,9 +16,8 @@
 - **Should staff and operations have lists of their own?** A stricter rule for a misspelled
   operation leaves the old rule in force, without warning. Someone who's qualified as both "Bo Lee"
   and "B. Lee" can verify their own step. With lists, both rows could be refused.
-- **Are implausible dates faults?** A lot's approval counts even if it's dated before the lot was
-  received or made. A finished batch's second signature counts however late it is, even in the
-  future, as long as the verifier's qualification covers it.
+- **Are implausible dates faults?** A finished batch's second signature counts however late it is,
+  even in the future, as long as the verifier's qualification covers it.
 
 ## Rules that must always hold
 1. A later approval, calibration or qualification never excuses an earlier use.
@@ -27,6 +26,7 @@
 4. A draw is flagged as soon as the total drawn from its lot exceeds what was received, and no sooner.
 5. Each fault is listed with all the finished batches that inherit it, and with no others.
 6. A batch never passes because a record can't be read, or because its trail stops short.
+7. No draw passes on an approval that's older than its lot.
 
 ## Other rules
 - A row that's malformed, repeats a lot, step, equipment or rule, or names an unknown lot, step or
@@ -44,6 +44,9 @@
   moment at which it ends, unless it also started then. Times may be as fine as a microsecond.
 - The latest approval, calibration or qualification replaces those before it, even one that would
   have lasted longer. Of two at the same time, the less generous decides.
+- An approval counts from the very moment that its lot was received, or its last step ended. Any
+  approval counts for a made lot with no steps. Quarantines and rejections count whatever their date.
+- A draw's fault blames an early approval only if no other kind of row is dated up to the draw.
 - A renewal during a step counts if it leaves no gap.
 - A lot is tested at the moment of the draw, so it may expire later in that step.
 - Draws from a lot at the same moment count together, and are all flagged. Every later draw is too.

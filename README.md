@@ -52,7 +52,7 @@ printed in UTC. Amounts are whole milligrams.
 | Fault | Meaning |
 |-|-|
 | expired-material | A lot was drawn at or after its expiry. |
-| not-approved | A lot, raw or made, was drawn when its latest status wasn't `approved`. |
+| not-approved | A lot, raw or made, was drawn when its latest status wasn't `approved`. An approval counts for nothing if it's dated before the lot was received, or before its last step ended. |
 | overdrawn | With this draw, the total taken from a lot is more than its amount. |
 | not-received, not-ready | A lot was drawn before it arrived, or before its last step ended. |
 | not-calibrated | At some time in the step, the equipment's latest calibration was missing, failed or lapsed. |
@@ -76,7 +76,8 @@ The proofs start from the records as they were read, and end at the report's tex
 For any records:
 - **A batch that's shown with "no faults" has nothing unfit in it.** In every step that made it or
   anything that went into it, however far back:
-  - No lot was expired, unapproved or overdrawn when it was drawn.
+  - No lot was expired, unapproved or overdrawn when it was drawn, and no draw relied on an approval
+    that's older than its lot.
   - Each piece of equipment that needs calibration was calibrated throughout. Each that needs
     cleaning had been cleaned within the hold time, and no other lot had been in it since.
   - The performer signed, and was qualified throughout. There's a second signature unless the rule

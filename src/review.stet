@@ -1,9 +1,9 @@
 // Tests each step against the rules, as things stood when it was done.
-import ./approvals { approval_history }
+import ./approvals { Decision, approval_history }
 import ./breaches {
-  draw_breaks, draws_from, flags_draw, flags_every_draw, flags_every_lot, flags_every_step,
-  flags_every_use, flags_everything, flags_lot, flags_step, is_breached, is_founded, is_qualified,
-  is_soiled, lot_breaks, needs_verifier, step_breaks, use_breaks,
+  counted_decisions, draw_breaks, draws_from, flags_draw, flags_every_draw, flags_every_lot,
+  flags_every_step, flags_every_use, flags_everything, flags_lot, flags_step, is_breached,
+  is_founded, is_qualified, is_soiled, lot_breaks, needs_verifier, step_breaks, use_breaks,
 }
 import ./cleaning { Cleanings, Use, UseLog }
 import ./faults { Breach, Fault, Occasion }
@@ -143,6 +143,7 @@ fn Review.check_sources(edit self) {
 
     @check_draws(source, draws)
     @check_made_before_use(source, draws)
+    @check_approved_before_use(source, draws)
     @check_signed_before_use(source, draws)
   }
 }
@@ -234,12 +235,11 @@ fn Review.check_step_record(edit self, id: StepId) {
 fn Review.check_draws(edit self, lot: LotId, draws: [Draw]) {
   proved require draws == draws_from(@records, lot)
   proved require every draw in draws { draw.lot == lot and @records.has_draw(draw) }
-  claim @covers_draws(draws, [:not_received, :expired_material, :not_approved, :overdrawn])
+  claim @covers_draws(draws, [:not_received, :expired_material, :overdrawn])
 
   source = @records.lots[lot]
-  approvals = approval_history(source.decisions)
   for done, draw in draws {
-    invariant @covers_draws(draws[..done], [:not_received, :expired_material, :not_approved])
+    invariant @covers_draws(draws[..done], [:not_received, :expired_material])
 
     if source.kind is :raw(received_at) and draw.at < received_at {
       @flag_draw(:not_received, draw, "{source.name} wasn't received until {stamp(received_at)}")
@@ -247,13 +247,6 @@ fn Review.check_draws(edit self, lot: LotId, draws: [Draw]) {
 
     if draw.at >= source.expires_at {
       @flag_draw(:expired_material, draw, "{source.name} expired at {stamp(source.expires_at)}")
-    }
-
-    if approvals.first_lapse(Span.instant(draw.at)) is some(lapse) {
-      @flag_draw(:not_approved, draw, match lapse.cause {
-        some(entry) => "{source.name} was quarantined or rejected at {stamp(entry.at)}"
-        none => "{source.name} hadn't been approved"
-      })
     }
   }
 
@@ -293,6 +286,41 @@ fn Review.check_made_before_use(edit self, lot: LotId, draws: [Draw]) {
         "{@records.lots[lot].name} was still being made until {stamp(ready_at)}",
       )
     }
+  }
+}
+
+// Leaves out the approvals that are dated before the lot was received, or its last step ended.
+fn Review.decisions_that_count(self, id: LotId) -> List<Decision> {
+  claim result == counted_decisions(@records, id)
+
+  lot = @records.lots[id]
+  there_from: Moment? = if lot.kind is :raw(received_at) { received_at } else { @ready_at(id) }
+  lot.decisions.filter(decision => {
+    not (decision.status is :approved and there_from is some(at) and decision.at < at)
+  })
+}
+
+fn Review.check_approved_before_use(edit self, lot: LotId, draws: [Draw]) {
+  proved require every draw in draws { draw.lot == lot and @records.has_draw(draw) }
+  claim @covers_draws(draws, [:not_approved])
+
+  source = @records.lots[lot]
+  approvals = approval_history(@decisions_that_count(lot))
+  first_dated = source.decisions.map(decision => decision.at).min()
+  for done, draw in draws {
+    invariant @covers_draws(draws[..done], [:not_approved])
+
+    lapse = approvals.first_lapse(Span.instant(draw.at)) else continue
+    @flag_draw(:not_approved, draw, match lapse.cause {
+      some(entry) => "{source.name} was quarantined or rejected at {stamp(entry.at)}"
+
+      // Nothing that counts is dated by the draw, so any row by then is an early approval.
+      none if first_dated is some(at) and at <= draw.at => {
+        event = if source.kind is :raw(_) { "received" } else { "made" }
+        "{source.name}'s approval is dated before it was {event}"
+      }
+      none => "{source.name} hadn't been approved"
+    })
   }
 }
 

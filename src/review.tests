@@ -14,9 +14,12 @@ test "an intermediate can expire between two draws" {
 }
 
 test "a lot can't be drawn before it's received" {
-  expect Site.sound().changed(:lots, "100,@0", "100,@3").faults() == ""
-  expect Site.sound().changed(:lots, "100,@0", "100,@4").faults()
-    == "M1 not-received: RAW wasn't received until @4"
+  site = Site.sound().changed(:approvals, "@1", "@3")
+  expect site.changed(:lots, "100,@0", "100,@3").faults() == ""
+  expect site.changed(:lots, "100,@0", "100,@4").faults() == """
+    M1 not-received: RAW wasn't received until @4
+    M1 not-approved: RAW's approval is dated before it was received
+    """
 }
 
 test "one milligram too many is flagged, and so is each later draw, but no earlier one" {
@@ -53,7 +56,42 @@ test "a quarantine stops the draws that follow it" {
 }
 
 test "an approval stands until another status replaces it" {
-  expect Site.sound().changed(:approvals, "@1", "0001-01-01T00:00:00Z").faults() == ""
+  long_ago = "0001-01-01T00:00:00Z"
+  site = Site.sound().changed(:lots, "100,@0", "100,{long_ago}")
+  expect site.changed(:approvals, "@1", long_ago).faults() == ""
+}
+
+test "a made lot's approval has to wait for the step that ends last, whichever started last" {
+  site = Site.sound().plus(:rules, ["mix,@1,no,5,no"]).plus(:steps, ["M0,MIX,mix,@1,@5,ann,,"])
+  expect site.faults() == ""
+  expect site.changed(:approvals, "@5", "2027-01-04T04:59:59.999999Z").faults() == """
+    A1 not-approved: MIX's approval is dated before it was made
+    B1 not-approved: MIX's approval is dated before it was made
+    """
+}
+
+test "any approval counts for a made lot that has no steps" {
+  site = Site.sound()
+    .plus(:lots, ["X,blend,intermediate,1,,@23"])
+    .plus(:approvals, ["X,approved,0001-01-01T00:00:00Z"])
+    .plus(:draws, ["A1,X,1,@7"])
+  expect site.faults() == "X no-steps: no step is recorded as making it"
+}
+
+test "a quarantine counts whatever its date, and an early approval doesn't lift it" {
+  site = Site.sound()
+    .changed(:lots, "100,@0", "100,@2")
+    .plus(:approvals, ["RAW,{each("quarantined", "rejected")},@0"])
+  expect site.faults() == "M1 not-approved: RAW was quarantined or rejected at @0"
+  expect site.plus(:approvals, ["RAW,approved,@2"]).faults() == ""
+}
+
+test "an early approval only explains a draw if it's dated by then" {
+  site = Site.sound().changed(:lots, "100,@0", "100,@5").changed(:approvals, "@1", "@4")
+  expect site.faults() == """
+    M1 not-received: RAW wasn't received until @5
+    M1 not-approved: RAW hadn't been approved
+    """
 }
 
 test "a calibration has to last until the step ends" {
@@ -248,5 +286,8 @@ test "a draw happens during its step" {
 
 test "a mixture isn't drawn until its last step has ended" {
   site = Site.sound().plus(:rules, ["mix,@5,no,5,no"]).plus(:steps, ["M2,MIX,mix,@5,@7,ann,,"])
-  expect site.faults() == "A1 not-ready: MIX was still being made until @7"
+  expect site.plus(:approvals, ["MIX,approved,@7"]).faults() == """
+    A1 not-approved: MIX's approval is dated before it was made
+    A1 not-ready: MIX was still being made until @7
+    """
 }
