@@ -171,6 +171,74 @@ test "an early approval isn't made good by one that comes after the draw" with s
   })
 }
 
+test "a rejected batch is held" with scenarios {
+  with_example(() => {
+    change(:approvals, "GRAN-2,", "TAB-101,rejected,2027-01-04T00:00:00Z\nGRAN-2,")
+    expect run_command("check site TAB-101") == held("""
+      1. batch-rejected in TAB-101
+         it was rejected at 2027-01-04T00:00:00Z
+         inherited by TAB-101
+
+      TAB-101: HOLD for fault 1
+      1 fault, affecting 1 of 1 finished batch
+      """)
+  })
+}
+
+fn only_tab_1_is_rejected(at: Str) -> CommandResult {
+  held("""
+    1. batch-rejected in TAB-1
+       it was rejected at {at}
+       inherited by TAB-1
+
+    TAB-1: HOLD for fault 1
+    TAB-2: no faults
+    1 fault, affecting 1 of 2 finished batches
+    """)
+}
+
+test "unlike a rejection, a quarantine is no fault in a finished batch" with scenarios {
+  site = Site.tablets().plus(:approvals, [
+    "TAB-1,rejected,2027-01-07T00:00:00Z",
+    "TAB-2,quarantined,2027-01-07T00:00:00Z",
+  ])
+  with_site(site, () => {
+    expect run_command("check site") == only_tab_1_is_rejected("2027-01-07T00:00:00Z")
+  })
+}
+
+test "the latest rejection is listed, and only a later approval lifts it" with scenarios {
+  site = Site.tablets().plus(:approvals, [
+    "TAB-1,rejected,2027-01-07T00:00:00Z",
+    "TAB-1,rejected,2027-01-08T00:00:00Z",
+    "TAB-1,quarantined,2027-01-09T00:00:00Z",
+    "TAB-2,rejected,2027-01-07T00:00:00Z",
+    "TAB-2,approved,2027-01-08T00:00:00Z",
+  ])
+  with_site(each(site, site.reversed()), () => {
+    expect run_command("check site") == only_tab_1_is_rejected("2027-01-08T00:00:00Z")
+  })
+}
+
+test "a rework inherits a rejection, which an approval at the same time doesn't lift"
+    with scenarios {
+  site = Site.tablets().plus(:draws, ["S3,TAB-1,50,2027-01-06T08:20:00Z"]).plus(:approvals, [
+    "TAB-1,approved,2027-01-05T12:00:00Z",
+    "TAB-1,rejected,2027-01-07T00:00:00Z",
+    "TAB-1,approved,2027-01-07T00:00:00Z",
+  ])
+  with_site(site, () => {
+    expect run_command("check site TAB-2") == held("""
+      1. batch-rejected in TAB-1
+         it was rejected at 2027-01-07T00:00:00Z
+         inherited by TAB-1, TAB-2
+
+      TAB-2: HOLD for fault 1
+      1 fault, affecting 1 of 1 finished batch
+      """)
+  })
+}
+
 test "ditto marks in a column of notes don't hide the draw of an expired lot" with scenarios {
   with_example(() => {
     write_file(
