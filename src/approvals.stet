@@ -23,6 +23,14 @@ pub proof fn later_decisions_excuse_nothing(
   claim is_approved(decisions + later, moment) == is_approved(decisions, moment)
 }
 
+// Whether a lot has been rejected, and not approved afterward.
+pub spec fn stands_rejected(decisions: [Decision]) -> Bool {
+  any rejection in decisions {
+    rejection.status is :rejected
+      and every other in decisions { other.status is not :approved or other.at <= rejection.at }
+  }
+}
+
 pub fn approval_history(decisions: [Decision]) -> History {
   // No span includes the very last moment that there is, so nothing asks about that one.
   claim every moment: Moment {

@@ -1,6 +1,6 @@
 // What each kind of fault means, in terms of the records alone. The review's claims are stated
 // against this, so it's kept slow and plain, and it shares none of the review's tests.
-import ./approvals { Decision, is_approved }
+import ./approvals { Decision, is_approved, stands_rejected }
 import ./faults { Breach, Fault }
 import ./history { is_good }
 import ./people { Person }
@@ -107,7 +107,7 @@ pub spec fn step_breaks(records: Records, step: Step, breach: Breach) -> Bool {
   }
 }
 
-// Whether the trail stops short at this lot, for this reason.
+// Whether this lot as a whole is at fault, for this reason.
 pub spec fn lot_breaks(records: Records, id: LotId, breach: Breach) -> Bool {
   lot = records.lots.get(Int(id)) else return false
   is_made = any step in records.steps { step.lot == id }
@@ -116,6 +116,7 @@ pub spec fn lot_breaks(records: Records, id: LotId, breach: Breach) -> Bool {
     :no_ingredients => lot.kind is not :raw(_)
       and is_made
       and every step in records.steps { step.lot != id or step.draws.size == 0 }
+    :batch_rejected => lot.kind is :finished and stands_rejected(counted_decisions(records, id))
     else => false
   }
 }

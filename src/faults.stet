@@ -21,6 +21,7 @@ pub type Breach =
   | no_steps
   | no_ingredients
   | circular
+  | batch_rejected
 
 // The name that the report gives it.
 pub fn Breach.code(self) -> Text { @name.replace("_", "-") }

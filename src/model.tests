@@ -7,6 +7,7 @@ type Hour = Int where 0 <= it <= 9
 type Few = Int where 0 <= it <= 4
 type Staff = ann | bo
 type Operation = mix | press
+type Status = approved | quarantined | rejected
 
 table Machine | needs_calibration: Bool | needs_cleaning: Bool {
   mill        | true                    | true
@@ -50,7 +51,7 @@ pub type World {
   amounts: [Hour; 5],
   expiries: [Hour; 5],
   works: List<Work>,
-  approvals: List<(AnyLot, Hour, Bool)>,
+  approvals: List<(AnyLot, Hour, Status)>,
   calibrations: List<(Machine, Ruling)>,
   cleanings: List<(Machine, Hour)>,
   qualifications: List<(Staff, Operation, Ruling)>,
@@ -80,7 +81,7 @@ pub fn World.sound() -> World {
       sound_work(3, :press, 4, [:mill, none, none], [taking(1, 2, 4), none]),
       sound_work(4, :press, 6, [:balance, :mill, none], [taking(2, 2, 6), taking(1, 2, 7)]),
     ],
-    approvals: [(0, 0, true), (1, 3, true), (2, 5, true)],
+    approvals: [(0, 0, :approved), (1, 3, :approved), (2, 5, :approved)],
     calibrations: [(:mill, all_day), (:balance, all_day)],
     cleanings: [(:mixer, 0), (:mixer, 2), (:mill, 2), (:mill, 5)],
     qualifications: Staff.all.flat_map(person => Operation.all.map(job => (person, job, all_day))),
@@ -124,7 +125,7 @@ pub type Slip =
   | signing(SoundWork, Hour?)
   | machines(SoundWork, [Machine?; 3])
   | draw(SoundWork, is_second: Bool, Taking?)
-  | approval(AnyLot, Hour, Bool)
+  | approval(AnyLot, Hour, Status)
   | calibration(Machine, Ruling)
   | cleaning(Machine, Hour)
   | qualification(Staff, Operation, Ruling)
@@ -141,7 +142,7 @@ pub fn World.with_slips(take self, slips: [Slip]) -> World {
       :signing(n, hour) => @works[n].verified = hour
       :machines(n, machines) => @works[n].machines = machines
       :draw(n, is_second, draw) => @works[n].takings[if is_second { 1 } else { 0 }] = draw
-      :approval(lot, hour, is_approved) => @approvals.push((lot, hour, is_approved))
+      :approval(lot, hour, status) => @approvals.push((lot, hour, status))
       :calibration(machine, ruling) => @calibrations.push((machine, ruling))
       :cleaning(machine, hour) => @cleanings.push((machine, hour))
       :qualification(person, operation, ruling) => @qualifications.push((person, operation, ruling))
@@ -184,11 +185,8 @@ pub fn World.site(self) -> Site {
     }
   }
 
-  for (lot, at, is_approved) in @approvals {
-    site.add(
-      :approvals,
-      "{lot_names[lot]},{if is_approved { "approved" } else { "rejected" }},@{at}",
-    )
+  for (lot, at, status) in @approvals {
+    site.add(:approvals, "{lot_names[lot]},{status.name},@{at}")
   }
 
   for (machine, ruling) in @calibrations {
@@ -257,8 +255,8 @@ fn World.is_there(self, lot: Int, hour: Int) -> Bool {
 }
 
 // A lot's rows in approvals.csv, without the approvals that count for nothing.
-fn World.decisions(self, lot: Int) -> List<(AnyLot, Hour, Bool)> {
-  @approvals.filter(a => a.0 == lot and (not a.2 or @is_there(lot, a.1)))
+fn World.decisions(self, lot: Int) -> List<(AnyLot, Hour, Status)> {
+  @approvals.filter(a => a.0 == lot and (a.2 != :approved or @is_there(lot, a.1)))
 }
 
 fn World.draw_breaches(self, work: Work, draw: Taking) -> List<Outcome> {
@@ -266,8 +264,8 @@ fn World.draw_breaches(self, work: Work, draw: Taking) -> List<Outcome> {
   so_far =
     @works.flat_map(other => other.draws()).filter(d => d.lot == draw.lot and d.at <= draw.at)
   decisions = @decisions(draw.lot).filter(a => a.1 <= draw.at)
-  is_approved =
-    not decisions.is_empty() and decisions.all(a => a.2 or decisions.any(b => b.1 > a.1))
+  is_approved = not decisions.is_empty()
+    and decisions.all(a => a.2 == :approved or decisions.any(b => b.1 > a.1))
   is_signed_late = makers.any(m => @is_countersigned(m) and m.verified is some(at) and at > draw.at)
   [
     ("not-received", only_if(draw.lot == 0 and draw.at < @received, draw.at)),
@@ -326,17 +324,22 @@ fn World.work_breaches(self, work: Work) -> List<Outcome> {
 
 fn World.lot_breaches(self, lot: Int) -> List<(Text, Bool)> {
   makers = @works.filter(work => work.lot == lot)
+  decisions = @decisions(lot)
+  is_rejected =
+    decisions.any(a => a.2 == :rejected and not decisions.any(b => b.2 == :approved and b.1 > a.1))
   [
     ("no-steps", makers.is_empty()),
     ("no-ingredients", not makers.is_empty() and makers.all(work => work.draws().is_empty())),
     ("circular", @went_into(lot, lot)),
+    ("batch-rejected", Batch.all.any(batch => batch.lot == lot) and is_rejected),
   ]
 }
 
 // The order of one step's faults at one time, or of one lot's.
 const code_order = "not-received expired-material not-approved overdrawn not-calibrated "
   + "not-cleaned cleaning-expired no-rule unsigned not-verified self-verified verified-late "
-  + "not-qualified no-equipment draw-outside-step not-ready no-steps no-ingredients circular"
+  + "not-qualified no-equipment draw-outside-step not-ready no-steps no-ingredients circular "
+  + "batch-rejected"
 
 // `place` is a step, or else the lot as a whole, and then `hour` is -1.
 data Finding { code: Text, lot: Int, place: Text, hour: Int }
@@ -437,7 +440,7 @@ test "the order of the rows doesn't change the report" (world: World) {
   expect report_on(world.site().reversed(), []) == report_on(world.site(), [])
 }
 
-test "nothing that's recorded after all the work changes a fault" (world: World) {
+test "nothing that's recorded after all the work changes a step's faults" (world: World) {
   late = world.site()
     .plus(:approvals, ["R,approved,@14", "M,approved,@14", "N,rejected,@14"])
     .plus(:calibrations, ["mill,passed,@14,@23", "balance,failed,@14,"])

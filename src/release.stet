@@ -60,9 +60,19 @@ pub spec fn is_fit(records: Records, batch: LotId) -> Bool {
   (every step in records.steps {
     if is_part_of(records.steps, step.lot, batch) { is_fit_step(records, step) }
   })
-    and every id: LotId, lot in records.lots {
-      if is_part_of(records.steps, id, batch) {
-        lot.kind is :raw(_) or any step in records.steps { step.lot == id and step.draws.size > 0 }
+    and every id: LotId, _ in records.lots {
+      if is_part_of(records.steps, id, batch) { is_fit_lot(records, id) }
+    }
+}
+
+spec fn is_fit_lot(records: Records, id: LotId) -> Bool {
+  lot = records.lots.get(Int(id)) else return false
+  (lot.kind is :raw(_) or any step in records.steps { step.lot == id and step.draws.size > 0 })
+    and every rejection in lot.decisions {
+      if lot.kind is :finished and rejection.status is :rejected {
+        any approval in lot.decisions {
+          approves_what_was_there(records, id, approval) and approval.at > rejection.at
+        }
       }
     }
 }
