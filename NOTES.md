@@ -8,8 +8,7 @@
   from a given time, whether it needs a second signature, whether it needs equipment, and how long a
   cleaning stays good. The other checks always apply.
 - **Does "no faults" mean "release"?** It covers what went into the batch. A finished batch's own
-  status and expiry are only looked at if it's drawn from, as in rework. So a batch that
-  approvals.csv rejects still shows "no faults", with exit code 0.
+  expiry is only looked at if it's drawn from, as in rework.
 - **Should missing rows be noticed?** There are no recipes, and a lot's yield isn't compared with
   its draws. So a batch passes without the draw of its active ingredient, or with draws of 0 mg, and
   a file that's cut off after a row just has fewer records. Recipes or row counts would catch those.
@@ -27,6 +26,8 @@
 5. Each fault is listed with all the finished batches that inherit it, and with no others.
 6. A batch never passes because a record can't be read, or because its trail stops short.
 7. No draw passes on an approval that's older than its lot.
+8. A finished batch that stands rejected is never shown with "no faults", and nor is a batch made
+   from it.
 
 ## Other rules
 - A row that's malformed, repeats a lot, step, equipment or rule, or names an unknown lot, step or
@@ -46,6 +47,8 @@
   have lasted longer. Of two at the same time, the less generous decides.
 - An approval counts from the very moment that its lot was received, or its last step ended. Any
   approval counts for a made lot with no steps. Quarantines and rejections count whatever their date.
+- batch-rejected is listed once, with the time of the latest rejection, after the lot's other faults
+  as a whole. A rework inherits it even if it drew from the batch before the rejection.
 - A draw's fault blames an early approval only if no other kind of row is dated up to the draw.
 - A renewal during a step counts if it leaves no gap.
 - A lot is tested at the moment of the draw, so it may expire later in that step.

@@ -31,6 +31,20 @@ pub spec fn stands_rejected(decisions: [Decision]) -> Bool {
   }
 }
 
+// The time of the latest rejection, if the lot stands rejected.
+pub fn standing_rejection(decisions: [Decision]) -> Moment? {
+  claim (result is not none) == stands_rejected(decisions)
+  claim if result is some(at) {
+    decisions.has(Decision { status: :rejected, at })
+      and every other in decisions { other.status is :quarantined or other.at <= at }
+  }
+
+  rejections = decisions.filter(decision => decision.status is :rejected)
+  latest = try rejections.map(rejection => rejection.at).max()
+  is_lifted = decisions.any(decision => decision.status is :approved and decision.at > latest)
+  if is_lifted { none } else { latest }
+}
+
 pub fn approval_history(decisions: [Decision]) -> History {
   // No span includes the very last moment that there is, so nothing asks about that one.
   claim every moment: Moment {

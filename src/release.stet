@@ -1,8 +1,8 @@
 // What a reviewer signs for when they release a batch on the strength of a report.
 import ./approvals { Decision, is_approved }
 import ./breaches {
-  draw_breaks, draws_from, flags_everything, is_during, is_founded, is_qualified, is_soiled,
-  needs_verifier, step_breaks, use_breaks,
+  counted_decisions, draw_breaks, draws_from, flags_every_lot, flags_everything, is_during,
+  is_founded, is_qualified, is_soiled, lot_breaks, needs_verifier, step_breaks, use_breaks,
 }
 import ./faults { Fault }
 import ./history { is_good }
@@ -142,6 +142,23 @@ proof fn batch_without_faults_is_fit(records: Records, faults: [Fault], batch: L
     if is_part_of(records.steps, step.lot, batch) { is_fit_step(records, step) }
   } by {
     step_without_faults_is_fit(records, faults, id)
+  }
+
+  prove every id: LotId, _ in records.lots {
+    if is_part_of(records.steps, id, batch) { is_fit_lot(records, id) }
+  } by {
+    lot_without_faults_is_fit(records, faults, id)
+  }
+}
+
+proof fn lot_without_faults_is_fit(records: Records, faults: [Fault], id: LotId) {
+  require flags_every_lot(faults, records), Int(id) < records.lots.size
+  require every fault in faults { fault.lot != id }
+  claim is_fit_lot(records, id)
+
+  prove not lot_breaks(records, id, :batch_rejected)
+  prove every decision in records.lots[id].decisions {
+    if decision.status is :rejected { counted_decisions(records, id).has(decision) }
   }
 }
 

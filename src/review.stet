@@ -1,5 +1,5 @@
 // Tests each step against the rules, as things stood when it was done.
-import ./approvals { Decision, approval_history }
+import ./approvals { Decision, approval_history, standing_rejection }
 import ./breaches {
   counted_decisions, draw_breaks, draws_from, flags_draw, flags_every_draw, flags_every_lot,
   flags_every_step, flags_every_use, flags_everything, flags_lot, flags_step, is_breached,
@@ -77,7 +77,7 @@ pub fn find_faults(records: Records) -> List<Fault> {
   qualifications =
     Map.of_pairs(records.qualifications.map((skill, entries) => (skill, History.of(entries))))
   var review = Review { records, qualifications }
-  review.check_origins()
+  review.check_lots()
   review.check_steps()
   review.check_sources()
   review.check_equipment()
@@ -193,18 +193,23 @@ fn Review.flag_lot(edit self, breach: Breach, lot: LotId, take detail: Text) {
   @faults.push(Fault { breach, lot, occasion: none, detail })
 }
 
-// Every trail has to lead back to raw materials. One that stops short would otherwise look clean.
-fn Review.check_origins(edit self) {
+// Looks at each lot as a whole.
+fn Review.check_lots(edit self) {
   claim @covers_lots(@records.lots.size)
 
   for id: LotId, lot in @records.lots {
     invariant @covers_lots(id)
 
+    // Every trail has to lead back to raw materials. One that stops short would look clean.
     if lot.kind is :raw(_) { continue }
     if lot.made_by.is_empty() {
       @flag_lot(:no_steps, id, "no step is recorded as making it")
     } else if @records.ingredients(id).is_empty() {
       @flag_lot(:no_ingredients, id, "its steps have no draws")
+    }
+
+    if lot.kind is :finished and standing_rejection(@decisions_that_count(id)) is some(at) {
+      @flag_lot(:batch_rejected, id, "it was rejected at {stamp(at)}")
     }
   }
 

@@ -94,6 +94,23 @@ test "an early approval only explains a draw if it's dated by then" {
     """
 }
 
+test "only an approval that counts lifts a batch's rejection" {
+  site = Site.sound().plus(:approvals, ["A,rejected,@0"])
+  expect site.plus(:approvals, ["A,approved,@7"]).faults()
+    == "A batch-rejected: it was rejected at @0"
+  expect site.plus(:approvals, ["A,approved,@8", "A,quarantined,@9"]).faults() == ""
+}
+
+test "a batch's rejection comes after its other faults as a whole" {
+  site = Site.sound().plus(:draws, ["B1,B,1,@12"]).plus(:approvals, ["B,rejected,@14"])
+  expect site.faults() == """
+    B circular: it's among its own ingredients
+    B batch-rejected: it was rejected at @14
+    B1 not-approved: B hadn't been approved
+    B1 verified-late: B's step B1 wasn't verified until @13
+    """
+}
+
 test "a calibration has to last until the step ends" {
   expect Site.sound().changed(:calibrations, "@12", "@11").faults()
     == "B1 not-calibrated: PRESS's calibration lapsed at @11"
