@@ -239,6 +239,47 @@ test "a rework inherits a rejection, which an approval at the same time doesn't 
   })
 }
 
+test "a batch is held if one of its mixtures was made from nothing" with scenarios {
+  with_example(() => {
+    change(:draws, "S1,API-7,50000000", "S1,API-7,0")
+    change(:draws, "S1,STARCH-3,9500000", "S1,STARCH-3,0")
+    expect run_command("check site TAB-101") == held("""
+      1. no-ingredients in GRAN-1
+         its steps drew only 0 mg
+         inherited by TAB-101
+
+      TAB-101: HOLD for fault 1
+      1 fault, affecting 1 of 1 finished batch
+      """)
+  })
+}
+
+test "a batch can be both empty and rejected, and 0 mg beside a real draw is no fault"
+    with scenarios {
+  site = Site.tablets()
+    .changed(:draws, "S2,GRAN,400", "S2,GRAN,0")
+    .plus(:draws, ["S3,API,0,2027-01-06T08:20:00Z"])
+    .plus(:approvals, [
+      "TAB-1,rejected,2027-01-05T08:30:00Z",
+      "TAB-1,approved,2027-01-05T09:00:00Z",
+    ])
+  with_site(site, () => {
+    expect run_command("check site") == held("""
+      1. no-ingredients in TAB-1
+         its steps drew only 0 mg
+         inherited by TAB-1
+
+      2. batch-rejected in TAB-1
+         it was rejected at 2027-01-05T08:30:00Z
+         inherited by TAB-1
+
+      TAB-1: HOLD for faults 1, 2
+      TAB-2: no faults
+      2 faults, affecting 1 of 2 finished batches
+      """)
+  })
+}
+
 test "ditto marks in a column of notes don't hide the draw of an expired lot" with scenarios {
   with_example(() => {
     write_file(
