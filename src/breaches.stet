@@ -115,7 +115,7 @@ pub spec fn lot_breaks(records: Records, id: LotId, breach: Breach) -> Bool {
     :no_steps => lot.kind is not :raw(_) and not is_made
     :no_ingredients => lot.kind is not :raw(_)
       and is_made
-      and every step in records.steps { step.lot != id or step.draws.size == 0 }
+      and every step in records.steps { step.lot != id or step.draws.all(draw => draw.amount == 0) }
     :batch_rejected => lot.kind is :finished and stands_rejected(counted_decisions(records, id))
     else => false
   }

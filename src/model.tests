@@ -324,12 +324,13 @@ fn World.work_breaches(self, work: Work) -> List<Outcome> {
 
 fn World.lot_breaches(self, lot: Int) -> List<(Text, Bool)> {
   makers = @works.filter(work => work.lot == lot)
+  drawn = makers.flat_map(work => work.draws()).sum(draw => draw.amount)
   decisions = @decisions(lot)
   is_rejected =
     decisions.any(a => a.2 == :rejected and not decisions.any(b => b.2 == :approved and b.1 > a.1))
   [
     ("no-steps", makers.is_empty()),
-    ("no-ingredients", not makers.is_empty() and makers.all(work => work.draws().is_empty())),
+    ("no-ingredients", not makers.is_empty() and drawn == 0),
     ("circular", @went_into(lot, lot)),
     ("batch-rejected", Batch.all.any(batch => batch.lot == lot) and is_rejected),
   ]

@@ -67,7 +67,8 @@ pub spec fn is_fit(records: Records, batch: LotId) -> Bool {
 
 spec fn is_fit_lot(records: Records, id: LotId) -> Bool {
   lot = records.lots.get(Int(id)) else return false
-  (lot.kind is :raw(_) or any step in records.steps { step.lot == id and step.draws.size > 0 })
+  (lot.kind is :raw(_)
+      or any step in records.steps { step.lot == id and step.draws.any(draw => draw.amount >= 1) })
     and every rejection in lot.decisions {
       if lot.kind is :finished and rejection.status is :rejected {
         any approval in lot.decisions {
