@@ -10,8 +10,8 @@
 - **Does "no faults" mean "release"?** It covers what went into the batch. A finished batch's own
   expiry is only looked at if it's drawn from, as in rework.
 - **Should missing rows be noticed?** There are no recipes, and a lot's yield isn't compared with
-  its draws. So a batch passes without the draw of its active ingredient, or with draws of 0 mg, and
-  a file that's cut off after a row just has fewer records. Recipes or row counts would catch those.
+  its draws. So a batch passes without the draw of its active ingredient, and a file that's cut off
+  after a row just has fewer records. Recipes or row counts would catch those.
 - **Should staff and operations have lists of their own?** A stricter rule for a misspelled
   operation leaves the old rule in force, without warning. Someone who's qualified as both "Bo Lee"
   and "B. Lee" can verify their own step. With lists, both rows could be refused.
@@ -28,6 +28,7 @@
 7. No draw passes on an approval that's older than its lot.
 8. A finished batch that stands rejected is never shown with "no faults", and nor is a batch made
    from it.
+9. Every made lot in a batch with "no faults" drew at least 1 mg of something.
 
 ## Other rules
 - A row that's malformed, repeats a lot, step, equipment or rule, or names an unknown lot, step or
@@ -53,6 +54,7 @@
 - A renewal during a step counts if it leaves no gap.
 - A lot is tested at the moment of the draw, so it may expire later in that step.
 - Draws from a lot at the same moment count together, and are all flagged. Every later draw is too.
+- A draw of 0 mg is checked like any other, and passes its lot's faults on.
 - A second signature has no deadline until its lot is drawn from. One that wasn't needed still has
   to be sound if any of it is there. A step with no rule in force needs one.
 - Steps for the same lot need no cleaning between them, but each has to start within the hold time.

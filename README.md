@@ -66,7 +66,7 @@ printed in UTC. Amounts are whole milligrams.
 | no-rule | No rule for the operation was in force. |
 | no-equipment | The rule calls for equipment, and none is recorded. |
 | draw-outside-step | A draw is dated before its step started, or after it ended. |
-| no-steps, no-ingredients, circular | A made lot has no steps, has no draws, or is among its own ingredients. |
+| no-steps, no-ingredients, circular | A made lot has no steps, has no draws or only draws of 0 mg, or is among its own ingredients. |
 | batch-rejected | A finished batch was rejected, and no approval that counts is dated later. A later quarantine doesn't lift that. Quarantine alone, or no status, is no fault. |
 
 NOTES.md has the finer points.
@@ -84,8 +84,8 @@ For any records:
   - The performer signed, and was qualified throughout. There's a second signature unless the rule
     waived it, and any verifier is someone else, who was qualified and signed once the step had ended.
 
-  And each lot in it is raw, or has a step with a draw on record, of whatever amount. Neither
-  the batch nor any finished batch that went into it stands rejected.
+  And each lot in it is raw, or drew at least 1 mg of something. Neither the batch nor any finished
+  batch that went into it stands rejected.
 - `check` gives exit code 0 only if all that is true of every batch under review, and each of those
   batches gets a verdict. The code is 1 if any fault is listed, and 0 if none is.
 - Every fault in the table above but `circular` is found wherever it occurs, and is never reported

@@ -280,6 +280,18 @@ test "a batch can be both empty and rejected, and 0 mg beside a real draw is no 
   })
 }
 
+test "a draw of 0 mg is still checked, and still passes faults on" with scenarios {
+  with_example(() => {
+    change(:draws, "S2,MAG-2", "S2,GRAN-2,0,2027-01-03T08:07:00Z\nS2,MAG-2")
+    result = run_command("check site TAB-101")
+    expect result.exit_code == 1
+    expect result.stdout.contains("not-ready in TAB-101, step S2, at 2027-01-03T08:07:00Z\n")
+    expect result.stdout.contains(
+      "STARCH-3 expired at 2027-01-04T00:00:00Z\n   inherited by TAB-101, TAB-102, TAB-103\n"
+    )
+  })
+}
+
 test "ditto marks in a column of notes don't hide the draw of an expired lot" with scenarios {
   with_example(() => {
     write_file(

@@ -206,6 +206,8 @@ fn Review.check_lots(edit self) {
       @flag_lot(:no_steps, id, "no step is recorded as making it")
     } else if @records.ingredients(id).is_empty() {
       @flag_lot(:no_ingredients, id, "its steps have no draws")
+    } else if lot.made_by.all(step => @records.steps[step].draws.all(draw => draw.amount == 0)) {
+      @flag_lot(:no_ingredients, id, "its steps drew only 0 mg")
     }
 
     if lot.kind is :finished and standing_rejection(@decisions_that_count(id)) is some(at) {

@@ -284,6 +284,15 @@ test "a trail that stops short is a fault" {
     """
 }
 
+test "one milligram, in any of a lot's steps, is an ingredient" {
+  site = Site.sound()
+    .changed(:draws, "RAW,100", "RAW,0")
+    .plus(:steps, ["M2,MIX,mix,@4,@5,ann,bo,@5"])
+    .plus(:uses, ["M2,SCOOP"])
+  expect site.faults() == "MIX no-ingredients: its steps drew only 0 mg"
+  expect site.plus(:draws, ["{each("M1", "M2")},RAW,1,@4"]).faults() == ""
+}
+
 test "an operation may need no equipment" {
   expect Site.sound().changed(:uses, "M1", "A1").plus(:rules, ["mix,@1,yes,5,no"]).faults() == ""
 }
