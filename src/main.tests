@@ -292,6 +292,41 @@ test "a draw of 0 mg is still checked, and still passes faults on" with scenario
   })
 }
 
+fn unknown_operation(line: Int, name: Str) -> CommandResult {
+  refused("rules.csv, line {line}: operation {name} isn't in steps.csv or qualifications.csv")
+}
+
+test "a misspelled rule doesn't hide a missing second signature" with scenarios {
+  with_example(() => {
+    change(:rules, "compress,2027", "comprss,2027")
+    change(:lots, "2027-01-04", "2028-01-04")
+    expect run_command("check site TAB-102") == unknown_operation(4, "comprss")
+  })
+}
+
+test "a misspelled rule doesn't leave a waiver in force" with scenarios {
+  site = Site.tablets()
+    .changed(:steps, "ann,bo,2027-01-05T10:00:00Z", "ann,,")
+    .changed(:rules, "compress,2027-01-01T00:00:00Z,yes", "compress,2027-01-01T00:00:00Z,no")
+    .plus(:rules, ["comprss,2027-01-04T00:00:00Z,yes,72,no"])
+  with_site(site, () => {
+    expect run_command("check site TAB-1") == unknown_operation(4, "comprss")
+  })
+}
+
+test "a rule may be for work that's yet to be done, and an ingredient be rejected later"
+    with scenarios {
+  site = Site.tablets()
+    .plus(:approvals, ["API,rejected,2027-01-07T00:00:00Z", "GRAN,rejected,2027-01-07T00:00:00Z"])
+    .plus(:qualifications, ["ann,coat,qualified,2027-01-04T00:00:00Z,2028-01-04T00:00:00Z"])
+    .plus(:rules, ["coat,2027-01-04T00:00:00Z,yes,72,no"])
+  with_site(site, () => {
+    expect run_command("check site") == CommandResult {
+      stdout: "TAB-1: no faults\nTAB-2: no faults\n0 faults, affecting 0 of 2 finished batches\n",
+    }
+  })
+}
+
 test "ditto marks in a column of notes don't hide the draw of an expired lot" with scenarios {
   with_example(() => {
     write_file(
