@@ -82,6 +82,32 @@ test "a stricter rule isn't passed over because its operation has a capital lett
     == "rules.csv:4: operation Press is spelled press in rules.csv, line 3"
 }
 
+// Names of up to two letters, out of two, so that the files often agree and often nearly do.
+type OperationName = a | b | aa | ab | ba | bb
+
+test "rules are accepted just when each is for an operation that a step or a qualification names" (
+  performed: List<OperationName>,
+  qualified: List<OperationName>,
+  ruled: List<OperationName>,
+) {
+  var site = Site.sound()
+  for n, operation in performed { site.add(:steps, "S{n},A,{operation.name},@2,@4,,,") }
+  for operation in qualified {
+    site.add(:qualifications, "cy,{operation.name},qualified,@0,@9")
+  }
+
+  for n, operation in ruled {
+    site.add(:rules, "{operation.name},{n.zero_pad(4)}-01-01T00:00:00Z,yes,5,no")
+  }
+
+  first_stray = ruled.find_where(name => not performed.has(name) and not qualified.has(name))
+  expect refusal(site) == match first_stray {
+    none => "accepted"
+    some(n) =>
+      "rules.csv:{n + 4}: operation {ruled[n].name} isn't in steps.csv or qualifications.csv"
+  }
+}
+
 // Each of these rows gives the sound site a fault.
 const bad_news: List<(File, Text)> = [
   (:steps, "M2,MIX,mix,@2,@4,ann,ann,@4"),
