@@ -12,9 +12,8 @@
 - **Should missing rows be noticed?** There are no recipes, and a lot's yield isn't compared with
   its draws. So a batch passes without the draw of its active ingredient, and a file that's cut off
   after a row just has fewer records. Recipes or row counts would catch those.
-- **Should staff and operations have lists of their own?** A stricter rule for a misspelled
-  operation leaves the old rule in force, without warning. Someone who's qualified as both "Bo Lee"
-  and "B. Lee" can verify their own step. With lists, both rows could be refused.
+- **Should staff have a list of their own?** Someone who's qualified as both "Bo Lee" and "B. Lee"
+  can verify their own step. With a list, one of those rows could be refused.
 - **Are implausible dates faults?** A finished batch's second signature counts however late it is,
   even in the future, as long as the verifier's qualification covers it.
 
@@ -34,6 +33,8 @@
 - A row that's malformed, repeats a lot, step, equipment or rule, or names an unknown lot, step or
   equipment stops the whole run, with its file and line. So does a missing file, a calibration for
   equipment that needs none, or a withdrawn qualification that no row grants.
+- A rule whose operation is in neither steps.csv nor qualifications.csv, spelled exactly so, stops
+  `check` and `trace` alike. The message has the operation, and the line of the first such rule.
 - A quoted cell may span lines. But if its commas would make those lines into rows, the file is
   refused, since that's what two stray quotes or ditto marks look like.
 - A file that's a link to somewhere outside the folder is refused.

@@ -45,7 +45,7 @@ printed in UTC. Amounts are whole milligrams.
 | calibrations.csv | equipment, status, at, expires_at | status is `passed`, or `failed`, which needs no expires_at. |
 | cleanings.csv | equipment, at | When a cleaning was completed. |
 | qualifications.csv | person, operation, status, at, expires_at | status is `qualified`, or `withdrawn`, which needs no expires_at. |
-| rules.csv | operation, effective_from, second_signature, clean_hold_hours, needs_equipment | The site's rules. A step is held to the latest row for its operation when it started. second_signature and needs_equipment are `yes` or `no`. |
+| rules.csv | operation, effective_from, second_signature, clean_hold_hours, needs_equipment | The site's rules. A step is held to the latest row for its operation when it started. The operation has to appear in steps.csv or qualifications.csv. second_signature and needs_equipment are `yes` or `no`. |
 
 ## The faults
 

@@ -44,6 +44,8 @@ type Loader {
   steps: Names<StepId> = Names { file: "steps.csv" },
   equipment: Names<EquipmentId> = Names { file: "equipment.csv" },
   operations: Operations = Operations {},
+  // For each operation in rules.csv, the refusal of its first rule, should no other file name it.
+  stray_rules: Map<Text, BadRecord> = Map(),
   // For each skill that hasn't been granted so far, the refusal of the row that withdrew it.
   stray_withdrawals: Map<Skill, BadRecord> = Map(),
 }
@@ -206,6 +208,11 @@ fn Loader.add_rule(edit self, row: Row) {
     clean_hold: 1h * row.whole_number("clean_hold_hours"),
   }
 
+  if not @records.rules.has(operation) {
+    @stray_rules[operation] =
+      row.refusal("operation {operation} isn't in steps.csv or qualifications.csv")
+  }
+
   edit versions = @records.rules.get_or_insert(operation, [])
   if versions.any(other => other.effective_from == rule.effective_from) {
     fail row.refusal("{operation} already has a rule from that time")
@@ -228,11 +235,18 @@ fn Loader.add_qualification(edit self, row: Row) {
   @records.qualifications.get_or_insert(skill, []).push(entry)
 }
 
-// Puts in order what the files may have listed in any order.
+// Refuses the rows that no other row bears out, and puts in order what the files may have
+// listed in any order.
 fn Loader.finish(take self) -> Records {
   claim if succeeds { result.is_linked() }
 
   if @stray_withdrawals.values().min_by(refusal => refusal.line) is some(first) { fail first }
+
+  // A rule for an operation that no other file names is likely mistyped, and would replace nothing.
+  for step in @records.steps { _ = @stray_rules.swap_remove(step.operation) }
+  for skill, _ in @records.qualifications { _ = @stray_rules.swap_remove(skill.operation) }
+  if @stray_rules.values().min_by(refusal => refusal.line) is some(first) { fail first }
+
   var records = take @records
   records.lots_by_name = take @lots.ids
   for edit lot in records.lots { lot.made_by.sort_by(step => records.steps[step].started_at) }

@@ -206,6 +206,9 @@ pub fn World.site(self) -> Site {
   for policy in @distinct_policies() {
     needs = "{yes_or_no(policy.countersigned)},{policy.hold},{yes_or_no(policy.equipped)}"
     site.add(:rules, "{policy.operation.name},@{policy.from},{needs}")
+
+    // The loader refuses a rule for an operation that no other file names. cy signs nothing.
+    site.add(:qualifications, "cy,{policy.operation.name},qualified,@0,@23")
   }
 
   site
