@@ -1,21 +1,7 @@
 # Notes
 
 ## Open questions about the spec
-- **Should bad news reach back?** The spec tests each step "as things stood then". So a lot that is
-  rejected after it was drawn, or an instrument that fails its next calibration, puts no fault on
-  the earlier step. A site will want to look into those batches, and this checker doesn't name them.
-- **What are the site's rules?** The spec doesn't list them. rules.csv gives, for each operation and
-  from a given time, whether it needs a second signature, whether it needs equipment, and how long a
-  cleaning stays good. The other checks always apply.
-- **Does "no faults" mean "release"?** It covers what went into the batch. A finished batch's own
-  expiry is only looked at if it's drawn from, as in rework.
-- **Should missing rows be noticed?** There are no recipes, and a lot's yield isn't compared with
-  its draws. So a batch passes without the draw of its active ingredient, and a file that's cut off
-  after a row just has fewer records. Recipes or row counts would catch those.
-- **Should staff have a list of their own?** Someone who's qualified as both "Bo Lee" and "B. Lee"
-  can verify their own step. With a list, one of those rows could be refused.
-- **Are implausible dates faults?** A finished batch's second signature counts however late it is,
-  even in the future, as long as the verifier's qualification covers it.
+None.
 
 ## Rules that must always hold
 1. A later approval, calibration or qualification never excuses an earlier use.

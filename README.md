@@ -71,6 +71,18 @@ printed in UTC. Amounts are whole milligrams.
 
 NOTES.md has the finer points.
 
+## What it doesn't judge
+
+- Each use is judged as things stood then. An ingredient that's rejected later, or a calibration
+  that fails later, puts no fault on an earlier step. Only a finished batch's rejection reaches what
+  was made from it before.
+- The site's rules are those in rules.csv, and it knows of no others but the faults above.
+- The answer never depends on today's date. So a finished batch's own expiry isn't judged unless the
+  batch is drawn from, and nor is a signature for being dated in the future.
+- It can't tell that a row is missing, that a yield is implausible, or that two different names are
+  one person. Nor can it tell that an operation is misspelled in qualifications.csv, and a rule with
+  the same misspelling is then accepted.
+
 ## What's proved, and what's tested
 
 The proofs start from the records as they were read, and end at the report's text and the exit code.
@@ -97,11 +109,12 @@ For any records:
 
 src/release.stet states the first of these, and src/breaches.stet defines each fault for the proofs.
 The proofs don't rule out a crash, which would print no report. And they can't speak for a record
-that's missing or filed under the wrong name: see the questions at the top of NOTES.md.
+that's missing or filed under the wrong name.
 
 These are only tested:
-- Reading the files, and refusing those that can't be read. It's proved only that the loader's
-  lists agree on which steps made each lot and used each piece of equipment.
+- Reading the files, and refusing those that can't be read or that have a rule for an unknown
+  operation. It's proved only that the loader's lists agree on which steps made each lot and used
+  each piece of equipment.
 - Telling that two names are one person, and finding a batch by its name.
 - Finding `circular` lots.
 - The order of the faults, the time of one that isn't about a draw, and how many are listed when a

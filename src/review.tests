@@ -8,6 +8,14 @@ test "a lot has expired from the very moment of its expiry" {
     == "M1 expired-material: RAW expired at @3"
 }
 
+test "a finished batch's own expiry isn't judged, and nor is a signature in the far future" {
+  site = Site.sound()
+    .changed(:lots, "A,tablets,finished,40,,@23", "A,tablets,finished,40,,@0")
+    .changed(:steps, "ann,@9", "ann,9000-01-01T00:00:00Z")
+    .plus(:qualifications, ["ann,press,qualified,@22,9999-01-01T00:00:00Z"])
+  expect site.faults() == ""
+}
+
 test "an intermediate can expire between two draws" {
   expect Site.sound().changed(:lots, "100,,@23", "100,,@9").faults()
     == "B1 expired-material: MIX expired at @9"
