@@ -156,11 +156,6 @@ proof fn lot_without_faults_is_fit(records: Records, faults: [Fault], id: LotId)
   require flags_every_lot(faults, records), Int(id) < records.lots.size
   require every fault in faults { fault.lot != id }
   claim is_fit_lot(records, id)
-
-  prove not lot_breaks(records, id, :batch_rejected)
-  prove every decision in records.lots[id].decisions {
-    if decision.status is :rejected { counted_decisions(records, id).has(decision) }
-  }
 }
 
 proof fn step_without_faults_is_fit(records: Records, faults: [Fault], id: StepId) {
@@ -168,8 +163,9 @@ proof fn step_without_faults_is_fit(records: Records, faults: [Fault], id: StepI
   require every fault in faults { fault.lot != records.steps[id].lot }
   claim is_fit_step(records, records.steps[id])
 
-  // The prover can do without some of these. They show which faults keep which part of `is_fit`.
   step = records.steps[id]
+
+  // The prover can do without some of these. They show which faults keep which part of `is_fit`.
   prove not step_breaks(records, step, :no_rule)
   prove is_well_signed(records, step)
   prove every draw in step.draws { is_fit_draw(records, draw) } by {

@@ -314,9 +314,7 @@ fn Review.check_approved_before_use(edit self, lot: LotId, draws: [Draw]) {
   source = @records.lots[lot]
   approvals = approval_history(@decisions_that_count(lot))
   first_dated = source.decisions.map(decision => decision.at).min()
-  for done, draw in draws {
-    invariant @covers_draws(draws[..done], [:not_approved])
-
+  for draw in draws {
     lapse = approvals.first_lapse(Span.instant(draw.at)) else continue
     @flag_draw(:not_approved, draw, match lapse.cause {
       some(entry) => "{source.name} was quarantined or rejected at {stamp(entry.at)}"
