@@ -14,13 +14,27 @@ None.
 8. A finished batch that stands rejected is never shown with "no faults", and nor is a batch made
    from it.
 9. Every made lot in a batch with "no faults" drew at least 1 mg of something.
+10. Where there are recipes, a batch shows "no faults" only if every made lot in it drew nothing but
+    its recipe's ingredients, with each share and its yield in range.
+11. A recipe that takes effect after a lot was started neither excuses nor faults it.
+12. Recipes only add faults: each one that's listed without them is still listed, with the same
+    batches.
 
 ## Other rules
 - A row that's malformed, repeats a lot, step, equipment or rule, or names an unknown lot, step or
-  equipment stops the whole run, with its file and line. So does a missing file, a calibration for
-  equipment that needs none, or a withdrawn qualification that no row grants.
+  equipment stops the whole run, with its file and line. So does a missing file, unless it's both
+  recipes.csv and ingredients.csv, a calibration for equipment that needs none, or a withdrawn
+  qualification that no row grants.
 - A rule whose operation is in neither steps.csv nor qualifications.csv, spelled exactly so, stops
   `check` and `trace` alike. The message has the operation, and the line of the first such rule.
+- These stop both commands too: a malformed percentage, a minimum above its maximum, an ingredient's
+  limit above 100, a repeated recipe name, two recipes for one material from the same moment, an
+  ingredient that's repeated in a recipe or given for an unknown one, a recipe with no ingredients,
+  and a recipe for a material that no lot has. An ingredient needn't have a lot.
+- A percentage has digits on both sides of its point, if it has one, and a fifth decimal is refused
+  even if it's 0. A yield's limits may be of any size.
+- Recipe files that have only their headers still count, so no recipe is then in force. A broken
+  link under either name is a file that can't be read, and not one that was left out.
 - A quoted cell may span lines. But if its commas would make those lines into rows, the file is
   refused, since that's what two stray quotes or ditto marks look like.
 - A file that's a link to somewhere outside the folder is refused.
@@ -46,6 +60,12 @@ None.
   to be sound if any of it is there. A step with no rule in force needs one.
 - Steps for the same lot need no cleaning between them, but each has to start within the hold time.
   A different lot always needs one, even if it's made from the first.
+- A lot with no-steps or no-ingredients gets no fault for its recipe, and one with no-recipe gets no
+  other. `trace` still names the recipe of a lot whose steps drew nothing.
+- A lot's faults for its recipe come just before batch-rejected: no-recipe, wrong-amount by the
+  ingredient's name, and wrong-yield. wrong-ingredient is the last of a step's faults at its time.
+- Percentages print without trailing zeros or commas. A share or a yield is rounded to four decimals
+  away from the allowed range, so it never looks as if it had passed.
 - A fault belongs to the whole of the lot being made. One that has reached no finished batch is
   still listed, and gives exit code 1, unless batches were named.
 - Faults in whole lots are listed first, by name, and then the others by time and step. A draw's
