@@ -4,6 +4,8 @@ import io
 import ./approvals { Decision, Status }
 import ./history { Entry }
 import ./people { Person }
+import ./percent { Limits, Percent }
+import ./recipes { Recipe }
 import ./records { Draw, Equipment, EquipmentId, Kind, Lot, LotId, Records, Skill, Step, StepId }
 import ./rules { Rule }
 import ./sheet { BadRecord, Row, each_row }
@@ -48,6 +50,7 @@ type Loader {
   stray_rules: Map<Text, BadRecord> = Map(),
   // For each skill that hasn't been granted so far, the refusal of the row that withdrew it.
   stray_withdrawals: Map<Skill, BadRecord> = Map(),
+  recipes: RecipeLoader = RecipeLoader {},
 }
   claim @records.is_linked()
   claim every _, lot in @lots.ids { Int(lot) < @records.lots.size }
@@ -64,15 +67,21 @@ pub table File   | columns: Str {
   cleanings      | "equipment at"
   rules          | "operation effective_from second_signature clean_hold_hours needs_equipment"
   qualifications | "person operation status at expires_at"
+  recipes        | "recipe material effective_from min_yield_percent max_yield_percent"
+  ingredients    | "recipe ingredient min_percent max_percent"
 }
 
 pub fn File.file_name(self) -> Text { "{@name}.csv" }
 
-pub fn load(read_file: fn(File) -> Text fails io.Error) -> Records {
+// A folder has either both of these files or neither.
+pub fn File.is_for_recipes(self) -> Bool { self is :recipes | :ingredients }
+
+pub fn load(has_recipes: Bool, read_file: fn(File) -> Text fails io.Error) -> Records {
   claim if succeeds { result.is_linked() }
 
   var loader = Loader {}
   for file in File.all {
+    if file.is_for_recipes() and not has_recipes { continue }
     each_row(file.file_name(), read_file(file), file.columns.words().list(), row => match file {
       :lots => loader.add_lot(row)
       :steps => loader.add_step(row)
@@ -84,10 +93,12 @@ pub fn load(read_file: fn(File) -> Text fails io.Error) -> Records {
       :cleanings => loader.add_cleaning(row)
       :rules => loader.add_rule(row)
       :qualifications => loader.add_qualification(row)
+      :recipes => loader.recipes.add_recipe(row)
+      :ingredients => loader.recipes.add_ingredient(row)
     })
   }
 
-  loader.finish()
+  loader.finish(has_recipes)
 }
 
 fn Loader.add_lot(edit self, row: Row) {
@@ -237,7 +248,7 @@ fn Loader.add_qualification(edit self, row: Row) {
 
 // Refuses the rows that no other row bears out, and puts in order what the files may have
 // listed in any order.
-fn Loader.finish(take self) -> Records {
+fn Loader.finish(take self, has_recipes: Bool) -> Records {
   claim if succeeds { result.is_linked() }
 
   if @stray_withdrawals.values().min_by(refusal => refusal.line) is some(first) { fail first }
@@ -249,9 +260,66 @@ fn Loader.finish(take self) -> Records {
 
   var records = take @records
   records.lots_by_name = take @lots.ids
+  if has_recipes { records.recipes = @recipes.finish(records.lots) }
   for edit lot in records.lots { lot.made_by.sort_by(step => records.steps[step].started_at) }
 
   for edit step in records.steps { step.draws.sort_by(draw => draw.at) }
 
   records
+}
+
+type RecipeLoader {
+  recipes: List<Recipe> = [],
+  positions: Names<Int> = Names { file: "recipes.csv" },
+  starts: Set<(Text, Moment)> = Set(),  // Each recipe's material and effective_from.
+  // For each material in recipes.csv, the refusal of its first recipe, should no lot have it.
+  stray_materials: Map<Text, BadRecord> = Map(),
+  // For each recipe that has had no ingredient so far, the refusal of its row.
+  empty_recipes: Map<Text, BadRecord> = Map(),
+}
+
+fn RecipeLoader.add_recipe(edit self, row: Row) {
+  (name, material) = (row.name("recipe"), row.name("material"))
+  effective_from = row.time("effective_from")
+  yield_limits = read_limits(row, "min_yield_percent", "max_yield_percent")
+  @positions.define(row, "recipe", @recipes.size)
+  if not @starts.add((material, effective_from)) {
+    fail row.refusal("{material} already has a recipe from that time")
+  }
+
+  if not @stray_materials.has(material) {
+    @stray_materials[material] = row.refusal("material {material} isn't in lots.csv")
+  }
+
+  @empty_recipes[name] = row.refusal("recipe {name} has no ingredients in ingredients.csv")
+  @recipes.push(Recipe { name, material, effective_from, yield_limits })
+}
+
+fn RecipeLoader.add_ingredient(edit self, row: Row) {
+  edit recipe = @recipes[@positions.find(row, "recipe")]
+  ingredient = row.name("ingredient")
+  limits = read_limits(row, "min_percent", "max_percent")
+  if limits.max.is_above(Percent.hundred()) { fail row.refusal("max_percent is above 100") }
+  if recipe.ingredients.has(ingredient) {
+    fail row.refusal("ingredient {ingredient} is listed twice for {recipe.name}")
+  }
+
+  recipe.ingredients[ingredient] = limits
+  _ = @empty_recipes.swap_remove(recipe.name)
+}
+
+fn read_limits(row: Row, min_column: Str, max_column: Str) -> Limits {
+  limits = Limits { min: row.percent(min_column), max: row.percent(max_column) }
+  if limits.min.is_above(limits.max) { fail row.refusal("{min_column} is above {max_column}") }
+  limits
+}
+
+// Refuses the recipes that no other row bears out, and returns each material's recipes.
+fn RecipeLoader.finish(edit self, lots: [Lot]) -> Map<Text, List<Recipe>> {
+  // A recipe for a material that no lot has is likely mistyped, and would replace nothing.
+  for lot in lots { _ = @stray_materials.swap_remove(lot.material) }
+  refusals = @stray_materials.values() + @empty_recipes.values()
+  if refusals.min_by(refusal => refusal.line) is some(first) { fail first }
+
+  @recipes.group_by(recipe => recipe.material)
 }

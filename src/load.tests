@@ -11,23 +11,24 @@ fn refusal_of_row(file: File, row: Str) -> Text { refusal(Site.sound().plus(file
 const free_text = [
   "lots.lot", "lots.material", "steps.step", "steps.operation", "steps.performed_by",
   "steps.verified_by", "equipment.equipment", "rules.operation", "qualifications.person",
-  "qualifications.operation",
+  "qualifications.operation", "recipes.recipe", "ingredients.ingredient",
 ]
 
 // A blank in one of these is a fault for the review to report.
 const signatures = ["steps.performed_by", "steps.verified_by", "steps.verified_at"]
 
 test "no cell that can't be read is skipped, or given a default" {
-  for file in File.all {
+  site = each(Site.sound(), Site.sound_with_recipes())
+  for file in site.files() {
     for column in file.columns.words() {
       cell = "{file.name}.{column}"
       place = "{file.file_name()}:2: {column} "
       if not free_text.has(cell) {
-        expect refusal(Site.sound().with_cell(file, column, "what")).starts_with(place)
+        expect refusal(site.with_cell(file, column, "what")).starts_with(place)
       }
 
       if not signatures.has(cell) {
-        expect refusal(Site.sound().with_cell(file, column, "")).starts_with(place)
+        expect refusal(site.with_cell(file, column, "")).starts_with(place)
       }
     }
   }
@@ -149,4 +150,45 @@ test "a grant to someone else doesn't settle a stray withdrawal, and the first i
   ]
   expect refusal(Site.sound().plus(:qualifications, rows))
     == "qualifications.csv:6: no row qualifies cy for mix"
+}
+
+// The refusal of the sound site's recipes, with one more that has these ingredients.
+fn refusal_of_recipe(recipe: Str, ingredients: [Str] = ["X,blend,0,100"]) -> Text {
+  refusal(Site.sound_with_recipes().plus(:recipes, [recipe]).plus(:ingredients, ingredients))
+}
+
+test "a recipe's limits have to make sense, and only a yield may be above 100" {
+  expect refusal_of_recipe("X,tablets,@1,250,250", ["X,blend,100.0000,100"]) == "accepted"
+  expect refusal_of_recipe("X,tablets,@1,98%,100")
+    == "recipes.csv:4: min_yield_percent must be a percentage in digits, with up to four decimals"
+  expect refusal_of_recipe("X,tablets,@1,98.0001,98")
+    == "recipes.csv:4: min_yield_percent is above max_yield_percent"
+  expect refusal_of_recipe("X,tablets,@1,0,100", ["X,blend,{each("10", "101")},9.9999"])
+    == "ingredients.csv:4: min_percent is above max_percent"
+  expect refusal_of_recipe("X,tablets,@1,0,100", ["X,blend,0,100.0001"])
+    == "ingredients.csv:4: max_percent is above 100"
+}
+
+test "a recipe has a name of its own, and a time of its own among its material's" {
+  expect refusal_of_recipe("M,tablets,@1,0,100") == "recipes.csv:4: recipe M is listed twice"
+  expect refusal_of_recipe("X,tablets,{each("@0", "2027-01-04T01:00:00+01:00")},0,100")
+    == "recipes.csv:4: tablets already has a recipe from that time"
+}
+
+test "a recipe has ingredients, each listed once, which needn't have lots" {
+  recipe = "X,tablets,@1,0,100"
+  expect refusal_of_recipe(recipe, ["X,talc,0,1"]) == "accepted"
+  expect refusal_of_recipe(recipe, [])
+    == "recipes.csv:4: recipe X has no ingredients in ingredients.csv"
+  expect refusal_of_recipe(recipe, ["X,talc,0,1", "X,blend,0,100", "X,talc,0,1"])
+    == "ingredients.csv:6: ingredient talc is listed twice for X"
+  expect refusal_of_recipe(recipe, ["x,talc,0,1"])
+    == "ingredients.csv:4: recipe x isn't in recipes.csv"
+}
+
+test "a recipe's material is some lot's, spelled exactly so" {
+  expect refusal_of_recipe("X,powder,@0,0,100") == "accepted"
+  material = each("tablts", "Tablets")
+  expect refusal_of_recipe("X,{material},@1,0,100")
+    == "recipes.csv:4: material {material} isn't in lots.csv"
 }

@@ -29,7 +29,12 @@ const exit_output_lost = 3
 fn read_records(folder: Path) -> Records {
   claim if succeeds { result.is_linked() }
 
-  load.load(file => io.read_text("{folder}/{file.file_name()}"))
+  // A file that can't be looked for may be there, so it's left to the reading to say what's wrong.
+  has_recipes = load.File.all.any(file => {
+    file.is_for_recipes() and (io.exists("{folder}/{file.file_name()}") catch _ { true })
+  })
+
+  load.load(has_recipes, file => io.read_text("{folder}/{file.file_name()}"))
 }
 
 fn find_lot(records: Records, name: Str) -> LotId {

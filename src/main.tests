@@ -12,6 +12,32 @@ fn with_example(scene: fn()) {
   })
 }
 
+// Recipes that all of the example's lots follow.
+const example_recipes: List<(Text, Text)> = [
+  (
+    "recipes.csv",
+    """
+      recipe,material,effective_from,min_yield_percent,max_yield_percent
+      G1,granules,2026-01-01T00:00:00Z,97,100
+      T1,500 mg tablets,2026-01-01T00:00:00Z,97,100
+      """,
+  ),
+  (
+    "ingredients.csv",
+    """
+      recipe,ingredient,min_percent,max_percent
+      G1,paracetamol,83,85
+      G1,maize starch,15,17
+      T1,granules,99,99.5
+      T1,magnesium stearate,0.5,1
+      """,
+  ),
+]
+
+fn add_example_recipes() {
+  for (name, text) in example_recipes { write_file("site/{name}", text) }
+}
+
 // Replaces `before`, which has to be there once, in one of the example's files.
 fn change(file: load.File, before: Str, after: Str) {
   path = "site/{file.file_name()}"
@@ -22,7 +48,7 @@ fn change(file: load.File, before: Str, after: Str) {
 
 fn with_site(site: Site, scene: fn()) {
   scenarios.run(main, autostart: false, () => {
-    for file in load.File.all { write_file("site/{file.file_name()}", site.text(file)) }
+    for file in site.files() { write_file("site/{file.file_name()}", site.text(file)) }
     scene()
   })
 }
@@ -327,6 +353,16 @@ test "a rule may be for work that's yet to be done, and an ingredient be rejecte
   })
 }
 
+test "a misspelled material doesn't leave the old recipe in force" with scenarios {
+  site = Site.tablets_with_recipes()
+    .plus(:recipes, ["T2,tablts,2027-01-04T00:00:00Z,99,100"])
+    .plus(:ingredients, ["T2,granules,100,100"])
+  with_site(site, () => {
+    expect run_command(each("check site", "trace site TAB-1"))
+      == refused("recipes.csv, line 4: material tablts isn't in lots.csv")
+  })
+}
+
 test "ditto marks in a column of notes don't hide the draw of an expired lot" with scenarios {
   with_example(() => {
     write_file(
@@ -343,14 +379,20 @@ test "ditto marks in a column of notes don't hide the draw of an expired lot" wi
   })
 }
 
-test "no file may be missing" with scenarios {
-  name = each(load.File.all).file_name()
+test "no file may be missing, and neither recipe file may be there alone" with scenarios {
+  file = each(load.File.all)
+  name = file.file_name()
   scenarios.run(main, autostart: false, () => {
     for (other, bytes) in example {
       if other != name { write_file("site/{other}", bytes) }
     }
 
-    expect run_command("check site") == refused("site/{name}: no such file or folder")
+    for (other, text) in example_recipes {
+      if file.is_for_recipes() and other != name { write_file("site/{other}", text) }
+    }
+
+    expect run_command(each("check site", "trace site TAB-101"))
+      == refused("site/{name}: no such file or folder")
   })
 }
 
@@ -359,8 +401,10 @@ test "damaged records are reviewed or refused, and never crash the checker" (
   file: load.File,
   position: u16,
   new_byte: u8?,
+  has_recipes: Bool,
 ) with scenarios {
   with_example(() => {
+    if has_recipes or file.is_for_recipes() { add_example_recipes() }
     path = "site/{file.file_name()}"
     var bytes = read_file_bytes(path) else panic("the example has every file")
     index = Int(position) % bytes.size

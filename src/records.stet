@@ -2,6 +2,7 @@
 import ./approvals { Decision }
 import ./history { Entry }
 import ./people { Person }
+import ./recipes { Recipe }
 import ./rules { Rule, rule_in_force }
 import ./span { Span }
 
@@ -17,6 +18,8 @@ pub data Records {
   equipment: List<Equipment> = [],
   rules: Map<Text, List<Rule>> = Map(),  // Every version of each operation's rule.
   qualifications: Map<Skill, List<Entry>> = Map(),
+  // Every version of each material's recipe, or none if the folder has no recipe files.
+  recipes: Map<Text, List<Recipe>>? = none,
 }
 
 pub type Kind = raw(received_at: Moment) | intermediate | finished

@@ -3,6 +3,7 @@
 import csv
 import time
 import unicode
+import ./percent { Percent }
 
 // Records that can't be read, or that don't fit together.
 pub data BadRecord { file: Text, line: Int, problem: Text }
@@ -101,6 +102,11 @@ pub fn Row.whole_number(self, column: Str) -> Int {
 
   @cell(column).parse_digits(10)
     else fail @refusal("{column} must be a whole number in digits, from 0 to {Int.max_value()}")
+}
+
+pub fn Row.percent(self, column: Str) -> Percent {
+  Percent.parse(@cell(column))
+    else fail @refusal("{column} must be a percentage in digits, with up to four decimals")
 }
 
 pub fn Row.time(self, column: Str) -> Moment {

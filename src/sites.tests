@@ -4,7 +4,7 @@ import ./records { Records }
 import ./review { find_faults }
 
 // Each file's rows, without its header. In a row, @8 stands for 08:00 on 4 January 2027.
-pub type Site { rows: List<(File, Text)> = [] }
+pub type Site { rows: List<(File, Text)> = [], has_recipes: Bool = false }
 
 pub fn Site.empty() -> Site { Site {} }
 
@@ -33,6 +33,13 @@ pub fn Site.sound() -> Site {
       "bo,mix,qualified,@0,@23",
       "bo,press,qualified,@0,@23",
     ])
+}
+
+// The sound site, with recipes that all of its lots follow.
+pub fn Site.sound_with_recipes() -> Site {
+  Site.sound()
+    .plus(:recipes, ["M,blend,@0,95,100", "T,tablets,@0,75,85"])
+    .plus(:ingredients, ["M,powder,90,100", "T,blend,100,100"])
 }
 
 // API goes into GRAN, and GRAN into TAB-1 and TAB-2, over several days and with no equipment.
@@ -65,9 +72,33 @@ pub fn Site.tablets() -> Site {
     ])
 }
 
-pub fn Site.add(edit self, file: File, row: Str) { @rows.push((file, row)) }
+// The same, with starch in GRAN, a lot of lactose in stock, and recipes that all the lots follow.
+pub fn Site.tablets_with_recipes() -> Site {
+  (start, delivery) = ("2027-01-01T00:00:00Z", "raw,1000,2027-01-01T09:00:00Z,2028-01-04T00:00:00Z")
+  Site.tablets()
+    .plus(:lots, ["STARCH,maize starch,{delivery}", "LAC,lactose,{delivery}"])
+    .changed(:draws, "API,800", "API,680")
+    .plus(:draws, ["S1,STARCH,120,2027-01-04T08:20:00Z"])
+    .plus(:approvals, ["STARCH,approved,2027-01-02T09:00:00Z", "LAC,approved,2027-01-02T09:00:00Z"])
+    .plus(:recipes, ["G1,granules,{start},97,100", "T1,tablets,{start},98,100"])
+    .plus(:ingredients, [
+      "G1,paracetamol,83,85",
+      "G1,maize starch,15,17.50",
+      "T1,granules,99.5,100",
+      "T1,magnesium stearate,0,0.5",
+    ])
+}
 
-pub fn Site.reversed(self) -> Site { Site { rows: @rows.reversed() } }
+pub fn Site.add(edit self, file: File, row: Str) {
+  @rows.push((file, row))
+  if file.is_for_recipes() { @has_recipes = true }
+}
+
+pub fn Site.files(self) -> List<File> {
+  File.all.filter(file => @has_recipes or not file.is_for_recipes())
+}
+
+pub fn Site.reversed(self) -> Site { Site { ..self, rows: @rows.reversed() } }
 
 pub fn Site.plus(take self, file: File, rows: [Str]) -> Site {
   for row in rows { @add(file, row) }
@@ -113,7 +144,7 @@ fn in_full(cell: Str) -> Text {
   }
 }
 
-pub fn Site.records(self) -> Records { load.load(file => @text(file)) }
+pub fn Site.records(self) -> Records { load.load(@has_recipes, file => @text(file)) }
 
 // Each fault on a line, as "STEP-OR-LOT breach: detail", with its times shortened as in a row.
 pub fn Site.faults(self) -> Text {

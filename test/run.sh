@@ -28,6 +28,15 @@ expect_text out 'TAB-101: no faults'
 expect_exit 2 "$PROGRAM" check missing
 expect_text err 'no such file or folder'
 
+# Recipes that can't be read mustn't look like a site that has none.
+cp -R "$example" site
+for target in gone.csv ../gone.csv; do
+  ln -sf "$target" site/recipes.csv
+  ln -sf "$target" site/ingredients.csv
+  expect_exit 2 "$PROGRAM" check site TAB-101
+  expect_text err 'site/recipes.csv'
+done
+
 # A report that couldn't be written mustn't look like a pass.
 if [ -e /dev/full ]; then
   expect_exit 3 sh -c '"$0" check "$1" TAB-101 > /dev/full' "$PROGRAM" "$example"
