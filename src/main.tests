@@ -83,6 +83,42 @@ test "trace follows a batch back to its raw materials" with scenarios {
   })
 }
 
+// TAB-1 is started under T1 and finished under T3, and TAB-2 is started as T2 takes effect.
+fn site_with_revised_recipes() -> Site {
+  Site.tablets_with_recipes()
+    .changed(:lots, "TAB-1,tablets,finished,400", "TAB-1,tablets,finished,380")
+    .changed(:lots, "TAB-2,tablets,finished,400", "TAB-2,tablets,finished,380")
+    .plus(:steps, [
+      "S4,TAB-1,compress,2027-01-06T12:00:00Z,2027-01-06T13:00:00Z,ann,bo,2027-01-06T13:00:00Z",
+    ])
+    .plus(:recipes, [
+      "T2,tablets,2027-01-06T08:00:00Z,95,100",
+      "T3,tablets,2027-01-06T08:01:00Z,99,100",
+    ])
+    .plus(:ingredients, ["T2,granules,100,100", "T3,granules,100,100"])
+}
+
+test "trace names each made lot's recipe" with scenarios {
+  with_site(site_with_revised_recipes(), () => {
+    expect run_command("trace site TAB-2") == CommandResult {
+      stdout: """
+        TAB-2: tablets, 380 mg, finished batch
+          recipe T2
+          step S3: compress, 2027-01-06T08:00:00Z to 2027-01-06T10:00:00Z
+            drew 400 mg of GRAN
+        GRAN: granules, 800 mg, intermediate
+          recipe G1
+          step S1: granulate, 2027-01-04T08:00:00Z to 2027-01-04T10:00:00Z
+            drew 680 mg of API
+            drew 120 mg of STARCH
+        API: paracetamol, 1,000 mg, received 2027-01-01T09:00:00Z
+        STARCH: maize starch, 1,000 mg, received 2027-01-01T09:00:00Z
+
+        """,
+    }
+  })
+}
+
 test "check lists the example's faults" with scenarios {
   with_example(() => {
     expect run_command("check site") == CommandResult {

@@ -2,7 +2,7 @@
 import ./approvals { Decision }
 import ./history { Entry }
 import ./people { Person }
-import ./recipes { Recipe }
+import ./recipes { Recipe, recipe_in_force }
 import ./rules { Rule, rule_in_force }
 import ./span { Span }
 
@@ -121,6 +121,17 @@ pub fn Records.rule_for(self, step: Step) -> Rule? {
   }
 
   rule_in_force(try @rules.get(step.operation), step.started_at)
+}
+
+// When the first of a lot's steps started.
+pub fn Records.started_at(self, lot: LotId) -> Moment? {
+  @lots[lot].made_by.map(step => @steps[step].started_at).min()
+}
+
+// The recipe that a lot is held to: its material's latest to have taken effect when it was started.
+pub fn Records.recipe_for(self, lot: LotId) -> read Recipe? {
+  recipes = try @recipes
+  recipe_in_force(try recipes.get(@lots[lot].material), try @started_at(lot))
 }
 
 pub fn Records.find_lot(self, name: Str) -> LotId? { @lots_by_name.get(name) }

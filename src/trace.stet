@@ -16,6 +16,7 @@ pub fn trace_back(records: Records, start: LotId) -> Text {
     }
 
     text.add("{lot.name}: {lot.material}, {lot.amount.with_commas()} mg, {origin}\n")
+    if records.recipe_for(id) is some(recipe) { text.add("  recipe {recipe.name}\n") }
     for step_id in lot.made_by {
       step = records.steps[step_id]
       text.add("  step {step.name}: {step.operation}, ")
