@@ -21,6 +21,10 @@ pub type Breach =
   | no_steps
   | no_ingredients
   | circular
+  | no_recipe
+  | wrong_amount
+  | wrong_yield
+  | wrong_ingredient
   | batch_rejected
 
 // The name that the report gives it.

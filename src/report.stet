@@ -76,7 +76,7 @@ pub spec fn Report.shows_verdicts(self, records: Records) -> Bool {
   @text
     == describe_listings(records, @listings)
       + @verdicts.flat_map(verdict => verdict_line(records, verdict))
-      + describe_totals(@listings, @verdicts)
+      + describe_totals(records, @listings, @verdicts)
 }
 
 // What a reviewer reads about a batch.
@@ -96,7 +96,7 @@ pub fn write_report(records: Records, take faults: List<Fault>, chosen: Set<LotI
   verdicts = judge_batches(records, listings, chosen)
   text = describe_listings(records, listings)
     + describe_verdicts(records, verdicts)
-    + describe_totals(listings, verdicts)
+    + describe_totals(records, listings, verdicts)
   Report { listings, verdicts, text }
 }
 
@@ -219,8 +219,9 @@ fn describe_numbers(fault_numbers: [Int]) -> Text {
   }
 }
 
-fn describe_totals(listings: [Listing], verdicts: [Verdict]) -> Text {
+fn describe_totals(records: Records, listings: [Listing], verdicts: [Verdict]) -> Text {
   faulty = verdicts.count(verdict => not verdict.fault_numbers.is_empty())
+  recipes_note = if records.recipes is none { "" } else { "; recipes checked" }
   "{listings.size.with_noun("fault", "faults")}, affecting {faulty.with_commas()} of "
-    + "{verdicts.size.with_noun("finished batch", "finished batches")}\n"
+    + "{verdicts.size.with_noun("finished batch", "finished batches")}{recipes_note}\n"
 }

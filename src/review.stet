@@ -10,6 +10,8 @@ import ./faults { Breach, Fault, Occasion }
 import ./history { History, Lapse, is_good }
 import ./lineage { circular_lots }
 import ./people { Person }
+import ./percent { Limits, Percent }
+import ./recipes { Recipe }
 import ./records { Draw, EquipmentId, LotId, Records, Skill, Step, StepId }
 import ./signatures { second_signature_flaw }
 import ./span { Span, stamp }
@@ -81,6 +83,7 @@ pub fn find_faults(records: Records) -> List<Fault> {
   review.check_steps()
   review.check_sources()
   review.check_equipment()
+  review.check_recipes()
   prove flags_every_lot(review.faults, records)
   prove flags_every_step(review.faults, records)
   prove flags_every_draw(review.faults, records)
@@ -98,7 +101,9 @@ fn in_order(records: Records, take faults: List<Fault>) -> List<Fault> {
       some(occasion) => (occasion.at.micros(), records.steps[occasion.step].name[..])
     }
 
-    (when, Int(fault.breach), fault.detail[..])
+    // A lot's wrong amounts were found in order of name. By their details, "starch 1500 is" would
+    // come before "starch is".
+    (when, Int(fault.breach), if fault.breach is :wrong_amount { "" } else { fault.detail[..] })
   })
 
   faults
@@ -506,4 +511,56 @@ fn Review.check_qualified(edit self, id: StepId, role: Str, person: Person, duri
       "{who} was withdrawn from {operation} at {stamp(entry.at)}"
     some(entry) => "{who} was only qualified for {operation} until {stamp(entry.until)}"
   })
+}
+
+fn Review.check_recipes(edit self) {
+  if @records.recipes is none { return }
+  draws_by_product =
+    @records.steps.flat_map(step => step.draws).group_by(draw => @records.steps[draw.step].lot)
+  for product, draws in draws_by_product { @check_recipe(product, draws) }
+}
+
+// Checks all the draws that were taken to make one lot.
+fn Review.check_recipe(edit self, id: LotId, draws: [Draw]) {
+  total = stock.total_drawn(draws)
+  if total == 0 { return }  // The lot has no-ingredients instead.
+
+  lot = @records.lots[id]
+  recipe = @records.recipe_for(id) else {
+    at = @records.started_at(id) else panic("a lot that drew something has a step")
+    @flag_lot(:no_recipe, id, "no recipe for {lot.material} was in force at {stamp(at)}")
+    return
+  }
+
+  @check_shares(id, recipe, draws, total)
+  if recipe.yield_limits.outlier(lot.amount, total) is some(percent) {
+    @flag_lot(:wrong_yield, id, describe_outlier("the yield", percent, recipe, recipe.yield_limits))
+  }
+
+  @check_ingredients(recipe, draws)
+}
+
+fn Review.check_shares(edit self, id: LotId, recipe: Recipe, draws: [Draw], total: i128) {
+  draws_by_material = draws.group_by(draw => @records.lots[draw.lot].material[..])
+  for ingredient in recipe.ingredients.keys().sorted() {
+    limits = recipe.ingredients[ingredient]
+    drawn = stock.total_drawn(draws_by_material.get(ingredient) else [])
+    if limits.outlier(drawn, total) is some(share) {
+      @flag_lot(:wrong_amount, id, describe_outlier(ingredient, share, recipe, limits))
+    }
+  }
+}
+
+fn describe_outlier(subject: Str, percent: Percent, recipe: Recipe, limits: Limits) -> Text {
+  "{subject} is {percent} of what was drawn, but {recipe.name} allows {limits}"
+}
+
+fn Review.check_ingredients(edit self, recipe: Recipe, draws: [Draw]) {
+  for draw in draws {
+    source = @records.lots[draw.lot]
+    if not recipe.ingredients.has(source.material) {
+      detail = "{source.name} is {source.material}, which isn't in {recipe.name}"
+      @flag_draw(:wrong_ingredient, draw, detail)
+    }
+  }
 }

@@ -325,3 +325,62 @@ test "a mixture isn't drawn until its last step has ended" {
     A1 not-ready: MIX was still being made until @7
     """
 }
+
+expect Site.sound_with_recipes().faults() == ""
+
+test "recipe files with no rows leave every made lot without a recipe" {
+  expect Site.sound().with_recipe_files().faults() == """
+    A no-recipe: no recipe for tablets was in force at @6
+    B no-recipe: no recipe for tablets was in force at @10
+    MIX no-recipe: no recipe for blend was in force at @2
+    """
+}
+
+test "a lot with no steps, or no draws, gets no fault for its recipe" {
+  site = Site.sound_with_recipes().plus(:lots, ["C,{each("tablets", "pills")},finished,1,,@23"])
+  expect site.faults() == "C no-steps: no step is recorded as making it"
+  expect site.plus(:steps, ["C1,C,mix,@2,@4,ann,bo,@4"]).plus(:uses, ["C1,SCOOP"]).faults()
+    == "C no-ingredients: its steps have no draws"
+}
+
+test "wrong amounts are listed by name, even if one name starts with another" {
+  site = Site.sound_with_recipes()
+    .plus(:ingredients, ["M,starch 1500,1,2", "M,talc,0,2", "M,starch,3,4"])
+  expect each(site, site.reversed()).faults() == """
+    MIX wrong-amount: starch is 0% of what was drawn, but M allows 3% to 4%
+    MIX wrong-amount: starch 1500 is 0% of what was drawn, but M allows 1% to 2%
+    """
+}
+
+test "an ingredient has to be spelled just as its material is" {
+  expect Site.sound_with_recipes().changed(:ingredients, "powder", "Powder").faults() == """
+    MIX wrong-amount: Powder is 0% of what was drawn, but M allows 90% to 100%
+    M1 wrong-ingredient: RAW is powder, which isn't in M
+    """
+}
+
+test "a rework is held to its recipe, and what doesn't belong counts toward the total" {
+  site = Site.sound_with_recipes()
+    .plus(:draws, ["B1,A,5,@11", "B1,A,5,@11"])
+    .plus(:approvals, ["A,approved,@9"])
+  expect site.faults() == """
+    B wrong-amount: blend is 83.3333% of what was drawn, but T allows 100% to 100%
+    B wrong-yield: the yield is 66.6666% of what was drawn, but T allows 75% to 85%
+    B1 wrong-ingredient: A is tablets, which isn't in T
+    B1 wrong-ingredient: A is tablets, which isn't in T
+    """
+}
+
+test "a lot's total may exceed the largest amount" {
+  most = "9223372036854775807"
+  site = Site.sound_with_recipes()
+    .changed(:lots, "raw,100", "raw,{most}")
+    .changed(:lots, "intermediate,100", "intermediate,{most}")
+    .plus(:lots, ["RAW-2,powder,raw,{most},@0,@23"])
+    .plus(:approvals, ["RAW-2,approved,@1"])
+    .changed(:draws, "RAW,100", "RAW,{most}")
+    .plus(:draws, ["M1,RAW-2,{most},@3"])
+  expect site.changed(:recipes, "95,100", "50,50").faults() == ""
+  expect site.faults()
+    == "MIX wrong-yield: the yield is 50% of what was drawn, but M allows 95% to 100%"
+}

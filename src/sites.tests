@@ -94,6 +94,9 @@ pub fn Site.add(edit self, file: File, row: Str) {
   if file.is_for_recipes() { @has_recipes = true }
 }
 
+// Gives the site recipes.csv and ingredients.csv, even if they have no rows.
+pub fn Site.with_recipe_files(take self) -> Site { Site { ..self, has_recipes: true } }
+
 pub fn Site.files(self) -> List<File> {
   File.all.filter(file => @has_recipes or not file.is_for_recipes())
 }

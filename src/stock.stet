@@ -1,4 +1,4 @@
-// Finds the draws that took more from a lot than it ever held.
+// Adds up draws, and finds those that took more from a lot than it ever held.
 import ./records { Draw, Milligrams }
 
 // `total` is all that had been drawn from the lot by then. It may not fit in an Int.
@@ -7,6 +7,8 @@ pub data Overdraft { draw: Draw, total: i128 }
 pub spec fn drawn_by(draws: [Draw], at: Moment) -> Int {
   draws.sum(draw => if draw.at <= at { draw.amount } else { 0 })
 }
+
+pub fn total_drawn(draws: [Draw]) -> i128 { draws.sum(draw => i128(draw.amount)) }
 
 // `draws` are all the draws from one lot, in any order. Those made at the same moment count
 // together, so that the order of a file's rows can't decide which batch takes the blame.
