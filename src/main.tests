@@ -163,8 +163,10 @@ test "the exit code is for the batches that were named" with scenarios {
 test "on a nearly sound site, the report and the exit code are the model's" (
   slips: [Slip?; 3],
   named: List<Batch>,
+  has_recipes: Bool,
 ) with scenarios {
-  world = World.sound().with_slips(slips.filter_map(slip => slip))
+  sound = if has_recipes { World.sound_with_recipes() } else { World.sound() }
+  world = sound.with_slips(slips.filter_map(slip => slip))
   with_site(world.site(), () => {
     result = run_command("check site {named.map(batch => batch.label()).join(" ")}")
     expected = world.expected_report(named)

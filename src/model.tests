@@ -8,6 +8,7 @@ type Few = Int where 0 <= it <= 4
 type Staff = ann | bo
 type Operation = mix | press
 type Status = approved | quarantined | rejected
+type Material = powder | blend | tablets
 
 table Machine | needs_calibration: Bool | needs_cleaning: Bool {
   mill        | true                    | true
@@ -46,6 +47,12 @@ data Work {
 data Ruling { at: Hour, hours: Hour }
 data Policy { operation: Operation, from: Few, countersigned: Bool, hold: Few, equipped: Bool }
 
+// A range of percentages, in quarters of the whole.
+data Band { low: Few, extra: Few }
+
+// A recipe. `shares` has a place for each material.
+data Formula { material: Material, from: Few, output: Band, shares: [Band?; 3] }
+
 pub type World {
   received: Few,
   amounts: [Hour; 5],
@@ -56,6 +63,8 @@ pub type World {
   cleanings: List<(Machine, Hour)>,
   qualifications: List<(Staff, Operation, Ruling)>,
   policies: List<Policy>,
+  materials: [Material; 5],
+  formulas: List<Formula>?,
 }
 
 fn Work.end(self) -> Int { @start + @hours }
@@ -66,6 +75,24 @@ fn Work.equipment(self) -> List<Machine> { Machine.all.filter(machine => @machin
 // The loader refuses two policies from the same time, so only the first of them is written.
 fn World.distinct_policies(self) -> List<Policy> {
   @policies.group_by(policy => (policy.operation, policy.from)).map((_, same) => same[0])
+}
+
+fn Band.high(self) -> Int { @low + @extra }
+fn Band.cells(self) -> Text { "{25 * @low},{25 * @high()}" }
+fn Band.holds(self, part: Int, whole: Int) -> Bool { @low * whole <= 4 * part <= @high() * whole }
+
+// The loader refuses a share above 100%, so a band stops there.
+fn Formula.share(self, material: Material) -> Band? {
+  @shares[Int(material)].map(band => Band { ..band, extra: min(band.extra, 4 - band.low) })
+}
+
+// Leaves out what the loader refuses: a recipe with no ingredients, one for a material that no lot
+// has, and a second one from the same time.
+fn World.valid_formulas(self) -> List<Formula> {
+  (@formulas else [])
+    .filter(f => @materials.has(f.material) and f.shares.any(share => share is not none))
+    .group_by(f => (f.material, f.from))
+    .map((_, same) => same[0])
 }
 
 // A site with no faults. R goes into M and N, M into both batches, and N into B alone.
@@ -88,6 +115,20 @@ pub fn World.sound() -> World {
     policies: Operation.all.map(operation => {
       Policy { operation, from: 0, countersigned: true, hold: 2, equipped: true }
     }),
+    materials: [:powder, :blend, :blend, :tablets, :tablets],
+    formulas: none,
+  }
+}
+
+// The same site, with recipes that its lots follow. Each share and yield is at one of its limits.
+pub fn World.sound_with_recipes() -> World {
+  (most, trace) = (Band { low: 2, extra: 2 }, Band { low: 0, extra: 1 })
+  World {
+    ..World.sound(),
+    formulas: [
+      Formula { material: :blend, from: 1, output: most, shares: [most, none, none] },
+      Formula { material: :tablets, from: 0, output: most, shares: [trace, most, none] },
+    ],
   }
 }
 
@@ -130,6 +171,8 @@ pub type Slip =
   | cleaning(Machine, Hour)
   | qualification(Staff, Operation, Ruling)
   | policy(Policy)
+  | material(AnyLot, Material)
+  | formula(Formula)
 
 pub fn World.with_slips(take self, slips: [Slip]) -> World {
   for slip in slips {
@@ -147,6 +190,8 @@ pub fn World.with_slips(take self, slips: [Slip]) -> World {
       :cleaning(machine, hour) => @cleanings.push((machine, hour))
       :qualification(person, operation, ruling) => @qualifications.push((person, operation, ruling))
       :policy(policy) => @policies.insert(0, policy)
+      :material(lot, material) => @materials[lot] = material
+      :formula(formula) => @formulas = [formula] + (@formulas else [])
     }
   }
 
@@ -171,7 +216,8 @@ pub fn World.site(self) -> Site {
   for lot, name in lot_names {
     kind = if lot == 0 { "raw" } else if lot < 3 { "intermediate" } else { "finished" }
     received = if lot == 0 { "@{@received}" } else { "" }
-    site.add(:lots, "{name},stuff,{kind},{@amounts[lot]},{received},@{@expiries[lot]}")
+    material = @materials[lot].name
+    site.add(:lots, "{name},{material},{kind},{@amounts[lot]},{received},@{@expiries[lot]}")
   }
 
   for n, work in @works {
@@ -211,7 +257,15 @@ pub fn World.site(self) -> Site {
     site.add(:qualifications, "cy,{policy.operation.name},qualified,@0,@23")
   }
 
-  site
+  for n, formula in @valid_formulas() {
+    site.add(:recipes, "F{n},{formula.material.name},@{formula.from},{formula.output.cells()}")
+    for material in Material.all {
+      band = formula.share(material) else continue
+      site.add(:ingredients, "F{n},{material.name},{band.cells()}")
+    }
+  }
+
+  if @formulas is none { site } else { site.with_recipe_files() }
 }
 
 fn holds(rulings: [Ruling], hour: Int) -> Bool {
@@ -230,6 +284,22 @@ fn World.policy(self, work: Work) -> Policy? {
 }
 
 fn World.is_countersigned(self, work: Work) -> Bool { @policy(work)?.countersigned else true }
+
+fn World.draws_into(self, lot: Int) -> List<Taking> {
+  @works.filter(work => work.lot == lot).flat_map(work => work.draws())
+}
+
+// The recipe that a lot is tested against. One that drew nothing isn't tested.
+fn World.formula(self, lot: Int) -> Formula? {
+  if @draws_into(lot).all(draw => draw.amount == 0) { return none }
+  @valid_formulas()
+    .filter(f => f.material == @materials[lot] and @is_unstarted_before(lot, f.from))
+    .max_by(f => f.from)
+}
+
+fn World.is_unstarted_before(self, lot: Int, hour: Int) -> Bool {
+  @works.all(work => work.lot != lot or work.start >= hour)
+}
 
 fn World.first_unqualified(self, person: Staff, work: Work, hours: [Int]) -> Int? {
   rulings = @qualifications.filter(q => q.0 == person and q.1 == work.operation).map(q => q.2)
@@ -270,6 +340,7 @@ fn World.draw_breaches(self, work: Work, draw: Taking) -> List<Outcome> {
   is_approved = not decisions.is_empty()
     and decisions.all(a => a.2 == :approved or decisions.any(b => b.1 > a.1))
   is_signed_late = makers.any(m => @is_countersigned(m) and m.verified is some(at) and at > draw.at)
+  is_unlisted = @formula(work.lot) is some(formula) and formula.share(@materials[draw.lot]) is none
   [
     ("not-received", only_if(draw.lot == 0 and draw.at < @received, draw.at)),
     ("expired-material", only_if(draw.at >= @expiries[draw.lot], draw.at)),
@@ -278,6 +349,7 @@ fn World.draw_breaches(self, work: Work, draw: Taking) -> List<Outcome> {
     ("draw-outside-step", only_if(draw.at < work.start or draw.at > work.end(), draw.at)),
     ("not-ready", only_if(makers.any(maker => maker.end() > draw.at), draw.at)),
     ("verified-late", only_if(is_signed_late, draw.at)),
+    ("wrong-ingredient", only_if(is_unlisted, draw.at)),
   ]
 }
 
@@ -339,11 +411,27 @@ fn World.lot_breaches(self, lot: Int) -> List<(Text, Bool)> {
   ]
 }
 
+fn World.recipe_breaches(self, lot: Int) -> List<(Text, Bool)> {
+  draws = @draws_into(lot)
+  total = draws.sum(draw => draw.amount)
+  formula = @formula(lot) else return [("no-recipe", @formulas is not none and total > 0)]
+  var breaches: List<(Text, Bool)> = [
+    ("wrong-yield", not formula.output.holds(@amounts[lot], total)),
+  ]
+  for material in Material.all {
+    band = formula.share(material) else continue
+    drawn = draws.filter(draw => @materials[draw.lot] == material).sum(draw => draw.amount)
+    breaches.push(("wrong-amount", not band.holds(drawn, total)))
+  }
+
+  breaches
+}
+
 // The order of one step's faults at one time, or of one lot's.
 const code_order = "not-received expired-material not-approved overdrawn not-calibrated "
   + "not-cleaned cleaning-expired no-rule unsigned not-verified self-verified verified-late "
   + "not-qualified no-equipment draw-outside-step not-ready no-steps no-ingredients circular "
-  + "batch-rejected"
+  + "no-recipe wrong-amount wrong-yield wrong-ingredient batch-rejected"
 
 // `place` is a step, or else the lot as a whole, and then `hour` is -1.
 data Finding { code: Text, lot: Int, place: Text, hour: Int }
@@ -351,7 +439,7 @@ data Finding { code: Text, lot: Int, place: Text, hour: Int }
 fn World.findings(self) -> List<Finding> {
   var found = List<Finding>()
   for lot in 1..5 {
-    for (code, is_breached) in @lot_breaches(lot) {
+    for (code, is_breached) in @lot_breaches(lot) + @recipe_breaches(lot) {
       if is_breached {
         found.push(Finding { code, lot, place: lot_names[lot], hour: -1 })
       }
@@ -412,7 +500,8 @@ pub fn World.expected_report(self, named: [Batch]) -> Text {
 
   faults = if listed.size == 1 { "1 fault" } else { "{listed.size.with_commas()} faults" }
   total = if batches.size == 1 { "1 finished batch" } else { "2 finished batches" }
-  text + "{faults}, affecting {held} of {total}\n"
+  ending = if @formulas is none { "" } else { "; recipes checked" }
+  text + "{faults}, affecting {held} of {total}{ending}\n"
 }
 
 // A report with its times shortened, and without each fault's second line, which explains it.
@@ -435,6 +524,9 @@ fn report_on(site: Site, named: [Batch]) -> Text {
 expect World.sound().expected_report([])
   == "A: no faults\nB: no faults\n0 faults, affecting 0 of 2 finished batches\n"
 
+expect World.sound_with_recipes().expected_report([])
+  == "A: no faults\nB: no faults\n0 faults, affecting 0 of 2 finished batches; recipes checked\n"
+
 test "the report is the model's, whichever batches are named" (world: World, named: List<Batch>) {
   expect report_on(world.site(), []) == world.expected_report([])
   expect report_on(world.site(), named) == world.expected_report(named)
@@ -452,4 +544,35 @@ test "nothing that's recorded after all the work changes a step's faults" (world
     .plus(:qualifications, ["ann,mix,qualified,@14,@23", "bo,press,qualified,@14,@23"])
     .plus(:rules, ["mix,@14,no,99,no", "press,@14,yes,0,yes"])
   expect late.faults() == world.site().faults()
+}
+
+// Each fault's three lines in the report, without its number.
+fn World.listings(self) -> List<Text> {
+  paragraphs = review_batches(@site().records(), Set()).text.split_text("\n\n").map(p => "{p}")
+  paragraphs[..paragraphs.size - 1].map(paragraph => "{paragraph.cut(' ').1 else ""}")
+}
+
+test "recipes only add faults" (world: World, formulas: List<Formula>) {
+  others = World { ..world, formulas }.listings().filter(listing => {
+    not listing.starts_with("no-recipe ") and not listing.starts_with("wrong-")
+  })
+
+  expect others == World { ..world, formulas: none }.listings()
+}
+
+test "a recipe that takes effect after a lot was started neither excuses nor faults it" (
+  slips: [Slip?; 3],
+  late: Formula,
+) {
+  world = World.sound_with_recipes().with_slips(slips.filter_map(slip => slip))
+  revised = World { ..world, formulas: (world.formulas else []) + [late] }
+  (before, after) = (world.listings(), revised.listings())
+  for lot, name in lot_names {
+    if world.is_unstarted_before(lot, late.from) { continue }
+    expect listings_in(after, name) == listings_in(before, name)
+  }
+}
+
+fn listings_in(listings: [Text], lot: Str) -> List<Text> {
+  listings.filter(listing => listing.words().get(2) is some(place) and place.starts_with(lot))
 }
