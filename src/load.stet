@@ -5,7 +5,7 @@ import ./approvals { Decision, Status }
 import ./history { Entry }
 import ./people { Person }
 import ./percent { Limits, Percent }
-import ./recipes { Recipe }
+import ./recipes { Recipe, Versions }
 import ./records { Draw, Equipment, EquipmentId, Kind, Lot, LotId, Records, Skill, Step, StepId }
 import ./rules { Rule }
 import ./sheet { BadRecord, Row, each_row }
@@ -315,11 +315,12 @@ fn read_limits(row: Row, min_column: Str, max_column: Str) -> Limits {
 }
 
 // Refuses the recipes that no other row bears out, and returns each material's recipes.
-fn RecipeLoader.finish(edit self, lots: [Lot]) -> Map<Text, List<Recipe>> {
+fn RecipeLoader.finish(edit self, lots: [Lot]) -> Map<Text, Versions> {
   // A recipe for a material that no lot has is likely mistyped, and would replace nothing.
   for lot in lots { _ = @stray_materials.swap_remove(lot.material) }
   refusals = @stray_materials.values() + @empty_recipes.values()
   if refusals.min_by(refusal => refusal.line) is some(first) { fail first }
 
-  @recipes.group_by(recipe => recipe.material)
+  by_material = @recipes.group_by(recipe => recipe.material)
+  Map.of_pairs(by_material.map((material, recipes) => (material, Versions.of(recipes))))
 }

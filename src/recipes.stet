@@ -10,9 +10,19 @@ pub data Recipe {
   ingredients: Map<Text, Limits> = Map(),  // By their materials.
 }
 
-// Returns the version of a material's recipe that applies to a lot that's started `at`.
-pub fn recipe_in_force(versions: [Recipe], at: Moment) -> read Recipe? {
-  // Those that had taken effect rank above all the others.
-  latest = try versions.max_by(recipe => (recipe.effective_from <= at, recipe.effective_from))
-  if latest.effective_from <= at { latest } else { none }
+// One material's recipes, earliest first. A site may issue one for each lot that it makes.
+pub type Versions { pub readonly recipes: List<Recipe> }
+  claim every i in 0..@recipes.size {
+    every j in i..@recipes.size { @recipes[i].effective_from <= @recipes[j].effective_from }
+  }
+
+pub fn Versions.of(take recipes: List<Recipe>) -> Versions {
+  recipes.sort_by(recipe => recipe.effective_from)
+  Versions { recipes }
+}
+
+// Returns the recipe that applies to a lot that's started `at`.
+pub fn Versions.in_force(self, at: Moment) -> read Recipe? {
+  issued = @recipes.partition_point(recipe => recipe.effective_from <= at)
+  @recipes[..issued].last()
 }

@@ -2,7 +2,7 @@
 import ./approvals { Decision }
 import ./history { Entry }
 import ./people { Person }
-import ./recipes { Recipe, recipe_in_force }
+import ./recipes { Recipe, Versions }
 import ./rules { Rule, rule_in_force }
 import ./span { Span }
 
@@ -19,7 +19,7 @@ pub data Records {
   rules: Map<Text, List<Rule>> = Map(),  // Every version of each operation's rule.
   qualifications: Map<Skill, List<Entry>> = Map(),
   // Every version of each material's recipe, or none if the folder has no recipe files.
-  recipes: Map<Text, List<Recipe>>? = none,
+  recipes: Map<Text, Versions>? = none,
 }
 
 pub type Kind = raw(received_at: Moment) | intermediate | finished
@@ -130,8 +130,8 @@ pub fn Records.started_at(self, lot: LotId) -> Moment? {
 
 // The recipe that a lot is held to: its material's latest to have taken effect when it was started.
 pub fn Records.recipe_for(self, lot: LotId) -> read Recipe? {
-  recipes = try @recipes
-  recipe_in_force(try recipes.get(@lots[lot].material), try @started_at(lot))
+  versions = try @recipes?.get(@lots[lot].material)
+  versions.in_force(try @started_at(lot))
 }
 
 pub fn Records.find_lot(self, name: Str) -> LotId? { @lots_by_name.get(name) }

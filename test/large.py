@@ -18,6 +18,10 @@ HEADERS = {
     "rules": "operation,effective_from,second_signature,clean_hold_hours,needs_equipment",
     "qualifications": "person,operation,status,at,expires_at",
 }
+RECIPE_HEADERS = {
+    "recipes": "recipe,material,effective_from,min_yield_percent,max_yield_percent",
+    "ingredients": "recipe,ingredient,min_percent,max_percent",
+}
 FAR = "2999-01-01T00:00:00Z"
 
 
@@ -35,8 +39,8 @@ class Site:
         self.rows["rules"] = [f"mix,{at(0)},yes,1,yes"]
         self.rows["qualifications"] = [f"{name},mix,qualified,{at(0)},{FAR}" for name in ("ann", "bo")]
 
-    def receive(self, lot, amount):
-        self.rows["lots"].append(f"{lot},powder,raw,{amount},{at(0)},{FAR}")
+    def receive(self, lot, amount, material="powder"):
+        self.rows["lots"].append(f"{lot},{material},raw,{amount},{at(0)},{FAR}")
         self.rows["approvals"].append(f"{lot},approved,{at(0)}")
 
     def make(self, lot, kind, source, verifier="bo"):
@@ -52,7 +56,8 @@ class Site:
 
     def save(self, folder):
         os.mkdir(folder)
-        for name, header in HEADERS.items():
+        headers = {**HEADERS, **RECIPE_HEADERS} if self.rows["recipes"] else HEADERS
+        for name, header in headers.items():
             with open(f"{folder}/{name}.csv", "w") as file:
                 file.write("\n".join([header] + self.rows[name]) + "\n")
 
@@ -89,6 +94,27 @@ expect(["check", "busy"], 1, "10 faults, affecting 20 of 100,000 finished batche
 expect(["check", "busy", "A0"], 0, "0 faults, affecting 0 of 1 finished batch")
 many = [f"A{n}" for n in range(30_000, 50_000)]
 expect_quick("busy", ("RAW", "49,990"), many, 1, "10 faults, affecting 10 of 20,000 finished batches")
+
+# The recipe is revised for every three lots, each of which yields 1000%. The last one allows less.
+for n in range(50_000):
+    busy.rows["recipes"].append(f"R{n},blend,{at(n * 90)},0,{1000 if n < 49_999 else 999.9999}")
+    busy.rows["ingredients"] += [f"R{n},powder,0,100", f"R{n},blend,0,100"]
+busy.save("revised")
+last_line = "13 faults, affecting 20 of 100,000 finished batches; recipes checked"
+expect_quick("revised", ("RAW", "49,990"), [], 1, last_line)
+
+# One batch has 100,000 ingredients, each at exactly its share, and one that's never drawn.
+wide = Site()
+wide.receive("RAW", 1)
+wide.make("A", "finished", "RAW")
+wide.rows["recipes"].append(f"R,blend,{at(0)},0.01,0.01")
+wide.rows["ingredients"] += ["R,powder,0.001,0.001", "R,talc,0.0001,1"]
+for n in range(1, 100_000):
+    wide.receive(f"RAW{n}", 1, material=f"powder {n}")
+    wide.rows["draws"].append(f"A,RAW{n},1,{at(0)}")
+    wide.rows["ingredients"].append(f"R,powder {n},0.001,0.001")
+wide.save("wide")
+expect_quick("wide", ("RAW", 1), [], 1, "1 fault, affecting 1 of 1 finished batch; recipes checked")
 
 # A fault at the start of the chain has to reach the batch at its end.
 deep = Site()
