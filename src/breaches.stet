@@ -4,11 +4,52 @@ import ./approvals { Decision, is_approved, stands_rejected }
 import ./faults { Breach, Fault }
 import ./history { is_good }
 import ./people { Person }
+import ./recipes { Recipe }
 import ./records { Draw, EquipmentId, LotId, Records, Skill, Step, StepId }
 import ./stock { drawn_by }
 
 pub spec fn draws_from(records: Records, lot: LotId) -> [Draw] {
   records.steps.flat_map(step => step.draws).filter(draw => draw.lot == lot)
+}
+
+// All that a lot's steps drew.
+pub spec fn draws_into(records: Records, lot: LotId) -> [Draw] {
+  records.steps
+    .flat_map(step => step.draws)
+    .filter(draw => records.steps.get(Int(draw.step)) is some(step) and step.lot == lot)
+}
+
+pub spec fn total_into(records: Records, lot: LotId) -> Int {
+  draws_into(records, lot).sum(draw => draw.amount)
+}
+
+// How much of that came from lots of this material.
+pub spec fn material_into(records: Records, lot: LotId, material: Str) -> Int {
+  of_material(records, draws_into(records, lot), material).sum(draw => draw.amount)
+}
+
+pub spec fn of_material(records: Records, draws: [Draw], material: Str) -> [Draw] {
+  draws.filter(
+    draw => records.lots.get(Int(draw.lot)) is some(source) and source.material == material
+  )
+}
+
+// All the recipes for a lot's material, earliest first.
+pub spec fn recipes_of(records: Records, id: LotId) -> [Recipe] {
+  lot = records.lots.get(Int(id)) else return []
+  recipes = records.recipes else return []
+  versions = recipes.get(lot.material) else return []
+  versions.recipes
+}
+
+// Whether a recipe took effect only after one of the lot's steps had started.
+pub spec fn is_too_late(records: Records, id: LotId, recipe: Recipe) -> Bool {
+  records.steps.any(step => step.lot == id and step.started_at < recipe.effective_from)
+}
+
+// The recipe that a lot is held to, if it has steps.
+pub spec fn recipe_of(records: Records, id: LotId) -> Recipe? {
+  recipes_of(records, id).filter(recipe => not is_too_late(records, id, recipe)).last()
 }
 
 // An approval counts for nothing if the lot had yet to be received, or was still being made.
@@ -39,6 +80,10 @@ pub spec fn draw_breaks(records: Records, draw: Draw, breach: Breach) -> Bool {
         and maker.verified_at is some(signed_at)
         and draw.at < signed_at
     }
+    :wrong_ingredient => records.steps.get(Int(draw.step)) is some(step)
+      and total_into(records, step.lot) > 0
+      and recipe_of(records, step.lot) is some(recipe)
+      and not recipe.ingredients.has(source.material)
     else => false
   }
 }
@@ -111,11 +156,21 @@ pub spec fn step_breaks(records: Records, step: Step, breach: Breach) -> Bool {
 pub spec fn lot_breaks(records: Records, id: LotId, breach: Breach) -> Bool {
   lot = records.lots.get(Int(id)) else return false
   is_made = any step in records.steps { step.lot == id }
+  total = total_into(records, id)
   match breach {
     :no_steps => lot.kind is not :raw(_) and not is_made
     :no_ingredients => lot.kind is not :raw(_)
       and is_made
       and every step in records.steps { step.lot != id or step.draws.all(draw => draw.amount == 0) }
+    :no_recipe => records.recipes is not none and total > 0 and recipe_of(records, id) is none
+    :wrong_amount => total > 0
+      and recipe_of(records, id) is some(recipe)
+      and any ingredient, limits in recipe.ingredients {
+        not limits.allows(material_into(records, id, ingredient), total)
+      }
+    :wrong_yield => total > 0
+      and recipe_of(records, id) is some(recipe)
+      and not recipe.yield_limits.allows(lot.amount, total)
     :batch_rejected => lot.kind is :finished and stands_rejected(counted_decisions(records, id))
     else => false
   }

@@ -35,10 +35,19 @@ pub Limits is Shown {
   fn text(self) -> Text { "{@min} to {@max}" }
 }
 
+// Whether `part`, as a percentage of `whole`, is within the limits or at one of them.
+pub spec fn Limits.allows(self, part: Int, whole: Int) -> Bool {
+  @min.millionths.value() * whole <= part * 1_000_000 <= @max.millionths.value() * whole
+}
+
 // Returns `part` as a percentage of `whole` if that's out of range, and none if it's allowed. It's
 // rounded away from the range.
 pub fn Limits.outlier(self, part: i128, whole: i128) -> Percent? {
   require whole > 0
+  claim (result is none) == @allows(part, whole)
+
+  // What's shown never looks as if it had passed.
+  claim if result is some(shown) { not @allows(shown.millionths.value(), 1_000_000) }
 
   rounded_down = percentage(part, whole, :floor)
   if @min.is_above(rounded_down) { return rounded_down }

@@ -17,12 +17,16 @@ pub type Versions { pub readonly recipes: List<Recipe> }
   }
 
 pub fn Versions.of(take recipes: List<Recipe>) -> Versions {
+  claim is_permutation(result.recipes, old recipes)
+
   recipes.sort_by(recipe => recipe.effective_from)
   Versions { recipes }
 }
 
 // Returns the recipe that applies to a lot that's started `at`.
 pub fn Versions.in_force(self, at: Moment) -> read Recipe? {
+  claim identical(result, @recipes.filter(recipe => recipe.effective_from <= at).last())
+
   issued = @recipes.partition_point(recipe => recipe.effective_from <= at)
   @recipes[..issued].last()
 }

@@ -1,5 +1,6 @@
 // A site's records, with every name resolved to what it refers to.
 import ./approvals { Decision }
+import ./breaches { recipe_of }
 import ./history { Entry }
 import ./people { Person }
 import ./recipes { Recipe, Versions }
@@ -125,11 +126,22 @@ pub fn Records.rule_for(self, step: Step) -> Rule? {
 
 // When the first of a lot's steps started.
 pub fn Records.started_at(self, lot: LotId) -> Moment? {
+  claim if @is_linked() {
+    (result is none) == (not @steps.any(step => step.lot == lot)) and every moment: Moment {
+      (result is some(at) and at < moment)
+        == @steps.any(step => step.lot == lot and step.started_at < moment)
+    }
+  }
+
   @lots[lot].made_by.map(step => @steps[step].started_at).min()
 }
 
 // The recipe that a lot is held to: its material's latest to have taken effect when it was started.
 pub fn Records.recipe_for(self, lot: LotId) -> read Recipe? {
+  claim if @is_linked() and @steps.any(step => step.lot == lot) {
+    identical(result, recipe_of(self, lot))
+  }
+
   versions = try @recipes?.get(@lots[lot].material)
   versions.in_force(try @started_at(lot))
 }

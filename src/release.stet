@@ -1,12 +1,14 @@
 // What a reviewer signs for when they release a batch on the strength of a report.
 import ./approvals { Decision, is_approved }
 import ./breaches {
-  counted_decisions, draw_breaks, draws_from, flags_every_lot, flags_everything, is_during,
-  is_founded, is_qualified, is_soiled, lot_breaks, needs_verifier, step_breaks, use_breaks,
+  counted_decisions, draw_breaks, draws_from, draws_into, flags_every_lot, flags_everything,
+  is_during, is_founded, is_qualified, is_soiled, is_too_late, lot_breaks, material_into,
+  needs_verifier, recipe_of, recipes_of, step_breaks, total_into, use_breaks,
 }
 import ./faults { Fault }
 import ./history { is_good }
 import ./lineage { inherits_from, is_part_of }
+import ./recipes { Recipe }
 import ./records { Draw, EquipmentId, LotId, Records, Step, StepId }
 import ./report { Report, is_reviewed, judges_batches, lists_faults, write_report }
 import ./review { find_faults }
@@ -63,6 +65,13 @@ pub spec fn is_fit(records: Records, batch: LotId) -> Bool {
     and every id: LotId, _ in records.lots {
       if is_part_of(records.steps, id, batch) { is_fit_lot(records, id) }
     }
+    and every id: LotId, lot in records.lots {
+      if is_part_of(records.steps, id, batch)
+          and lot.kind is not :raw(_)
+          and records.recipes is not none {
+        follows_its_recipe(records, id)
+      }
+    }
 }
 
 spec fn is_fit_lot(records: Records, id: LotId) -> Bool {
@@ -76,6 +85,32 @@ spec fn is_fit_lot(records: Records, id: LotId) -> Bool {
         }
       }
     }
+}
+
+// Whether the lot was made as the latest recipe for its material said when it was started.
+spec fn follows_its_recipe(records: Records, id: LotId) -> Bool {
+  lot = records.lots.get(Int(id)) else return false
+  total = total_into(records, id)
+  total > 0 and any recipe in recipes_of(records, id) {
+    is_latest_in_time(records, id, recipe)
+      and recipe.yield_limits.allows(lot.amount, total)
+      and (every ingredient, limits in recipe.ingredients {
+        limits.allows(material_into(records, id, ingredient), total)
+      })
+      and every step in records.steps {
+        step.lot != id or every draw in step.draws {
+          records.lots.get(Int(draw.lot)) is some(source)
+            and recipe.ingredients.has(source.material)
+        }
+      }
+  }
+}
+
+// Whether this recipe had taken effect when the lot was started, and no newer one had.
+spec fn is_latest_in_time(records: Records, id: LotId, recipe: Recipe) -> Bool {
+  not is_too_late(records, id, recipe) and every other in recipes_of(records, id) {
+    other.effective_from <= recipe.effective_from or is_too_late(records, id, other)
+  }
 }
 
 spec fn is_fit_step(records: Records, step: Step) -> Bool {
@@ -150,12 +185,41 @@ proof fn batch_without_faults_is_fit(records: Records, faults: [Fault], batch: L
   } by {
     lot_without_faults_is_fit(records, faults, id)
   }
+
+  prove every id: LotId, lot in records.lots {
+    if is_part_of(records.steps, id, batch)
+        and lot.kind is not :raw(_)
+        and records.recipes is not none {
+      follows_its_recipe(records, id)
+    }
+  } by {
+    lot_without_faults_follows_its_recipe(records, faults, id)
+  }
 }
 
 proof fn lot_without_faults_is_fit(records: Records, faults: [Fault], id: LotId) {
   require flags_every_lot(faults, records), Int(id) < records.lots.size
   require every fault in faults { fault.lot != id }
   claim is_fit_lot(records, id)
+}
+
+proof fn lot_without_faults_follows_its_recipe(records: Records, faults: [Fault], id: LotId) {
+  require records.is_linked(), flags_everything(faults, records), Int(id) < records.lots.size
+  require every fault in faults { fault.lot != id }
+  require records.lots[id].kind is not :raw(_), records.recipes is not none
+  claim follows_its_recipe(records, id)
+
+  prove not lot_breaks(records, id, :no_steps) and not lot_breaks(records, id, :no_ingredients)
+  prove any draw in draws_into(records, id) { draw.amount >= 1 }
+  prove total_into(records, id) > 0
+  prove not lot_breaks(records, id, :no_recipe)
+  prove not lot_breaks(records, id, :wrong_amount)
+  prove not lot_breaks(records, id, :wrong_yield)
+  prove every step in records.steps {
+    step.lot != id or every draw in step.draws { not draw_breaks(records, draw, :wrong_ingredient) }
+  }
+
+  prove recipe_of(records, id) is some(recipe) and is_latest_in_time(records, id, recipe)
 }
 
 proof fn step_without_faults_is_fit(records: Records, faults: [Fault], id: StepId) {

@@ -1,9 +1,10 @@
 // Tests each step against the rules, as things stood when it was done.
 import ./approvals { Decision, approval_history, standing_rejection }
 import ./breaches {
-  counted_decisions, draw_breaks, draws_from, flags_draw, flags_every_draw, flags_every_lot,
-  flags_every_step, flags_every_use, flags_everything, flags_lot, flags_step, is_breached,
-  is_founded, is_qualified, is_soiled, lot_breaks, needs_verifier, step_breaks, use_breaks,
+  draws_into, material_into, of_material, recipe_of, total_into, counted_decisions, draw_breaks,
+  draws_from, flags_draw, flags_every_draw, flags_every_lot, flags_every_step, flags_every_use,
+  flags_everything, flags_lot, flags_step, is_breached, is_founded, is_qualified, is_soiled,
+  lot_breaks, needs_verifier, step_breaks, use_breaks,
 }
 import ./cleaning { Cleanings, Use, UseLog }
 import ./faults { Breach, Fault, Occasion }
@@ -59,12 +60,10 @@ spec fn Review.covers_step(self, id: StepId, breaches: [Breach]) -> Bool {
   }
 }
 
-// The same for the first `count` lots as a whole.
-spec fn Review.covers_lots(self, count: Int) -> Bool {
-  every id: LotId, _ in @records.lots {
-    every breach: Breach {
-      if Int(id) < count and lot_breaks(@records, id, breach) { flags_lot(@faults, id, breach) }
-    }
+// The same for one lot as a whole.
+spec fn Review.covers_lot(self, id: LotId, breaches: [Breach]) -> Bool {
+  every breach in breaches {
+    if lot_breaks(@records, id, breach) { flags_lot(@faults, id, breach) }
   }
 }
 
@@ -84,6 +83,10 @@ pub fn find_faults(records: Records) -> List<Fault> {
   review.check_sources()
   review.check_equipment()
   review.check_recipes()
+  prove every id: EquipmentId, piece in records.equipment {
+    review.covers_uses(id, piece.used_by, Breach.all)
+  }
+
   prove flags_every_lot(review.faults, records)
   prove flags_every_step(review.faults, records)
   prove flags_every_draw(review.faults, records)
@@ -200,10 +203,16 @@ fn Review.flag_lot(edit self, breach: Breach, lot: LotId, take detail: Text) {
 
 // Looks at each lot as a whole.
 fn Review.check_lots(edit self) {
-  claim @covers_lots(@records.lots.size)
+  claim every id: LotId, _ in @records.lots {
+    @covers_lot(id, [:no_steps, :no_ingredients, :batch_rejected])
+  }
 
   for id: LotId, lot in @records.lots {
-    invariant @covers_lots(id)
+    invariant every earlier: LotId, _ in @records.lots {
+      if Int(earlier) < id {
+        @covers_lot(earlier, [:no_steps, :no_ingredients, :batch_rejected])
+      }
+    }
 
     // Every trail has to lead back to raw materials. One that stops short would look clean.
     if lot.kind is :raw(_) { continue }
@@ -513,15 +522,59 @@ fn Review.check_qualified(edit self, id: StepId, role: Str, person: Person, duri
   })
 }
 
+// The breaches of a recipe that are in a lot as a whole.
+const breaches_of_recipe: [Breach; 3] = [:no_recipe, :wrong_amount, :wrong_yield]
+
 fn Review.check_recipes(edit self) {
+  claim every id: LotId, _ in @records.lots { @covers_lot(id, breaches_of_recipe) }
+  claim every step in @records.steps { @covers_draws(step.draws, [:wrong_ingredient]) }
+
   if @records.recipes is none { return }
-  draws_by_product =
-    @records.steps.flat_map(step => step.draws).group_by(draw => @records.steps[draw.step].lot)
-  for product, draws in draws_by_product { @check_recipe(product, draws) }
+  draws_by_product = group_by_product(@records)
+  for product, draws in draws_by_product {
+    invariant every lot, drawn in draws_by_product {
+      _rest.has(lot)
+        or (@covers_lot(lot, breaches_of_recipe) and @covers_draws(drawn, [:wrong_ingredient]))
+    }
+
+    @check_recipe(product, draws)
+  }
+}
+
+// Each lot that has draws into it, with those draws.
+fn group_by_product(records: Records) -> Map<LotId, List<Draw>> {
+  proved require records.is_linked()
+  claim every lot: LotId { (result.get(lot) else []) == draws_into(records, lot) }
+
+  draws = records.steps.flat_map(step => step.draws)
+  prove every draw in draws { Int(draw.step) < records.steps.size }
+  prove every lot: LotId {
+    draws.filter(draw => records.steps[draw.step].lot == lot) == draws_into(records, lot)
+  } by {
+    filter_same(
+      draws,
+      draw => records.steps[draw.step].lot == lot,
+      draw => records.steps.get(Int(draw.step)) is some(step) and step.lot == lot,
+    )
+  }
+
+  draws.group_by(draw => records.steps[draw.step].lot)
+}
+
+// Whether the lot drew something, and this is its recipe.
+spec fn is_held_to(records: Records, id: LotId, recipe: Recipe) -> Bool {
+  total_into(records, id) > 0 and recipe_of(records, id) is some(own) and identical(own, recipe)
 }
 
 // Checks all the draws that were taken to make one lot.
 fn Review.check_recipe(edit self, id: LotId, draws: [Draw]) {
+  proved require @records.recipes is not none and draws == draws_into(@records, id)
+  proved require every draw in draws {
+    @records.has_draw(draw) and @records.steps[draw.step].lot == id
+  }
+
+  claim @covers_lot(id, breaches_of_recipe) and @covers_draws(draws, [:wrong_ingredient])
+
   total = stock.total_drawn(draws)
   if total == 0 { return }  // The lot has no-ingredients instead.
 
@@ -541,14 +594,44 @@ fn Review.check_recipe(edit self, id: LotId, draws: [Draw]) {
 }
 
 fn Review.check_shares(edit self, id: LotId, recipe: Recipe, draws: [Draw], total: i128) {
-  draws_by_material = draws.group_by(draw => @records.lots[draw.lot].material[..])
-  for ingredient in recipe.ingredients.keys().sorted() {
+  proved require Int(id) < @records.lots.size and is_held_to(@records, id, recipe)
+  proved require draws == draws_into(@records, id) and total == total_into(@records, id)
+  claim @covers_lot(id, [:wrong_amount])
+
+  draws_by_material = group_by_material(@records, draws)
+  ingredients = recipe.ingredients.keys().sorted()
+  for done, ingredient in ingredients {
+    invariant flags_lot(@faults, id, :wrong_amount) or every earlier in ingredients[..done] {
+      recipe.ingredients[earlier].allows(material_into(@records, id, earlier), total)
+    }
+
     limits = recipe.ingredients[ingredient]
     drawn = stock.total_drawn(draws_by_material.get(ingredient) else [])
+    prove drawn == material_into(@records, id, ingredient)
     if limits.outlier(drawn, total) is some(share) {
       @flag_lot(:wrong_amount, id, describe_outlier(ingredient, share, recipe, limits))
     }
   }
+}
+
+fn group_by_material(records: Records, draws: [Draw]) -> Map<Text, List<Draw>> {
+  proved require every draw in draws { Int(draw.lot) < records.lots.size }
+  claim every material: Text {
+    (result.get(material) else []) == of_material(records, draws, material)
+  }
+
+  prove every material: Text {
+    draws.filter(draw => records.lots[draw.lot].material == material)
+      == of_material(records, draws, material)
+  } by {
+    filter_same(
+      draws,
+      draw => records.lots[draw.lot].material == material,
+      draw => records.lots.get(Int(draw.lot)) is some(source) and source.material == material,
+    )
+  }
+
+  draws.group_by(draw => records.lots[draw.lot].material)
 }
 
 fn describe_outlier(subject: Str, percent: Percent, recipe: Recipe, limits: Limits) -> Text {
@@ -556,7 +639,15 @@ fn describe_outlier(subject: Str, percent: Percent, recipe: Recipe, limits: Limi
 }
 
 fn Review.check_ingredients(edit self, recipe: Recipe, draws: [Draw]) {
-  for draw in draws {
+  proved require every draw in draws {
+    @records.has_draw(draw) and is_held_to(@records, @records.steps[draw.step].lot, recipe)
+  }
+
+  claim @covers_draws(draws, [:wrong_ingredient])
+
+  for done, draw in draws {
+    invariant @covers_draws(draws[..done], [:wrong_ingredient])
+
     source = @records.lots[draw.lot]
     if not recipe.ingredients.has(source.material) {
       detail = "{source.name} is {source.material}, which isn't in {recipe.name}"

@@ -8,7 +8,11 @@ pub spec fn drawn_by(draws: [Draw], at: Moment) -> Int {
   draws.sum(draw => if draw.at <= at { draw.amount } else { 0 })
 }
 
-pub fn total_drawn(draws: [Draw]) -> i128 { draws.sum(draw => i128(draw.amount)) }
+pub fn total_drawn(draws: [Draw]) -> i128 {
+  claim result == draws.sum(draw => draw.amount)
+
+  draws.sum(draw => i128(draw.amount))
+}
 
 // `draws` are all the draws from one lot, in any order. Those made at the same moment count
 // together, so that the order of a file's rows can't decide which batch takes the blame.
