@@ -45,7 +45,6 @@ pub proof fn recipes_only_add_faults(records: Records, bare: Records) {
     if is_founded(bare, fault) and flags_everything(faults, records) { is_kept(fault, faults) }
   } by {
     fault_stays_founded(records, bare, fault)
-    founded_fault_is_flagged(records, faults, fault)
   }
 }
 
@@ -62,9 +61,4 @@ spec fn is_kept(fault: Fault, faults: [Fault]) -> Bool {
 proof fn fault_stays_founded(records: Records, bare: Records, fault: Fault) {
   require identical(bare, Records { ..records, recipes: none }), is_founded(bare, fault)
   claim is_founded(records, fault)
-}
-
-proof fn founded_fault_is_flagged(records: Records, faults: [Fault], fault: Fault) {
-  require records.is_linked(), flags_everything(faults, records), is_founded(records, fault)
-  claim is_kept(fault, faults)
 }

@@ -548,15 +548,6 @@ fn group_by_product(records: Records) -> Map<LotId, List<Draw>> {
 
   draws = records.steps.flat_map(step => step.draws)
   prove every draw in draws { Int(draw.step) < records.steps.size }
-  prove every lot: LotId {
-    draws.filter(draw => records.steps[draw.step].lot == lot) == draws_into(records, lot)
-  } by {
-    filter_same(
-      draws,
-      draw => records.steps[draw.step].lot == lot,
-      draw => records.steps.get(Int(draw.step)) is some(step) and step.lot == lot,
-    )
-  }
 
   draws.group_by(draw => records.steps[draw.step].lot)
 }
@@ -618,17 +609,6 @@ fn group_by_material(records: Records, draws: [Draw]) -> Map<Text, List<Draw>> {
   proved require every draw in draws { Int(draw.lot) < records.lots.size }
   claim every material: Text {
     (result.get(material) else []) == of_material(records, draws, material)
-  }
-
-  prove every material: Text {
-    draws.filter(draw => records.lots[draw.lot].material == material)
-      == of_material(records, draws, material)
-  } by {
-    filter_same(
-      draws,
-      draw => records.lots[draw.lot].material == material,
-      draw => records.lots.get(Int(draw.lot)) is some(source) and source.material == material,
-    )
   }
 
   draws.group_by(draw => records.lots[draw.lot].material)
