@@ -2,7 +2,8 @@
 
 Checks the records of everything that went into a batch of medicine. It follows intermediate
 mixtures back to their sources, tests each step against the site's rules as things stood then, and
-lists each fault with all the finished batches that inherit it.
+each lot against its recipe if there are recipes. It lists each fault with all the finished batches
+that inherit it.
 
 ## Running it
 
@@ -47,6 +48,25 @@ printed in UTC. Amounts are whole milligrams.
 | qualifications.csv | person, operation, status, at, expires_at | status is `qualified`, or `withdrawn`, which needs no expires_at. |
 | rules.csv | operation, effective_from, second_signature, clean_hold_hours, needs_equipment | The site's rules. A step is held to the latest row for its operation when it started. The operation has to appear in steps.csv or qualifications.csv. second_signature and needs_equipment are `yes` or `no`. |
 
+### Recipes
+
+The folder may also have these two files, but not one without the other. The last line of `check`
+then ends with "; recipes checked", and `trace` names each lot's recipe. example/ has none.
+
+| File | Columns | A row might be |
+|-|-|-|
+| recipes.csv | recipe, material, effective_from, min_yield_percent, max_yield_percent | `G1,granules,2026-01-01T00:00:00Z,97,100` |
+| ingredients.csv | recipe, ingredient, min_percent, max_percent | `G1,maize starch,15,17.5` |
+
+Materials and ingredients match lots.csv's material exactly, and a recipe's material has to be some
+lot's. A percentage is digits, with up to four decimals.
+
+Every intermediate and finished lot, a rework too, is held to the latest recipe for its material
+that was in force when its first step started. Its total is the sum of all its steps' draws, faulty
+or not. An ingredient's share is what they drew from all lots of that material, and the yield is the
+lot's amount, each as a percentage of the total. Both are compared exactly, and a limit itself is
+allowed. So an ingredient with a minimum of 0 may be left out.
+
 ## The faults
 
 | Fault | Meaning |
@@ -67,6 +87,10 @@ printed in UTC. Amounts are whole milligrams.
 | no-equipment | The rule calls for equipment, and none is recorded. |
 | draw-outside-step | A draw is dated before its step started, or after it ended. |
 | no-steps, no-ingredients, circular | A made lot has no steps, has no draws or only draws of 0 mg, or is among its own ingredients. |
+| no-recipe | There are recipes, but none for a made lot's material was in force when it was started. |
+| wrong-amount | A listed ingredient's share is out of range, even if it was never drawn. |
+| wrong-yield | The yield is out of range. |
+| wrong-ingredient | A draw, even of 0 mg, is of a material that the recipe doesn't list. |
 | batch-rejected | A finished batch was rejected, and no approval that counts is dated later. A later quarantine doesn't lift that. Quarantine alone, or no status, is no fault. |
 
 NOTES.md has the finer points.
@@ -79,9 +103,11 @@ NOTES.md has the finer points.
 - The site's rules are those in rules.csv, and it knows of no others but the faults above.
 - The answer never depends on today's date. So a finished batch's own expiry isn't judged unless the
   batch is drawn from, and nor is a signature for being dated in the future.
-- It can't tell that a row is missing, that a yield is implausible, or that two different names are
-  one person. Nor can it tell that an operation is misspelled in qualifications.csv, and a rule with
-  the same misspelling is then accepted.
+- Without recipes, it doesn't judge what a lot was made from, or its yield. A folder that has lost
+  both recipe files is checked without them, and only the last line shows that.
+- It can't tell that a row is missing, or that two different names are one person. Nor can it tell
+  that an operation is misspelled in qualifications.csv, and a rule with the same misspelling is
+  then accepted.
 
 ## What's proved, and what's tested
 
@@ -97,7 +123,9 @@ For any records:
     waived it, and any verifier is someone else, who was qualified and signed once the step had ended.
 
   And each lot in it is raw, or drew at least 1 mg of something. Neither the batch nor any finished
-  batch that went into it stands rejected.
+  batch that went into it stands rejected. Where there are recipes, every made lot in it drew
+  nothing but the ingredients of the latest recipe that was in force when it was started, with each
+  share and its yield in range.
 - `check` gives exit code 0 only if all that is true of every batch under review, and each of those
   batches gets a verdict. The code is 1 if any fault is listed, and 0 if none is.
 - Every fault in the table above but `circular` is found wherever it occurs, and is never reported
@@ -106,19 +134,25 @@ For any records:
   for exactly the faults that it inherits. If batches are named, just their faults are listed.
 - An approval, a calibration or a qualification that's dated after a moment can't change whether
   the thing was good at that moment.
+- A recipe that takes effect after a lot was started can't change which kinds of fault that lot or
+  its draws have.
+- Recipes only add faults. For each one but `circular` that's found without them, one of the same
+  kind is found with them, in the same lot and step, and the same batches inherit it.
+- A share or a yield that's out of range is never rounded to a figure that's in range.
 
 src/release.stet states the first of these, and src/breaches.stet defines each fault for the proofs.
 The proofs don't rule out a crash, which would print no report. And they can't speak for a record
 that's missing or filed under the wrong name.
 
 These are only tested:
-- Reading the files, and refusing those that can't be read or that have a rule for an unknown
-  operation. It's proved only that the loader's lists agree on which steps made each lot and used
-  each piece of equipment.
+- Reading the files, and refusing those that can't be read or that don't fit together, such as a
+  rule for an unknown operation or a recipe for an unknown material. That includes reading
+  percentages, and telling whether the folder has recipes. It's proved only that the loader's lists
+  agree on which steps made each lot and used each piece of equipment.
 - Telling that two names are one person, and finding a batch by its name.
 - Finding `circular` lots.
 - The order of the faults, the time of one that isn't about a draw, and how many are listed when a
-  step has the same kind twice.
+  step or a lot has the same kind twice, as with several wrong amounts.
 - Putting the faults, their batches, their numbers and the totals into words, and printing the
   report. Whether a verdict's line says "no faults" or "HOLD" is proved.
 - `trace`.
@@ -126,6 +160,6 @@ These are only tested:
 The tests are examples, damaged files, and a separate slow model. That's compared with all of the
 report but each fault's explanation, on generated sites, both nearly sound and full of faults.
 
-A site with 150,000 steps takes under a second and 140 MB. The time grows with the number of lots
-downstream of each lot whose faults are listed, so an unbroken chain of 20,000 mixtures that are all
-faulty takes about 12 seconds.
+A site with 150,000 steps takes under a second and 140 MB, or 230 MB with 50,000 recipes. The time
+grows with the number of lots downstream of each lot whose faults are listed, so an unbroken chain
+of 20,000 mixtures that are all faulty takes about 12 seconds.
