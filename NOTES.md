@@ -1,16 +1,18 @@
 # Notes
 
 ## Open questions about the spec
-None.
+- Should a retest that's dated before its lot was received or made be able to shorten the expiry?
+  It can't extend it, by rule 7. For now it counts for nothing either way, like any other approval
+  that early. So if a mistyped year puts a retest before its lot, its sooner expiry is lost.
 
 ## Rules that must always hold
-1. A later approval, calibration or qualification never excuses an earlier use.
+1. A later approval, retest, calibration or qualification never excuses an earlier use.
 2. Nothing that had expired or been withdrawn when it was used goes unreported.
 3. Nobody verifies their own step, and a step that needs a second signature doesn't pass without one.
 4. A draw is flagged as soon as the total drawn from its lot exceeds what was received, and no sooner.
 5. Each fault is listed with all the finished batches that inherit it, and with no others.
 6. A batch never passes because a record can't be read, or because its trail stops short.
-7. No draw passes on an approval that's older than its lot.
+7. No draw passes on an approval or a retest that's older than its lot.
 8. A finished batch that stands rejected is never shown with "no faults", and nor is a batch made
    from it.
 9. Every made lot in a batch with "no faults" drew at least 1 mg of something.
@@ -19,6 +21,9 @@ None.
 11. A recipe that takes effect after a lot was started neither excuses nor faults it.
 12. Recipes only add faults: each one that's listed without them is still listed, with the same
     batches.
+13. Without new_expires_at, or with all its cells blank, every lot has the expiry in lots.csv.
+14. A retest changes the expiry of its own lot alone. A lot that's made from it keeps its own.
+15. Filling in new_expires_at on an approval never adds or removes any fault but expired-material.
 
 ## Other rules
 - A row that's malformed, repeats a lot, step, equipment or rule, or names an unknown lot, step or
@@ -31,6 +36,8 @@ None.
   limit above 100, a repeated recipe name, two recipes for one material from the same moment, an
   ingredient that's repeated in a recipe or given for an unknown one, a recipe with no ingredients,
   and a recipe for a material that no lot has. An ingredient needn't have a lot.
+- So does a new_expires_at that's malformed, that's on a row that isn't `approved`, or that isn't
+  later than its row's time, even on an approval that counts for nothing.
 - A percentage has digits on both sides of its point, if it has one, and a fifth decimal is refused
   even if it's 0. A yield's limits may be of any size.
 - Recipe files that have only their headers still count, so no recipe is then in force. A broken
@@ -49,6 +56,9 @@ None.
   have lasted longer. Of two at the same time, the less generous decides.
 - An approval counts from the very moment that its lot was received, or its last step ended. Any
   approval counts for a made lot with no steps. Quarantines and rejections count whatever their date.
+- A draw goes by the latest retest that counts and is dated up to that very moment, or else by
+  lots.csv. So a draw between an expiry and the next retest stays a fault, and names that expiry.
+- A retest gives its expiry even if the lot is quarantined or rejected at the same time.
 - batch-rejected is listed once, with the time of the latest rejection, after the lot's other faults
   as a whole. A rework inherits it even if it drew from the batch before the rejection.
 - A draw's fault blames an early approval only if no other kind of row is dated up to the draw.
