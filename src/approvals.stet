@@ -3,7 +3,9 @@ import ./history { Entry, History, is_good }
 
 pub type Status = approved | quarantined | rejected
 
-pub data Decision { status: Status, at: Moment }
+// An approval with a new expiry is a retest.
+pub data Decision { status: Status, at: Moment, new_expires_at: Moment? = none }
+  where new_expires_at is none or status is :approved
 
 // Whether a lot had been approved by that moment, and not quarantined or rejected then or since.
 pub spec fn is_approved(decisions: [Decision], moment: Moment) -> Bool {

@@ -73,6 +73,11 @@ pub table File   | columns: Str {
 
 pub fn File.file_name(self) -> Text { "{@name}.csv" }
 
+// The columns that a file may have besides its `columns`.
+pub fn File.optional_columns(self) -> List<Str> {
+  if self is :approvals { ["new_expires_at"] } else { [] }
+}
+
 // A folder has either both of these files or neither.
 pub fn File.is_for_recipes(self) -> Bool { self is :recipes | :ingredients }
 
@@ -82,7 +87,8 @@ pub fn load(has_recipes: Bool, read_file: fn(File) -> Text fails io.Error) -> Re
   var loader = Loader {}
   for file in File.all {
     if file.is_for_recipes() and not has_recipes { continue }
-    each_row(file.file_name(), read_file(file), file.columns.words().list(), row => match file {
+    (columns, optional_columns) = (file.columns.words().list(), file.optional_columns())
+    each_row(file.file_name(), read_file(file), columns, optional_columns, row => match file {
       :lots => loader.add_lot(row)
       :steps => loader.add_step(row)
       :draws => loader.add_draw(row)
@@ -168,7 +174,19 @@ fn Loader.add_approval(edit self, row: Row) {
     else => :rejected
   }
 
-  @records.lots[@lots.find(row, "lot")].decisions.push(Decision { status, at })
+  decision = Decision { status, at, new_expires_at: read_new_expiry(row, status, at) }
+  @records.lots[@lots.find(row, "lot")].decisions.push(decision)
+}
+
+fn read_new_expiry(row: Row, status: Status, at: Moment) -> Moment? {
+  if not row.has_optional("new_expires_at") { return none }
+  if status is not :approved {
+    fail row.refusal("new_expires_at must be blank unless status is approved")
+  }
+
+  expiry = row.time("new_expires_at")
+  if expiry <= at { fail row.refusal("new_expires_at must be later than at") }
+  expiry
 }
 
 fn Loader.add_equipment(edit self, row: Row) {

@@ -73,6 +73,24 @@ test "a calibration has to make sense" {
     == "calibrations.csv:3: equipment.csv says that SCOOP needs no calibration"
 }
 
+fn refusal_of_retest(row: Str) -> Text { refusal(Site.sound().with_retests([row])) }
+
+test "a new expiry is a time, on an approval, and later than that approval" {
+  expect refusal_of_retest("RAW,Approved,@2,2027-01-04T02:00:00.000001Z") == "accepted"
+  expect refusal_of_retest("RAW,approved,@2,{each("what", "2027-07-03", "2027-07-03T00:00:00")}")
+    == "approvals.csv:4: new_expires_at must be a time with its zone, such as 2027-01-04T08:00:00Z"
+  expect refusal_of_retest("RAW,{each("quarantined", "rejected")},@2,@9")
+    == "approvals.csv:4: new_expires_at must be blank unless status is approved"
+
+  // MIX was still being made at 2, so this approval would count for nothing.
+  expect refusal_of_retest("MIX,approved,@2,{each("@1", "@2", "2027-01-04T03:00:00+01:00")}")
+    == "approvals.csv:4: new_expires_at must be later than at"
+}
+
+test "a row of any status may leave new_expires_at blank" {
+  expect refusal_of_retest("RAW,{each(Status.all).name},@2,{each("", " ")}") == "accepted"
+}
+
 test "two versions of a rule can't start together" {
   expect refusal_of_row(:rules, "mix,@0,no,5,yes")
     == "rules.csv:4: mix already has a rule from that time"

@@ -542,6 +542,28 @@ test "a misspelled material doesn't leave the old recipe in force" with scenario
   })
 }
 
+test "a new expiry that makes no sense stops both commands" with scenarios {
+  (row, problem) = each(
+    (
+      "API,quarantined,2027-01-03T00:00:00Z,2027-07-03T00:00:00Z",
+      "must be blank unless status is approved",
+    ),
+    ("API,approved,2027-01-03T00:00:00Z,2027-01-03T00:00:00Z", "must be later than at"),
+  )
+  with_site(Site.tablets().with_retests([row]), () => {
+    expect run_command(each("check site", "trace site TAB-1"))
+      == refused("approvals.csv, line 4: new_expires_at {problem}")
+  })
+}
+
+test "approvals.csv can't have two columns of new expiries" with scenarios {
+  with_example(() => {
+    write_file("site/approvals.csv", "lot,status,at,new_expires_at,new_expires_at\n")
+    expect run_command(each("check site", "trace site TAB-101"))
+      == refused("approvals.csv, line 1: the header has more than one column named new_expires_at")
+  })
+}
+
 test "ditto marks in a column of notes don't hide the draw of an expired lot" with scenarios {
   with_example(() => {
     write_file(

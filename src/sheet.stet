@@ -11,12 +11,19 @@ pub data BadRecord { file: Text, line: Int, problem: Text }
 // The current row of a file, whose cells are found by the names of their columns.
 pub type Row { file: Str, reader: csv.Reader, headings: List<Text> = [] }
 
-// Calls `handle` with each row after the header, which has to name each of `columns` once.
-pub fn each_row(file: Str, text: Str, columns: [Str], handle: fn(Row) fails BadRecord) {
+// Calls `handle` with each row after the header, which has to name each of `columns` once. It may
+// name each of `optional_columns` once too.
+pub fn each_row(
+  file: Str,
+  text: Str,
+  columns: [Str],
+  optional_columns: [Str],
+  handle: fn(Row) fails BadRecord,
+) {
   {
     // csv.named_reader would refuse a repeated heading even on columns that aren't read.
     var row = Row { file, reader: csv.reader(text, ',') }
-    row.read_header(columns)
+    row.read_header(columns, optional_columns)
     while row.reader.next() {
       if row.reader.row.size != row.headings.size {
         fail row.refusal("a row has a different number of cells than the header")
@@ -31,16 +38,16 @@ pub fn each_row(file: Str, text: Str, columns: [Str], handle: fn(Row) fails BadR
   }
 }
 
-fn Row.read_header(edit self, columns: [Str]) {
+fn Row.read_header(edit self, columns: [Str], optional_columns: [Str]) {
   if @reader.next() {
     @headings = @reader.row.map(heading => heading.trim().lower_ascii())
   }
 
   @refuse_hidden_rows()
-  for column in columns {
+  for column in columns + optional_columns {
     match @headings.count(heading => heading == column) {
-      0 => fail @refusal("the header has no column named {column}")
-      1 => {}
+      0 if columns.has(column) => fail @refusal("the header has no column named {column}")
+      0 | 1 => {}
       else => fail @refusal("the header has more than one column named {column}")
     }
   }
@@ -72,6 +79,11 @@ fn Row.cell(self, column: Str) -> Str {
 }
 
 pub fn Row.has(self, column: Str) -> Bool { not @cell(column).is_empty() }
+
+// The same for a column that the file may leave out.
+pub fn Row.has_optional(self, column: Str) -> Bool {
+  @headings.any(heading => heading == column) and @has(column)
+}
 
 // Names go into the report, where a line break or an escape could forge a verdict.
 pub fn Row.name(self, column: Str) -> Text {

@@ -1,7 +1,7 @@
 // Reads each row's cell in the column "a", and returns the results or else the refusal.
 fn read_all(text: Str, read_cell: fn(Row) -> Text fails BadRecord) -> Text {
   var cells = List<Text>()
-  each_row("f.csv", text, ["a"], row => cells.push(read_cell(row))) catch e {
+  each_row("f.csv", text, ["a"], ["extra"], row => cells.push(read_cell(row))) catch e {
     return "{e.file}:{e.line}: {e.problem}"
   }
 
@@ -12,12 +12,22 @@ fn names(text: Str) -> Text { read_all(text, row => row.name("a")) }
 fn number(cell: Str) -> Text { read_all("a\n{cell}", row => "{row.whole_number("a")}") }
 fn moment(cell: Str) -> Text { read_all("a\n{cell}", row => "{row.time("a")}") }
 
+fn extras(text: Str) -> Text {
+  read_all(text, row => if row.has_optional("extra") { row.name("extra") } else { "-" })
+}
+
 test "a file as a spreadsheet saves it is read" {
   expect names("\u{feff}note, A \r\nx, one \r\n,\r\ny,\"two, three\"\r\n") == "one|two, three"
 }
 
 test "columns that aren't read may share a name" {
   expect names("initials,a,initials\nbo,one,cy\n") == "one"
+}
+
+test "an optional column may be left out or blank, but not repeated" {
+  expect extras("a\n1\n") == "-"
+  expect extras(" Extra ,a\nx,1\n ,2\n") == "x|-"
+  expect extras("extra,a,EXTRA\n") == "f.csv:1: the header has more than one column named extra"
 }
 
 table Heading | typed: Str {

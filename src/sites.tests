@@ -4,7 +4,11 @@ import ./records { Records }
 import ./review { find_faults }
 
 // Each file's rows, without its header. In a row, @8 stands for 08:00 on 4 January 2027.
-pub type Site { rows: List<(File, Text)> = [], has_recipes: Bool = false }
+pub type Site {
+  rows: List<(File, Text)> = [],
+  has_recipes: Bool = false,
+  has_retests: Bool = false,
+}
 
 pub fn Site.empty() -> Site { Site {} }
 
@@ -97,6 +101,16 @@ pub fn Site.add(edit self, file: File, row: Str) {
 // Gives the site recipes.csv and ingredients.csv, even if they have no rows.
 pub fn Site.with_recipe_files(take self) -> Site { Site { ..self, has_recipes: true } }
 
+// Gives approvals.csv the column new_expires_at, which is blank in its rows so far, and adds
+// `rows`.
+pub fn Site.with_retests(take self, rows: [Str]) -> Site {
+  for edit row in @rows {
+    if row.0 == :approvals and not @has_retests { row.1.add(",") }
+  }
+
+  Site { ..self, has_retests: true }.plus(:approvals, rows)
+}
+
 pub fn Site.files(self) -> List<File> {
   File.all.filter(file => @has_recipes or not file.is_for_recipes())
 }
@@ -129,7 +143,8 @@ pub fn Site.with_cell(take self, file: File, column: Str, cell: Str) -> Site {
 }
 
 pub fn Site.text(self, file: File) -> Text {
-  var text = file.columns.replace(" ", ",") + "\n"
+  extra = if file == :approvals and @has_retests { ",new_expires_at" } else { "" }
+  var text = file.columns.replace(" ", ",") + extra + "\n"
   for (row_file, row) in @rows {
     if row_file == file {
       text.add(row.split(',').map(cell => in_full(cell)).join(",") + "\n")
