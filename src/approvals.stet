@@ -5,7 +5,7 @@ pub type Status = approved | quarantined | rejected
 
 // An approval with a new expiry is a retest.
 pub data Decision { status: Status, at: Moment, new_expires_at: Moment? = none }
-  where new_expires_at is none or status is :approved
+  where if new_expires_at is some(expiry) { status is :approved and at < expiry } else { true }
 
 // Whether a lot had been approved by that moment, and not quarantined or rejected then or since.
 pub spec fn is_approved(decisions: [Decision], moment: Moment) -> Bool {
@@ -58,5 +58,27 @@ pub fn approval_history(decisions: [Decision]) -> History {
   History.of(decisions.map(decision => match decision.status {
     :approved => Entry.open_ended(decision.at)
     :quarantined | :rejected => Entry.withdrawal(decision.at)
+  }))
+}
+
+// Whether a lot had expired by that moment. Its latest retest so far decides, or any of them in a
+// tie. Until there is one, `original` does, which is its expiry in lots.csv.
+pub spec fn has_expired(decisions: [Decision], original: Moment, moment: Moment) -> Bool {
+  (original <= moment and not any decision in decisions { is_retest_by(decision, moment) })
+    or any retest in decisions {
+      retest.new_expires_at is some(expiry) and expiry <= moment and every other in decisions {
+        if is_retest_by(other, moment) { other.at <= retest.at }
+      }
+    }
+}
+
+spec fn is_retest_by(decision: Decision, moment: Moment) -> Bool {
+  decision.new_expires_at is not none and decision.at <= moment
+}
+
+// Each retest's entry lasts until its new expiry.
+pub fn retest_history(decisions: [Decision]) -> History {
+  History.of(decisions.filter_map(decision => {
+    Entry { at: decision.at, until: try decision.new_expires_at }
   }))
 }

@@ -1,6 +1,6 @@
 // What each kind of fault means, in terms of the records alone. The review's claims are stated
 // against this, so it's kept slow and plain, and it shares none of the review's tests.
-import ./approvals { Decision, is_approved, stands_rejected }
+import ./approvals { Decision, has_expired, is_approved, stands_rejected }
 import ./faults { Breach, Fault }
 import ./history { is_good }
 import ./people { Person }
@@ -68,7 +68,8 @@ pub spec fn draw_breaks(records: Records, draw: Draw, breach: Breach) -> Bool {
   source = records.lots.get(Int(draw.lot)) else return false
   match breach {
     :not_received => source.kind is :raw(received_at) and draw.at < received_at
-    :expired_material => draw.at >= source.expires_at
+    :expired_material =>
+      has_expired(counted_decisions(records, draw.lot), source.expires_at, draw.at)
     :not_approved => not is_approved(counted_decisions(records, draw.lot), draw.at)
     :overdrawn => drawn_by(draws_from(records, draw.lot), draw.at) > source.amount
     :draw_outside_step => records.steps.get(Int(draw.step)) is some(step)

@@ -1,5 +1,5 @@
-// The standing of one thing over time: a lot's approval, an instrument's calibration or a person's
-// qualification. The latest entry so far decides, so a later one can't change the past.
+// The standing of one thing over time: a lot's approval or retest, an instrument's calibration or a
+// person's qualification. The latest entry so far decides, so a later one can't change the past.
 import ./span { Span }
 
 // From `at`, the thing is good until just before `until`. For a withdrawal, the two are equal.
@@ -41,6 +41,12 @@ pub fn History.of(entries: [Entry]) -> History {
   claim every moment: Moment { is_good(result.entries, moment) == is_good(entries, moment) }
 
   History { entries: entries.sorted_by(entry => (entry.at, -entry.until.micros())) }
+}
+
+// The entry that decides the thing's standing at that moment, if there was one yet.
+pub fn History.latest_by(self, moment: Moment) -> Entry? {
+  known = @entries.partition_point(entry => entry.at <= moment)
+  @entries[..known].last()
 }
 
 // A moment at which the thing wasn't good, and the entry that decided so, if there was one yet.

@@ -542,6 +542,99 @@ test "a misspelled material doesn't leave the old recipe in force" with scenario
   })
 }
 
+// The tablets' site, with another expiry in lots.csv for API or for GRAN.
+fn Site.api_expiring(take self, at: Str) -> Site {
+  @changed(:lots, "09:00:00Z,2028-01-04T00:00:00Z", "09:00:00Z,{at}")
+}
+
+fn Site.gran_expiring(take self, at: Str) -> Site {
+  @changed(:lots, "800,,2028-01-04T00:00:00Z", "800,,{at}")
+}
+
+fn only_tab_2_is_held(code: Str, detail: Str) -> CommandResult {
+  held("""
+    1. {code} in TAB-2, step S3, at 2027-01-06T08:10:00Z
+       {detail}
+       inherited by TAB-2
+
+    TAB-1: no faults
+    TAB-2: HOLD for fault 1
+    1 fault, affecting 1 of 2 finished batches
+    """)
+}
+
+test "a lot that has expired may be retested, which trace doesn't show" with scenarios {
+  site = Site.tablets().api_expiring("2027-01-03T00:00:00Z")
+  retested = site.with_retests(["API,approved,2027-01-03T14:00:00Z,2027-07-03T00:00:00Z"])
+  with_site(site, () => {
+    expect run_command("check site").exit_code == 1
+    traced = run_command("trace site TAB-1")
+    write_file("site/approvals.csv", retested.text(:approvals))
+    expect run_command("trace site TAB-1") == traced
+    expect run_command("check site") == CommandResult {
+      stdout: "TAB-1: no faults\nTAB-2: no faults\n0 faults, affecting 0 of 2 finished batches\n",
+    }
+  })
+}
+
+test "a retested mixture has expired from the very moment of its new expiry" with scenarios {
+  site = Site.tablets()
+    .gran_expiring("2027-01-05T00:00:00Z")
+    .with_retests(["GRAN,approved,2027-01-04T18:00:00Z,2027-01-06T08:10:00Z"])
+  with_site(site, () => {
+    expect run_command("check site")
+      == only_tab_2_is_held("expired-material", "GRAN expired at 2027-01-06T08:10:00Z")
+  })
+}
+
+test "the latest retest decides even if it's sooner, and in a tie the soonest does" with scenarios {
+  shortened = Site.tablets().with_retests([
+    "API,approved,2027-01-03T12:00:00Z,2027-01-04T00:00:00Z",
+    "API,approved,2027-01-02T12:00:00Z,2028-05-18T00:00:00Z",
+    "API,approved,2027-01-03T18:00:00Z,",
+  ])
+  tied = Site.tablets().api_expiring("2027-01-03T18:00:00Z").with_retests([
+    "API,approved,2027-01-03T12:00:00Z,2027-07-03T00:00:00Z",
+    "API,approved,2027-01-03T12:00:00Z,2027-01-04T00:00:00Z",
+    "API,approved,2027-01-03T12:00:00Z,2027-04-04T00:00:00Z",
+  ])
+  with_site(each(shortened, tied), () => {
+    expect run_command("check site") == held("""
+      1. expired-material in GRAN, step S1, at 2027-01-04T08:10:00Z
+         API expired at 2027-01-04T00:00:00Z
+         inherited by TAB-1, TAB-2
+
+      TAB-1: HOLD for fault 1
+      TAB-2: HOLD for fault 1
+      1 fault, affecting 2 of 2 finished batches
+      """)
+  })
+}
+
+test "a lot that's made from a retested one keeps its own expiry" with scenarios {
+  site = Site.tablets()
+    .api_expiring("2027-01-04T00:00:00Z")
+    .gran_expiring("2027-01-06T00:00:00Z")
+    .with_retests(["API,approved,2027-01-03T12:00:00Z,2027-07-03T00:00:00Z"])
+  with_site(site, () => {
+    expect run_command("check site")
+      == only_tab_2_is_held("expired-material", "GRAN expired at 2027-01-06T00:00:00Z")
+  })
+}
+
+test "a quarantine after a retest stops the draws, and leaves the new expiry" with scenarios {
+  site = Site.tablets().gran_expiring("2027-01-05T00:00:00Z").with_retests([
+    "GRAN,approved,2027-01-04T18:00:00Z,2027-02-03T00:00:00Z",
+    "GRAN,quarantined,2027-01-05T12:00:00Z,",
+  ])
+  with_site(site, () => {
+    expect run_command("check site") == only_tab_2_is_held(
+      "not-approved",
+      "GRAN was quarantined or rejected at 2027-01-05T12:00:00Z",
+    )
+  })
+}
+
 test "a new expiry that makes no sense stops both commands" with scenarios {
   (row, problem) = each(
     (

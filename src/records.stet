@@ -31,7 +31,7 @@ pub data Lot {
   material: Text,
   kind: Kind,
   amount: Milligrams,  // What was received into stock, from the supplier or from production.
-  expires_at: Moment,
+  expires_at: Moment,  // As in lots.csv. A retest among its decisions may replace it.
   made_by: List<StepId> = [],  // Earliest first.
   decisions: List<Decision> = [],
 }

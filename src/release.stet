@@ -121,12 +121,32 @@ spec fn is_fit_step(records: Records, step: Step) -> Bool {
 
 spec fn is_fit_draw(records: Records, draw: Draw) -> Bool {
   source = records.lots.get(Int(draw.lot)) else return false
-  draw.at < source.expires_at
+  is_in_date(records, draw)
     and is_approved(source.decisions, draw.at)
     and (any approval in source.decisions {
       approves_what_was_there(records, draw.lot, approval) and approval.at <= draw.at
     })
     and drawn_by(draws_from(records, draw.lot), draw.at) <= source.amount
+}
+
+// Whether the draw was within the expiry from lots.csv or from a retest, and any retest that had
+// run out by then had been replaced. Only a retest that had been done by then is any help.
+spec fn is_in_date(records: Records, draw: Draw) -> Bool {
+  source = records.lots.get(Int(draw.lot)) else return false
+  (draw.at < source.expires_at or any retest in source.decisions { covers(records, retest, draw) })
+    and every lapsed in source.decisions {
+      if approves_what_was_there(records, draw.lot, lapsed)
+          and lapsed.new_expires_at is some(expiry)
+          and expiry <= draw.at {
+        any retest in source.decisions { covers(records, retest, draw) and retest.at > lapsed.at }
+      }
+    }
+}
+
+spec fn covers(records: Records, retest: Decision, draw: Draw) -> Bool {
+  approves_what_was_there(records, draw.lot, retest)
+    and retest.new_expires_at is some(expiry)
+    and retest.at <= draw.at < expiry
 }
 
 // Nobody can have tested a lot that hadn't arrived, or that wasn't yet what it would become.

@@ -1,5 +1,5 @@
 // Tests each step against the rules, as things stood when it was done.
-import ./approvals { Decision, approval_history, standing_rejection }
+import ./approvals { Decision, approval_history, retest_history, standing_rejection }
 import ./breaches {
   draws_into, material_into, of_material, recipe_of, total_into, counted_decisions, draw_breaks,
   draws_from, flags_draw, flags_every_draw, flags_every_lot, flags_every_step, flags_every_use,
@@ -152,6 +152,7 @@ fn Review.check_sources(edit self) {
     @check_draws(source, draws)
     @check_made_before_use(source, draws)
     @check_approved_before_use(source, draws)
+    @check_used_before_expiry(source, draws)
     @check_signed_before_use(source, draws)
   }
 }
@@ -256,18 +257,14 @@ fn Review.check_step_record(edit self, id: StepId) {
 fn Review.check_draws(edit self, lot: LotId, draws: [Draw]) {
   proved require draws == draws_from(@records, lot)
   proved require every draw in draws { draw.lot == lot and @records.has_draw(draw) }
-  claim @covers_draws(draws, [:not_received, :expired_material, :overdrawn])
+  claim @covers_draws(draws, [:not_received, :overdrawn])
 
   source = @records.lots[lot]
   for done, draw in draws {
-    invariant @covers_draws(draws[..done], [:not_received, :expired_material])
+    invariant @covers_draws(draws[..done], [:not_received])
 
     if source.kind is :raw(received_at) and draw.at < received_at {
       @flag_draw(:not_received, draw, "{source.name} wasn't received until {stamp(received_at)}")
-    }
-
-    if draw.at >= source.expires_at {
-      @flag_draw(:expired_material, draw, "{source.name} expired at {stamp(source.expires_at)}")
     }
   }
 
@@ -340,6 +337,21 @@ fn Review.check_approved_before_use(edit self, lot: LotId, draws: [Draw]) {
       }
       none => "{source.name} hadn't been approved"
     })
+  }
+}
+
+// A draw goes by the expiry that its lot had then, so a later retest doesn't excuse it.
+fn Review.check_used_before_expiry(edit self, lot: LotId, draws: [Draw]) {
+  proved require every draw in draws { draw.lot == lot and @records.has_draw(draw) }
+  claim @covers_draws(draws, [:expired_material])
+
+  source = @records.lots[lot]
+  retests = retest_history(@decisions_that_count(lot))
+  for draw in draws {
+    expiry = retests.latest_by(draw.at)?.until else source.expires_at
+    if draw.at >= expiry {
+      @flag_draw(:expired_material, draw, "{source.name} expired at {stamp(expiry)}")
+    }
   }
 }
 

@@ -21,6 +21,50 @@ test "an intermediate can expire between two draws" {
     == "B1 expired-material: MIX expired at @9"
 }
 
+// MIX is drawn at 6 and at 10, and lots.csv has it expire at that hour.
+fn faults_if_mix_is_retested(expiry: Int, rows: [Str]) -> Text {
+  site = Site.sound().changed(:lots, "100,,@23", "100,,@{expiry}").with_retests(rows)
+  expect site.reversed().faults() == site.faults()
+  site.faults()
+}
+
+test "a retest counts from its very moment, and doesn't excuse an earlier draw" {
+  expect faults_if_mix_is_retested(5, ["MIX,approved,@6,@23"]) == ""
+  expect faults_if_mix_is_retested(5, ["MIX,approved,2027-01-04T06:00:00.000001Z,@23"])
+    == "A1 expired-material: MIX expired at @5"
+}
+
+test "each draw's fault names the expiry that its lot had then" {
+  expect faults_if_mix_is_retested(5, ["MIX,approved,@7,@9", "MIX,approved,@11,@23"]) == """
+    A1 expired-material: MIX expired at @5
+    B1 expired-material: MIX expired at @9
+    """
+}
+
+test "a retest that's older than its lot counts for nothing" {
+  expect faults_if_mix_is_retested(9, ["MIX,approved,@4,@23"]) == ""
+  expect faults_if_mix_is_retested(9, ["MIX,approved,@3,@23"])
+    == "B1 expired-material: MIX expired at @9"
+  expect faults_if_mix_is_retested(23, ["MIX,approved,@3,@9"]) == ""
+  site = Site.sound().changed(:lots, "100,@0,@23", "100,@1,@2")
+  expect site.with_retests(["RAW,approved,@1,@23"]).faults() == ""
+  expect site.with_retests(["RAW,approved,@0,@23"]).faults()
+    == "M1 expired-material: RAW expired at @2"
+}
+
+test "a retest's expiry outlasts a quarantine, even one at the same time" {
+  stop = "MIX,{each("quarantined", "rejected")},{each("@7", "@8")},"
+  expect faults_if_mix_is_retested(7, ["MIX,approved,@7,@23", stop, "MIX,approved,@9,"]) == ""
+}
+
+test "a finished batch may be retested for a rework, and the new expiry may be far off" {
+  site = Site.sound()
+    .changed(:lots, "A,tablets,finished,40,,@23", "A,tablets,finished,40,,@9")
+    .plus(:draws, ["B1,A,5,@11"])
+  expect site.with_retests(["A,approved,@10,"]).faults() == "B1 expired-material: A expired at @9"
+  expect site.with_retests(["A,approved,@10,9999-12-31T23:59:59Z"]).faults() == ""
+}
+
 test "a lot can't be drawn before it's received" {
   site = Site.sound().changed(:approvals, "@1", "@3")
   expect site.changed(:lots, "100,@0", "100,@3").faults() == ""
