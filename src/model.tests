@@ -47,6 +47,9 @@ data Work {
 data Ruling { at: Hour, hours: Hour }
 data Policy { operation: Operation, from: Few, countersigned: Bool, hold: Few, equipped: Bool }
 
+// An approval that gives its lot a new expiry, which is at least an hour later.
+data Retest { lot: AnyLot, at: Hour, extra: Few }
+
 // A range of percentages, in quarters of the whole.
 data Band { low: Few, extra: Few }
 
@@ -59,6 +62,7 @@ pub type World {
   expiries: [Hour; 5],
   works: List<Work>,
   approvals: List<(AnyLot, Hour, Status)>,
+  retests: List<Retest>?,  // None if approvals.csv has no column for them.
   calibrations: List<(Machine, Ruling)>,
   cleanings: List<(Machine, Hour)>,
   qualifications: List<(Staff, Operation, Ruling)>,
@@ -71,6 +75,16 @@ fn Work.end(self) -> Int { @start + @hours }
 fn Work.busy_hours(self) -> List<Int> { List.filled_by(max(@hours, 1), i => @start + i) }
 fn Work.draws(self) -> List<Taking> { @takings.filter_map(taking => taking) }
 fn Work.equipment(self) -> List<Machine> { Machine.all.filter(machine => @machines.has(machine)) }
+
+fn Retest.expiry(self) -> Int { @at + 1 + @extra }
+fn Retest.approval(self) -> (AnyLot, Hour, Status) { (@lot, @at, :approved) }
+fn Retest.row(self) -> Text { "{lot_names[@lot]},approved,@{@at},@{@expiry()}" }
+
+// The same site, with each retest as a plain approval, and no column for new expiries.
+fn World.without_new_expiries(self) -> World {
+  approvals = @approvals + (@retests else []).map(retest => retest.approval())
+  World { ..self, approvals, retests: none }
+}
 
 // The loader refuses two policies from the same time, so only the first of them is written.
 fn World.distinct_policies(self) -> List<Policy> {
@@ -109,6 +123,7 @@ pub fn World.sound() -> World {
       sound_work(4, :press, 6, [:balance, :mill, none], [taking(2, 2, 6), taking(1, 2, 7)]),
     ],
     approvals: [(0, 0, :approved), (1, 3, :approved), (2, 5, :approved)],
+    retests: none,
     calibrations: [(:mill, all_day), (:balance, all_day)],
     cleanings: [(:mixer, 0), (:mixer, 2), (:mill, 2), (:mill, 5)],
     qualifications: Staff.all.flat_map(person => Operation.all.map(job => (person, job, all_day))),
@@ -167,6 +182,7 @@ pub type Slip =
   | machines(SoundWork, [Machine?; 3])
   | draw(SoundWork, is_second: Bool, Taking?)
   | approval(AnyLot, Hour, Status)
+  | retest(Retest)
   | calibration(Machine, Ruling)
   | cleaning(Machine, Hour)
   | qualification(Staff, Operation, Ruling)
@@ -186,6 +202,7 @@ pub fn World.with_slips(take self, slips: [Slip]) -> World {
       :machines(n, machines) => @works[n].machines = machines
       :draw(n, is_second, draw) => @works[n].takings[if is_second { 1 } else { 0 }] = draw
       :approval(lot, hour, status) => @approvals.push((lot, hour, status))
+      :retest(retest) => @retests = [retest] + (@retests else [])
       :calibration(machine, ruling) => @calibrations.push((machine, ruling))
       :cleaning(machine, hour) => @cleanings.push((machine, hour))
       :qualification(person, operation, ruling) => @qualifications.push((person, operation, ruling))
@@ -233,6 +250,11 @@ pub fn World.site(self) -> Site {
 
   for (lot, at, status) in @approvals {
     site.add(:approvals, "{lot_names[lot]},{status.name},@{at}")
+  }
+
+  if @retests is some(retests) {
+    site = site.with_retests([])
+    for retest in retests { site.add(:approvals, retest.row()) }
   }
 
   for (machine, ruling) in @calibrations {
@@ -329,7 +351,19 @@ fn World.is_there(self, lot: Int, hour: Int) -> Bool {
 
 // A lot's rows in approvals.csv, without the approvals that count for nothing.
 fn World.decisions(self, lot: Int) -> List<(AnyLot, Hour, Status)> {
-  @approvals.filter(a => a.0 == lot and (a.2 != :approved or @is_there(lot, a.1)))
+  rows = @approvals + (@retests else []).map(retest => retest.approval())
+  rows.filter(a => a.0 == lot and (a.2 != :approved or @is_there(lot, a.1)))
+}
+
+// The expiry that a lot had at that hour.
+fn World.expiry(self, lot: Int, hour: Int) -> Int {
+  var expiry: Int = @expiries[lot]
+  for at in 0..=hour {
+    retests = (@retests else []).filter(r => r.lot == lot and r.at == at and @is_there(lot, at))
+    expiry = retests.map(retest => retest.expiry()).min() else expiry
+  }
+
+  expiry
 }
 
 fn World.draw_breaches(self, work: Work, draw: Taking) -> List<Outcome> {
@@ -343,7 +377,7 @@ fn World.draw_breaches(self, work: Work, draw: Taking) -> List<Outcome> {
   is_unlisted = @formula(work.lot) is some(formula) and formula.share(@materials[draw.lot]) is none
   [
     ("not-received", only_if(draw.lot == 0 and draw.at < @received, draw.at)),
-    ("expired-material", only_if(draw.at >= @expiries[draw.lot], draw.at)),
+    ("expired-material", only_if(draw.at >= @expiry(draw.lot, draw.at), draw.at)),
     ("not-approved", only_if(not is_approved, draw.at)),
     ("overdrawn", only_if(so_far.sum(d => d.amount) > @amounts[draw.lot], draw.at)),
     ("draw-outside-step", only_if(draw.at < work.start or draw.at > work.end(), draw.at)),
@@ -538,7 +572,8 @@ test "the order of the rows doesn't change the report" (world: World) {
 
 test "nothing that's recorded after all the work changes a step's faults" (world: World) {
   late = world.site()
-    .plus(:approvals, ["R,approved,@14", "M,approved,@14", "N,rejected,@14"])
+    .with_retests(["R,approved,@14,", "M,approved,@14,", "N,rejected,@14,"])
+    .with_retests(["R,approved,@15,@23", "M,approved,@15,@16"])
     .plus(:calibrations, ["mill,passed,@14,@23", "balance,failed,@14,"])
     .plus(:cleanings, ["mill,@14", "mixer,@14"])
     .plus(:qualifications, ["ann,mix,qualified,@14,@23", "bo,press,qualified,@14,@23"])
@@ -575,4 +610,37 @@ test "a recipe that takes effect after a lot was started neither excuses nor fau
 
 fn listings_in(listings: [Text], lot: Str) -> List<Text> {
   listings.filter(listing => listing.words().get(2) is some(place) and place.starts_with(lot))
+}
+
+test "an expired draw's explanation has the model's expiry" (world: World, retests: List<Retest>) {
+  retested = World { ..world, retests }
+  var expected = List<Text>()
+  for n, work in retested.works {
+    for draw in work.draws() {
+      expiry = retested.expiry(draw.lot, draw.at)
+      if draw.at >= expiry {
+        expected.push("S{n} expired-material: {lot_names[draw.lot]} expired at @{expiry}")
+      }
+    }
+  }
+
+  faults = retested.site().faults()
+  found: List<Text> = faults.lines().filter(line => line.contains(" expired at ")).map(f => "{f}")
+  expect found.sorted() == expected.sorted()
+}
+
+test "a column of blank new expiries changes nothing" (world: World) {
+  bare = world.without_new_expiries()
+  expect World { ..bare, retests: [] }.listings() == bare.listings()
+}
+
+test "filling in a new expiry changes no fault but its own lot's expired-material" (
+  world: World,
+  retest: Retest,
+) {
+  blank = world.with_slips([:approval(retest.lot, retest.at, :approved)])
+  filled = world.with_slips([:retest(retest)])
+  own = "\n   {lot_names[retest.lot]} expired at "
+  expect filled.listings().filter(listing => not listing.contains(own))
+    == blank.listings().filter(listing => not listing.contains(own))
 }

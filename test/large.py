@@ -54,9 +54,9 @@ class Site:
         self.rows["calibrations"].append(f"MIXER,passed,{start},{end}")
         self.rows["cleanings"].append(f"MIXER,{start}")
 
-    def save(self, folder):
+    def save(self, folder, **other_headers):
         os.mkdir(folder)
-        headers = {**HEADERS, **RECIPE_HEADERS} if self.rows["recipes"] else HEADERS
+        headers = {**HEADERS, **(RECIPE_HEADERS if self.rows["recipes"] else {}), **other_headers}
         for name, header in headers.items():
             with open(f"{folder}/{name}.csv", "w") as file:
                 file.write("\n".join([header] + self.rows[name]) + "\n")
@@ -102,6 +102,17 @@ for n in range(50_000):
 busy.save("revised")
 last_line = "13 faults, affecting 20 of 100,000 finished batches; recipes checked"
 expect_quick("revised", ("RAW", "49,990"), [], 1, last_line)
+
+# The raw lot is retested before each of its 150,000 draws, and one retest in 1,000 is a minute late.
+retested = Site()
+retested.receive("RAW", 150_000)
+for n in range(150_000):
+    retested.make(f"A{n}", "finished", "RAW")
+retested.rows["approvals"] = [f"{row}," for row in retested.rows["approvals"]]
+for n in reversed(range(150_000)):
+    retested.rows["approvals"].append(f"RAW,approved,{at(n * 30 + (n % 1000 == 999))},{at(n * 30 + 30)}")
+retested.save("retested", approvals="lot,status,at,new_expires_at")
+expect_quick("retested", ("RAW", "150,000"), [], 1, "150 faults, affecting 150 of 150,000 finished batches")
 
 # One batch has 100,000 ingredients, each at exactly its share, and one that's never drawn.
 wide = Site()
