@@ -72,12 +72,31 @@ pub spec fn has_expired(decisions: [Decision], original: Moment, moment: Moment)
     }
 }
 
-spec fn is_retest_by(decision: Decision, moment: Moment) -> Bool {
+pub spec fn is_retest_by(decision: Decision, moment: Moment) -> Bool {
   decision.new_expires_at is not none and decision.at <= moment
+}
+
+pub proof fn later_retests_change_nothing(
+  decisions: [Decision],
+  later: [Decision],
+  original: Moment,
+  moment: Moment,
+) {
+  require every decision in later { decision.at > moment }
+  claim has_expired(decisions + later, original, moment) == has_expired(decisions, original, moment)
 }
 
 // Each retest's entry lasts until its new expiry.
 pub fn retest_history(decisions: [Decision]) -> History {
+  claim every original: Moment, moment: Moment {
+    has_expired(decisions, original, moment)
+      == if any entry in result.entries { entry.at <= moment } {
+        not is_good(result.entries, moment)
+      } else {
+        original <= moment
+      }
+  }
+
   History.of(decisions.filter_map(decision => {
     Entry { at: decision.at, until: try decision.new_expires_at }
   }))

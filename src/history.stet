@@ -45,6 +45,9 @@ pub fn History.of(entries: [Entry]) -> History {
 
 // The entry that decides the thing's standing at that moment, if there was one yet.
 pub fn History.latest_by(self, moment: Moment) -> Entry? {
+  claim (result is not none) == any entry in @entries { entry.at <= moment }
+  claim if result is some(latest) { is_good(@entries, moment) == (moment < latest.until) }
+
   known = @entries.partition_point(entry => entry.at <= moment)
   @entries[..known].last()
 }

@@ -1,5 +1,5 @@
 // What a reviewer signs for when they release a batch on the strength of a report.
-import ./approvals { Decision, is_approved }
+import ./approvals { Decision, is_approved, is_retest_by }
 import ./breaches {
   counted_decisions, draw_breaks, draws_from, draws_into, flags_every_lot, flags_everything,
   is_during, is_founded, is_qualified, is_soiled, is_too_late, lot_breaks, material_into,
@@ -253,7 +253,7 @@ proof fn step_without_faults_is_fit(records: Records, faults: [Fault], id: StepI
   prove not step_breaks(records, step, :no_rule)
   prove is_well_signed(records, step)
   prove every draw in step.draws { is_fit_draw(records, draw) } by {
-    prove not draw_breaks(records, draw, :expired_material)
+    unexpired_draw_is_in_date(records, draw)
     prove not draw_breaks(records, draw, :not_approved)
     prove not draw_breaks(records, draw, :overdrawn)
   }
@@ -262,4 +262,13 @@ proof fn step_without_faults_is_fit(records: Records, faults: [Fault], id: StepI
     prove not use_breaks(records, step, used, :not_cleaned)
     prove not use_breaks(records, step, used, :cleaning_expired)
   }
+}
+
+proof fn unexpired_draw_is_in_date(records: Records, draw: Draw) {
+  require Int(draw.lot) < records.lots.size, not draw_breaks(records, draw, :expired_material)
+  claim is_in_date(records, draw)
+
+  // If there has been a retest, the latest one covers the draw.
+  retests = counted_decisions(records, draw.lot).filter(decision => is_retest_by(decision, draw.at))
+  if retests.max_by(retest => retest.at) is some(latest) { prove covers(records, latest, draw) }
 }

@@ -1,0 +1,107 @@
+// What retests can't change.
+import ./approvals { Decision, stands_rejected }
+import ./breaches {
+  counted_decisions, draw_breaks, lot_breaks, material_into, recipe_of, total_into, step_breaks,
+  use_breaks,
+}
+import ./faults { Breach }
+import ./records { Draw, EquipmentId, Lot, LotId, Records, Step }
+
+// A lot with no retest of its own goes by lots.csv, whatever was retested that went into it.
+pub proof fn lots_csv_decides_without_a_retest(records: Records, draw: Draw) {
+  require Int(draw.lot) < records.lots.size
+  require every decision in records.lots[draw.lot].decisions { decision.new_expires_at is none }
+
+  claim draw_breaks(records, draw, :expired_material)
+    == (draw.at >= records.lots[draw.lot].expires_at)
+}
+
+// Whether the two are the same but for new_expires_at, in any of this lot's approvals.
+spec fn differ_in_new_expiries(records: Records, revised: Records, retested: LotId) -> Bool {
+  identical(revised, Records { ..records, lots: revised.lots })
+    and revised.lots.size == records.lots.size
+    and every n, lot in records.lots {
+      decisions = revised.lots[n].decisions
+      identical(revised.lots[n], Lot { ..lot, decisions })
+        and are_alike(decisions, lot.decisions)
+        and (n == Int(retested) or decisions == lot.decisions)
+    }
+}
+
+spec fn are_alike(these: [Decision], those: [Decision]) -> Bool {
+  these.size == those.size and every n, decision in these {
+    decision.status == those[n].status and decision.at == those[n].at
+  }
+}
+
+pub proof fn new_expiries_change_no_other_fault(
+  records: Records,
+  revised: Records,
+  retested: LotId,
+) {
+  require differ_in_new_expiries(records, revised, retested)
+
+  claim every draw: Draw, breach: Breach {
+    (breach is :expired_material and draw.lot == retested)
+      or draw_breaks(revised, draw, breach) == draw_breaks(records, draw, breach)
+  } by {
+    same_decisions_count(records, revised, retested, draw.lot)
+  }
+
+  claim every id: LotId, breach: Breach {
+    lot_breaks(revised, id, breach) == lot_breaks(records, id, breach)
+  } by {
+    lot_keeps_its_faults(records, revised, retested, id)
+  }
+
+  claim every step in records.steps {
+    every breach: Breach {
+      step_breaks(revised, step, breach) == step_breaks(records, step, breach)
+    }
+  }
+
+  claim every step in records.steps {
+    every used: EquipmentId, breach: Breach {
+      use_breaks(revised, step, used, breach) == use_breaks(records, step, used, breach)
+    }
+  }
+}
+
+proof fn lot_keeps_its_faults(records: Records, revised: Records, retested: LotId, id: LotId) {
+  require differ_in_new_expiries(records, revised, retested)
+  claim every breach: Breach {
+    lot_breaks(revised, id, breach) == lot_breaks(records, id, breach)
+  } by {
+    cases breach
+  }
+
+  prove total_into(revised, id) == total_into(records, id)
+  prove identical(recipe_of(revised, id), recipe_of(records, id))
+  prove every material: Text {
+    material_into(revised, id, material) == material_into(records, id, material)
+  }
+
+  same_decisions_count(records, revised, retested, id)
+  prove stands_rejected(counted_decisions(revised, id))
+    == stands_rejected(counted_decisions(records, id))
+}
+
+proof fn same_decisions_count(records: Records, revised: Records, retested: LotId, id: LotId) {
+  require differ_in_new_expiries(records, revised, retested)
+  claim are_among(counted_decisions(revised, id), counted_decisions(records, id))
+  claim are_among(counted_decisions(records, id), counted_decisions(revised, id))
+
+  if Int(id) < records.lots.size {
+    (before, after) = (records.lots[id].decisions, revised.lots[id].decisions)
+    prove every n in 0..before.size {
+      counted_decisions(records, id).has(before[n]) == counted_decisions(revised, id).has(after[n])
+    }
+  }
+}
+
+// Whether each of these has the status and the time of one of those.
+spec fn are_among(these: [Decision], those: [Decision]) -> Bool {
+  every decision in these {
+    any other in those { other.status == decision.status and other.at == decision.at }
+  }
+}
