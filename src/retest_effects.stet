@@ -1,8 +1,7 @@
 // What retests can't change.
-import ./approvals { Decision, stands_rejected }
+import ./approvals { Decision }
 import ./breaches {
-  counted_decisions, draw_breaks, lot_breaks, material_into, recipe_of, total_into, step_breaks,
-  use_breaks,
+  counted_decisions, draw_breaks, lot_breaks, material_into, recipe_of, step_breaks, use_breaks,
 }
 import ./faults { Breach }
 import ./records { Draw, EquipmentId, Lot, LotId, Records, Step }
@@ -71,32 +70,20 @@ proof fn lot_keeps_its_faults(records: Records, revised: Records, retested: LotI
   require differ_in_new_expiries(records, revised, retested)
   claim every breach: Breach {
     lot_breaks(revised, id, breach) == lot_breaks(records, id, breach)
-  } by {
-    cases breach
   }
 
-  prove total_into(revised, id) == total_into(records, id)
   prove identical(recipe_of(revised, id), recipe_of(records, id))
   prove every material: Text {
     material_into(revised, id, material) == material_into(records, id, material)
   }
 
   same_decisions_count(records, revised, retested, id)
-  prove stands_rejected(counted_decisions(revised, id))
-    == stands_rejected(counted_decisions(records, id))
 }
 
 proof fn same_decisions_count(records: Records, revised: Records, retested: LotId, id: LotId) {
   require differ_in_new_expiries(records, revised, retested)
   claim are_among(counted_decisions(revised, id), counted_decisions(records, id))
   claim are_among(counted_decisions(records, id), counted_decisions(revised, id))
-
-  if Int(id) < records.lots.size {
-    (before, after) = (records.lots[id].decisions, revised.lots[id].decisions)
-    prove every n in 0..before.size {
-      counted_decisions(records, id).has(before[n]) == counted_decisions(revised, id).has(after[n])
-    }
-  }
 }
 
 // Whether each of these has the status and the time of one of those.

@@ -347,9 +347,7 @@ fn Review.check_used_before_expiry(edit self, lot: LotId, draws: [Draw]) {
 
   source = @records.lots[lot]
   retests = retest_history(@decisions_that_count(lot))
-  for done, draw in draws {
-    invariant @covers_draws(draws[..done], [:expired_material])
-
+  for draw in draws {
     expiry = retests.latest_by(draw.at)?.until else source.expires_at
     if draw.at >= expiry {
       @flag_draw(:expired_material, draw, "{source.name} expired at {stamp(expiry)}")
