@@ -40,13 +40,32 @@ printed in UTC. Amounts are whole milligrams.
 | lots.csv | lot, material, kind, amount_mg, received_at, expires_at | kind is `raw`, `intermediate` or `finished`. Only a raw lot has received_at. A made lot's amount is its yield. |
 | steps.csv | step, lot, operation, started_at, ended_at, performed_by, verified_by, verified_at | lot is the one being made, which may take several steps. The last three may be blank. |
 | draws.csv | step, lot, amount_mg, drawn_at | What a step took from a lot. |
-| approvals.csv | lot, status, at | status is `approved`, `quarantined` or `rejected`. |
+| approvals.csv | lot, status, at | status is `approved`, `quarantined` or `rejected`. It may also have new_expires_at, for retests. |
 | equipment.csv | equipment, needs_calibration, needs_cleaning | The last two are `yes` or `no`. |
 | uses.csv | step, equipment | What a step used. |
 | calibrations.csv | equipment, status, at, expires_at | status is `passed`, or `failed`, which needs no expires_at. |
 | cleanings.csv | equipment, at | When a cleaning was completed. |
 | qualifications.csv | person, operation, status, at, expires_at | status is `qualified`, or `withdrawn`, which needs no expires_at. |
 | rules.csv | operation, effective_from, second_signature, clean_hold_hours, needs_equipment | The site's rules. A step is held to the latest row for its operation when it started. The operation has to appear in steps.csv or qualifications.csv. second_signature and needs_equipment are `yes` or `no`. |
+
+### Retests
+
+approvals.csv may have one more column, new_expires_at. An `approved` row with a time there is a
+retest. It's an approval as before, and from its own time it also gives the lot that expiry, in place
+of the one from lots.csv or an earlier retest.
+
+    lot,status,at,new_expires_at
+    STARCH-3,approved,2026-01-15T09:00:00Z,
+    STARCH-3,approved,2027-01-03T14:00:00Z,2027-07-03T00:00:00Z
+
+- Any lot may be retested, raw or made, even after it has expired. A lot that's made from it keeps
+  its own expiry.
+- The new expiry may be sooner than the old one. Of two retests at the same time, the sooner expiry
+  decides. A row with a blank cell leaves the expiry as it was.
+- A retest doesn't excuse a draw that came before it. Like any approval, it counts for nothing if
+  it's dated before the lot was received, or before its last step ended.
+- A new_expires_at stops both commands if it's malformed, if its row isn't `approved`, or if it isn't
+  later than its row's time.
 
 ### Recipes
 
@@ -71,7 +90,7 @@ allowed. So an ingredient with a minimum of 0 may be left out.
 
 | Fault | Meaning |
 |-|-|
-| expired-material | A lot was drawn at or after its expiry. |
+| expired-material | A lot was drawn at or after the expiry that it had then, from its latest retest or else from lots.csv. |
 | not-approved | A lot, raw or made, was drawn when its latest status wasn't `approved`. An approval counts for nothing if it's dated before the lot was received, or before its last step ended. |
 | overdrawn | With this draw, the total taken from a lot is more than its amount. |
 | not-received, not-ready | A lot was drawn before it arrived, or before its last step ended. |
@@ -105,6 +124,8 @@ NOTES.md has the finer points.
   batch is drawn from, and nor is a signature for being dated in the future.
 - Without recipes, it doesn't judge what a lot was made from, or its yield. A folder that has lost
   both recipe files is checked without them, and only the last line shows that.
+- A misspelled heading for new_expires_at is ignored like any other column, so the retests under it
+  are then plain approvals.
 - It can't tell that a row is missing, or that two different names are one person. Nor can it tell
   that an operation is misspelled in qualifications.csv, and a rule with the same misspelling is
   then accepted.
@@ -116,7 +137,7 @@ For any records:
 - **A batch that's shown with "no faults" has nothing unfit in it.** In every step that made it or
   anything that went into it, however far back:
   - No lot was expired, unapproved or overdrawn when it was drawn, and no draw relied on an approval
-    that's older than its lot.
+    or a retest that's older than its lot, or that came after the draw.
   - Each piece of equipment that needs calibration was calibrated throughout. Each that needs
     cleaning had been cleaned within the hold time, and no other lot had been in it since.
   - The performer signed, and was qualified throughout. There's a second signature unless the rule
@@ -132,8 +153,11 @@ For any records:
   where it doesn't. So a draw is flagged as soon as its lot is overdrawn, and no sooner.
 - Each fault is listed with all the finished batches that inherit it, and no others. A batch is held
   for exactly the faults that it inherits. If batches are named, just their faults are listed.
-- An approval, a calibration or a qualification that's dated after a moment can't change whether
-  the thing was good at that moment.
+- An approval, a retest, a calibration or a qualification that's dated after a moment can't change
+  whether the thing was good at that moment.
+- A lot with no retest of its own expires when lots.csv says. Filling in or changing a lot's
+  new_expires_at can't change which kinds of fault any lot, step or draw has, but for
+  expired-material on the draws from that lot. That leaves out `circular`.
 - A recipe that takes effect after a lot was started can't change which kinds of fault that lot or
   its draws have.
 - Recipes only add faults. For each one but `circular` that's found without them, one of the same
@@ -147,19 +171,20 @@ that's missing or filed under the wrong name.
 These are only tested:
 - Reading the files, and refusing those that can't be read or that don't fit together, such as a
   rule for an unknown operation or a recipe for an unknown material. That includes reading
-  percentages, and telling whether the folder has recipes. It's proved only that the loader's lists
-  agree on which steps made each lot and used each piece of equipment.
+  percentages and new expiries, and telling whether the folder has recipes. It's proved only that
+  the loader's lists agree on which steps made each lot and used each piece of equipment.
 - Telling that two names are one person, and finding a batch by its name.
 - Finding `circular` lots.
 - The order of the faults, the time of one that isn't about a draw, and how many are listed when a
   step or a lot has the same kind twice, as with several wrong amounts.
 - Putting the faults, their batches, their numbers and the totals into words, and printing the
-  report. Whether a verdict's line says "no faults" or "HOLD" is proved.
+  report. That includes which expiry a fault's explanation names. Whether a verdict's line says
+  "no faults" or "HOLD" is proved.
 - `trace`.
 
 The tests are examples, damaged files, and a separate slow model. That's compared with all of the
 report but each fault's explanation, on generated sites, both nearly sound and full of faults.
 
-A site with 150,000 steps takes under a second and 140 MB, or 230 MB with 50,000 recipes. The time
-grows with the number of lots downstream of each lot whose faults are listed, so an unbroken chain
-of 20,000 mixtures that are all faulty takes about 12 seconds.
+A site with 150,000 steps takes under a second and 140 MB, or 150 MB with as many retests, or 230 MB
+with 50,000 recipes. The time grows with the number of lots downstream of each lot whose faults are
+listed, so an unbroken chain of 20,000 mixtures that are all faulty takes about 12 seconds.
