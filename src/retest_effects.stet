@@ -4,7 +4,7 @@ import ./breaches {
   counted_decisions, draw_breaks, lot_breaks, material_into, recipe_of, step_breaks, use_breaks,
 }
 import ./faults { Breach }
-import ./records { Draw, EquipmentId, Lot, LotId, Records, Step }
+import ./records { Draw, EquipmentId, Lot, LotId, Records }
 
 // A lot with no retest of its own goes by lots.csv, whatever was retested that went into it.
 pub proof fn lots_csv_decides_without_a_retest(records: Records, draw: Draw) {
