@@ -132,54 +132,56 @@ NOTES.md has the finer points.
 
 ## What's proved, and what's tested
 
-The proofs start from the records as they were read, and end at the report's text and the exit code.
-For any records:
-- **A batch that's shown with "no faults" has nothing unfit in it.** In every step that made it or
-  anything that went into it, however far back:
-  - No lot was expired, unapproved or overdrawn when it was drawn, and no draw relied on an approval
-    or a retest that's older than its lot, or that came after the draw.
-  - Each piece of equipment that needs calibration was calibrated throughout. Each that needs
-    cleaning had been cleaned within the hold time, and no other lot had been in it since.
-  - The performer signed, and was qualified throughout. There's a second signature unless the rule
-    waived it, and any verifier is someone else, who was qualified and signed once the step had ended.
+The proofs cover the judging: which faults there are, which batches inherit them, and whether each
+batch's line says "no faults" or "HOLD". They take the records as the program read them. So a bad
+batch can still pass if a row is missing, misread or filed under the wrong name, or if one person's
+two spellings aren't matched. Nor do they rule out a crash, which would print no report.
 
-  And each lot in it is raw, or drew at least 1 mg of something. Neither the batch nor any finished
-  batch that went into it stands rejected. Where there are recipes, every made lot in it drew
-  nothing but the ingredients of the latest recipe that was in force when it was started, with each
-  share and its yield in range.
-- `check` gives exit code 0 only if all that is true of every batch under review, and each of those
-  batches gets a verdict. The code is 1 if any fault is listed, and 0 if none is.
-- Every fault in the table above but `circular` is found wherever it occurs, and is never reported
-  where it doesn't. So a draw is flagged as soon as its lot is overdrawn, and no sooner.
+These are proved:
+- **A batch that's shown with "no faults" has nothing unfit in it.** This goes for the batch and all
+  that went into it, however far back:
+  - No lot was expired, unapproved or overdrawn when it was drawn. No draw relied on an approval or
+    a retest that's older than its lot, or that came after the draw.
+  - Equipment that needs calibration was calibrated throughout each step. Equipment that needs
+    cleaning had been cleaned within the hold time, and no other lot had been in it since.
+  - Each step's performer signed, and was qualified throughout. There's a second signature unless
+    the rule waived it. Any verifier is someone else, who was qualified and signed once the step had
+    ended.
+  - Every made lot drew at least 1 mg of something, and no finished batch stands rejected.
+  - Where there are recipes, every made lot drew nothing but its recipe's ingredients, with each
+    share and its yield in range.
+- Every batch that's checked gets a verdict. `check` chooses exit code 1 if it lists any fault and 0
+  if it lists none, so 0 means that none of those batches has anything unfit in it.
+- A lot or a step is flagged for a kind of fault if it has that fault, and never if it doesn't. That
+  goes for every kind in the table but `circular`. A draw is flagged as soon as its lot is
+  overdrawn, and no sooner.
 - Each fault is listed with all the finished batches that inherit it, and no others. A batch is held
   for exactly the faults that it inherits. If batches are named, just their faults are listed.
-- An approval, a retest, a calibration or a qualification that's dated after a moment can't change
-  whether the thing was good at that moment.
+- A later approval, retest, calibration or qualification never excuses an earlier use, and never
+  puts a fault on one.
 - A lot with no retest of its own expires when lots.csv says. Filling in or changing a lot's
-  new_expires_at can't change which kinds of fault any lot, step or draw has, but for
-  expired-material on the draws from that lot. That leaves out `circular`.
-- A recipe that takes effect after a lot was started can't change which kinds of fault that lot or
-  its draws have.
-- Recipes only add faults. For each one but `circular` that's found without them, one of the same
-  kind is found with them, in the same lot and step, and the same batches inherit it.
+  new_expires_at can add or remove only expired-material, and only on draws from that lot.
+- Recipes only add faults. A lot or a step keeps each kind of fault that it had without them, and
+  the same batches inherit it.
+- Once a folder has recipe files, adding a recipe can't change the kinds of fault in a lot that was
+  started before it takes effect. But adding the files themselves gives no-recipe to the lots that
+  were started before their material's first recipe.
 - A share or a yield that's out of range is never rounded to a figure that's in range.
 
 src/release.stet states the first of these, and src/breaches.stet defines each fault for the proofs.
-The proofs don't rule out a crash, which would print no report. And they can't speak for a record
-that's missing or filed under the wrong name.
 
 These are only tested:
 - Reading the files, and refusing those that can't be read or that don't fit together, such as a
   rule for an unknown operation or a recipe for an unknown material. That includes reading
-  percentages and new expiries, and telling whether the folder has recipes. It's proved only that
-  the loader's lists agree on which steps made each lot and used each piece of equipment.
+  percentages and new expiries, and telling whether the folder has recipes.
 - Telling that two names are one person, and finding a batch by its name.
-- Finding `circular` lots.
-- The order of the faults, the time of one that isn't about a draw, and how many are listed when a
-  step or a lot has the same kind twice, as with several wrong amounts.
-- Putting the faults, their batches, their numbers and the totals into words, and printing the
-  report. That includes which expiry a fault's explanation names. Whether a verdict's line says
-  "no faults" or "HOLD" is proved.
+- Finding `circular` lots, and so that retests and recipes leave that fault as it was.
+- Each fault's explanation, such as which equipment, person, ingredient or expiry it names.
+- That a fault is listed once for each cause, as when a step used two uncalibrated instruments or a
+  lot has two wrong amounts. It's proved only that at least one is listed.
+- The order of the faults, and the time of one that isn't about a draw.
+- Putting the faults, their batches, their numbers and the totals into words, printing the report,
+  and exiting with the code that was chosen.
 - `trace`.
 
 The tests are examples, damaged files, and a separate slow model. That's compared with all of the
