@@ -80,3 +80,67 @@ I haven't seen the first three put to the owner before.
 
 One rule refuses sound files. A properly quoted note of two lines stops the run if its last line has
 as many commas as there are columns before it. `"checked⏎by ann, bo, cy"` does so in uses.csv.
+
+## 2027-01-07, a second review, at 68ce8ce
+
+The code is as it was, so the three bugs above are still open. I looked where that review didn't:
+
+- Each fault's explanation, and `trace`, which the slow model leaves out. I compared them with a
+  model of my own on 4,800 random sites, with shuffled rows and columns and mixed time zones. They
+  agreed, and 14,000 damaged copies of those sites gave no panic.
+- Records that are replaced during a run, folders that are links or have odd names, named pipes,
+  odd arguments, and a closed output.
+- Byte-order marks, other encodings, ditto marks under each kind of line ending, direction marks,
+  the first and last years that there are, and a retest between two of its lot's steps.
+- A million steps (3.5 s, 930 MB), 16,384 columns, year-long steps, and long chains of faulty lots.
+
+### Bugs
+
+**1. If the records are replaced during a run, a batch that both versions hold can pass.** Copy
+example/ to old/ and new/. The new one stands for a later export, which has a cleaning that was
+entered late, and one more draw. The 0 mg draws only make the run long enough to catch.
+
+    sed -i '/^PRESS-1,2027-01-02T16/d' old/cleanings.csv
+    echo S2,MAG-2,500000,2027-01-03T09:00:00Z >> new/draws.csv
+    for v in old new; do yes S1,API-7,0,2027-01-02T08:10:00Z | head -2000000 >> $v/draws.csv; done
+    ln -s old site
+    tmp/main check site TAB-101 & sleep 0.1; ln -sfn new site; wait
+
+TAB-101 should be held, for not-cleaned as in old/ or for overdrawn as in new/, or else the run
+should be refused. In five runs of five, the program printed "TAB-101: no faults", gave no warning,
+and exited with 0. That's true of no records that the site ever had. Renaming new files over the old
+ones does the same. It takes bad luck: on a site of 150,000 steps, the change had to come within
+about a tenth of a second. But README.md doesn't say that the folder has to be left alone.
+
+### For the owner to decide
+
+In each of these, the program follows README.md and exits with 0.
+
+- **One more step on a lot undoes a retest that shortened its expiry, with no typo anywhere.** Add
+  `GRAN-1,approved,2027-01-02T18:00:00Z,2027-01-03T00:00:00Z`, and TAB-101 is held for
+  expired-material. Now give GRAN-1 another sound step from 19:00 to 20:00, such as a sieving, and
+  a plain approval at 21:00. GRAN-1 goes back to its expiry in lots.csv, and TAB-101 has "no faults".
+  So NOTES.md's open question isn't only about mistyped years, and refusing such a retest, as the
+  review above suggests, would refuse true records. I'd let it shorten the expiry, and never extend it.
+- **Bad news is lost if it's dated last year,** an easy slip in January. Both
+  `API-7,rejected,2026-01-01T09:00:00Z` and `ann,granulate,withdrawn,2026-01-01T09:00:00Z,` hold
+  nothing, though one is dated before the lot arrived and the other before any grant. Likewise, a
+  rejection of TAB-101 that's dated a year before it was made is lifted by its approval.
+- **A verifier may qualify after the step.** Someone who first qualifies on 6 January can sign that
+  day for S2, which ran on the 3rd. The spec says this only of approvals and calibrations, but it's
+  close to NOTES.md's rule 1.
+- **equipment.csv has no dates.** Changing needs_cleaning to `no` today clears every past fault in
+  that machine's cleaning, though steps are to be judged as things stood then.
+- **An export that has only its headers passes,** with "0 faults, affecting 0 of 0 finished batches".
+
+These pass no bad batch.
+
+- **README.md names the cost of long chains, but it can be minutes or gigabytes.** The chain of
+  100,000 mixtures in test/large.py takes 0.3 s when sound, and 4 minutes if its verifier's
+  qualification has lapsed. On its chain of 20,000 reworks, `check` of just the last batch prints
+  1.5 GB and takes 3.8 GB of memory, since each fault names all its batches.
+- **A self-verified step is never also not-verified,** even if the signature has no time or came
+  before the step ended. The claims and the model mean it so, but README.md has no such exception,
+  in its table or where it says that each kind of fault is proved to be flagged.
+- **A direction mark in a person's name stops the run** as a "control character". U+200E and U+200F
+  often come with pasted names, and NOTES.md says that invisible characters don't matter.
