@@ -635,6 +635,48 @@ test "a quarantine after a retest stops the draws, and leaves the new expiry" wi
   })
 }
 
+// GRAN has a second step, which ends at 15:00, and is approved again after it.
+fn site_with_sieved_granules() -> Site {
+  Site.tablets()
+    .plus(:steps, [
+      "S4,GRAN,granulate,2027-01-04T14:00:00Z,2027-01-04T15:00:00Z,ann,bo,2027-01-04T15:00:00Z",
+    ])
+    .plus(:approvals, ["GRAN,approved,2027-01-04T16:00:00Z"])
+}
+
+test "another step doesn't undo a retest that shortened its lot's expiry" with scenarios {
+  site = site_with_sieved_granules()
+    .with_retests(["GRAN,approved,2027-01-04T13:00:00Z,2027-01-06T00:00:00Z"])
+  with_site(site, () => {
+    expect run_command("check site")
+      == only_tab_2_is_held("expired-material", "GRAN expired at 2027-01-06T00:00:00Z")
+  })
+}
+
+test "early retests extend nothing, and the soonest decides until one that counts" with scenarios {
+  site = site_with_sieved_granules().api_expiring("2027-01-04T00:00:00Z").with_retests([
+    "GRAN,approved,2027-01-04T13:00:00Z,2027-01-05T00:00:00Z",
+    "GRAN,approved,2027-01-04T13:30:00Z,2027-02-03T00:00:00Z",
+    "GRAN,approved,2027-01-05T12:00:00Z,2027-02-03T00:00:00Z",
+    "API,approved,2026-12-30T00:00:00Z,2027-02-03T00:00:00Z",
+  ])
+  with_site(each(site, site.reversed()), () => {
+    expect run_command("check site") == held("""
+      1. expired-material in GRAN, step S1, at 2027-01-04T08:10:00Z
+         API expired at 2027-01-04T00:00:00Z
+         inherited by TAB-1, TAB-2
+
+      2. expired-material in TAB-1, step S2, at 2027-01-05T08:10:00Z
+         GRAN expired at 2027-01-05T00:00:00Z
+         inherited by TAB-1
+
+      TAB-1: HOLD for faults 1, 2
+      TAB-2: HOLD for fault 1
+      2 faults, affecting 2 of 2 finished batches
+      """)
+  })
+}
+
 test "a new expiry that makes no sense stops both commands" with scenarios {
   (row, problem) = each(
     (
