@@ -359,8 +359,9 @@ fn World.decisions(self, lot: Int) -> List<(AnyLot, Hour, Status)> {
 fn World.expiry(self, lot: Int, hour: Int) -> Int {
   var expiry: Int = @expiries[lot]
   for at in 0..=hour {
-    retests = (@retests else []).filter(r => r.lot == lot and r.at == at and @is_there(lot, at))
-    expiry = retests.map(retest => retest.expiry()).min() else expiry
+    retests = (@retests else []).filter(r => r.lot == lot and r.at == at)
+    soonest = retests.map(retest => retest.expiry()).min() else continue
+    expiry = if @is_there(lot, at) { soonest } else { min(expiry, soonest) }
   }
 
   expiry
@@ -627,6 +628,22 @@ test "an expired draw's explanation has the model's expiry" (world: World, retes
   faults = retested.site().faults()
   found: List<Text> = faults.lines().filter(line => line.contains(" expired at ")).map(f => "{f}")
   expect found.sorted() == expected.sorted()
+}
+
+// Each fault's first line in the report, without its number, and the batches that inherit it.
+fn World.outlines(self) -> List<Text> { @listings().map(listing => outline(listing)) }
+
+test "no further step makes an expired draw pass" (
+  world: World,
+  retests: List<Retest>,
+  further: Work,
+) {
+  before = World { ..world, retests }
+  after = World { ..before, works: before.works + [Work { ..further, takings: [none, none] }] }
+  remaining = after.outlines()
+  for fault in before.outlines() {
+    if fault.starts_with("expired-material ") { expect remaining.has(fault) }
+  }
 }
 
 test "a column of blank new expiries changes nothing" (world: World) {

@@ -130,14 +130,13 @@ spec fn is_fit_draw(records: Records, draw: Draw) -> Bool {
 }
 
 // Whether the draw was within the expiry from lots.csv or from a retest, and any retest that had
-// run out by then had been replaced. Only a retest that had been done by then is any help.
+// run out by then had been replaced, however old it was. Only a retest that had been done by then,
+// on the lot as it was drawn, is any help.
 spec fn is_in_date(records: Records, draw: Draw) -> Bool {
   source = records.lots.get(Int(draw.lot)) else return false
   (draw.at < source.expires_at or any retest in source.decisions { covers(records, retest, draw) })
     and every lapsed in source.decisions {
-      if approves_what_was_there(records, draw.lot, lapsed)
-          and lapsed.new_expires_at is some(expiry)
-          and expiry <= draw.at {
+      if lapsed.new_expires_at is some(expiry) and expiry <= draw.at {
         any retest in source.decisions { covers(records, retest, draw) and retest.at > lapsed.at }
       }
     }
