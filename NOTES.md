@@ -1,9 +1,7 @@
 # Notes
 
 ## Open questions about the spec
-- Should a retest that's dated before its lot was received or made be able to shorten the expiry?
-  It can't extend it, by rule 7. For now it counts for nothing either way, like any other approval
-  that early. So if a mistyped year puts a retest before its lot, its sooner expiry is lost.
+None.
 
 ## Rules that must always hold
 1. A later approval, retest, calibration or qualification never excuses an earlier use.
@@ -24,6 +22,8 @@
 13. Without new_expires_at, or with all its cells blank, every lot has the expiry in lots.csv.
 14. A retest changes the expiry of its own lot alone. A lot that's made from it keeps its own.
 15. Filling in new_expires_at on an approval never adds or removes any fault but expired-material.
+16. A retest that's older than its lot can add expired-material, on draws from that lot, and never
+    removes a fault.
 
 ## Other rules
 - A row that's malformed, repeats a lot, step, equipment or rule, or names an unknown lot, step or
@@ -37,7 +37,7 @@
   ingredient that's repeated in a recipe or given for an unknown one, a recipe with no ingredients,
   and a recipe for a material that no lot has. An ingredient needn't have a lot.
 - So does a new_expires_at that's malformed, that's on a row that isn't `approved`, or that isn't
-  later than its row's time, even on an approval that counts for nothing.
+  later than its row's time, even on an approval that doesn't count.
 - A percentage has digits on both sides of its point, if it has one, and a fifth decimal is refused
   even if it's 0. A yield's limits may be of any size.
 - Recipe files that have only their headers still count, so no recipe is then in force. A broken
@@ -56,8 +56,9 @@
   have lasted longer. Of two at the same time, the less generous decides.
 - An approval counts from the very moment that its lot was received, or its last step ended. Any
   approval counts for a made lot with no steps. Quarantines and rejections count whatever their date.
-- A draw goes by the latest retest that counts and is dated up to that very moment, or else by
-  lots.csv. So a draw between an expiry and the next retest stays a fault, and names that expiry.
+- A draw goes by the latest retest that counts and is dated up to that very moment, or else by the
+  soonest of lots.csv and the early retests. So a draw between an expiry and the next retest stays a
+  fault, and names that expiry.
 - A retest gives its expiry even if the lot is quarantined or rejected at the same time.
 - batch-rejected is listed once, with the time of the latest rejection, after the lot's other faults
   as a whole. A rework inherits it even if it drew from the batch before the rejection.

@@ -62,8 +62,11 @@ of the one from lots.csv or an earlier retest.
   its own expiry.
 - The new expiry may be sooner than the old one. Of two retests at the same time, the sooner expiry
   decides. A row with a blank cell leaves the expiry as it was.
-- A retest doesn't excuse a draw that came before it. Like any approval, it counts for nothing if
-  it's dated before the lot was received, or before its last step ended.
+- A retest doesn't excuse a draw that came before it.
+- A retest is early if it's dated before the lot was received, or before its last step ended. It
+  then approves nothing and extends nothing, but it can shorten. Until a retest that isn't early
+  takes over, a draw goes by the soonest of the expiry in lots.csv and those of the early retests
+  dated up to that draw.
 - A new_expires_at stops both commands if it's malformed, if its row isn't `approved`, or if it isn't
   later than its row's time.
 
@@ -90,7 +93,7 @@ allowed. So an ingredient with a minimum of 0 may be left out.
 
 | Fault | Meaning |
 |-|-|
-| expired-material | A lot was drawn at or after the expiry that it had then, from its latest retest or else from lots.csv. |
+| expired-material | A lot was drawn at or after the expiry that it had then, from lots.csv or a retest. |
 | not-approved | A lot, raw or made, was drawn when its latest status wasn't `approved`. An approval counts for nothing if it's dated before the lot was received, or before its last step ended. |
 | overdrawn | With this draw, the total taken from a lot is more than its amount. |
 | not-received, not-ready | A lot was drawn before it arrived, or before its last step ended. |

@@ -52,7 +52,7 @@ pub spec fn recipe_of(records: Records, id: LotId) -> Recipe? {
   recipes_of(records, id).filter(recipe => not is_too_late(records, id, recipe)).last()
 }
 
-// An approval counts for nothing if the lot had yet to be received, or was still being made.
+// An approval doesn't count if the lot had yet to be received, or was still being made.
 pub spec fn counted_decisions(records: Records, id: LotId) -> [Decision] {
   lot = records.lots.get(Int(id)) else return []
   lot.decisions.filter(
@@ -68,8 +68,12 @@ pub spec fn draw_breaks(records: Records, draw: Draw, breach: Breach) -> Bool {
   source = records.lots.get(Int(draw.lot)) else return false
   match breach {
     :not_received => source.kind is :raw(received_at) and draw.at < received_at
-    :expired_material =>
-      has_expired(counted_decisions(records, draw.lot), source.expires_at, draw.at)
+    :expired_material => has_expired(
+      source.decisions,
+      counted_decisions(records, draw.lot),
+      source.expires_at,
+      draw.at,
+    )
     :not_approved => not is_approved(counted_decisions(records, draw.lot), draw.at)
     :overdrawn => drawn_by(draws_from(records, draw.lot), draw.at) > source.amount
     :draw_outside_step => records.steps.get(Int(draw.step)) is some(step)

@@ -82,7 +82,7 @@ test "a new expiry is a time, on an approval, and later than that approval" {
   expect refusal_of_retest("RAW,{each("quarantined", "rejected")},@2,@9")
     == "approvals.csv:4: new_expires_at must be blank unless status is approved"
 
-  // MIX was still being made at 2, so this approval would count for nothing.
+  // MIX was still being made at 2, so this approval wouldn't count.
   expect refusal_of_retest("MIX,approved,@2,{each("@1", "@2", "2027-01-04T03:00:00+01:00")}")
     == "approvals.csv:4: new_expires_at must be later than at"
 }

@@ -349,7 +349,7 @@ fn World.is_there(self, lot: Int, hour: Int) -> Bool {
   @works.all(work => work.lot != lot or work.end() <= hour)
 }
 
-// A lot's rows in approvals.csv, without the approvals that count for nothing.
+// A lot's rows in approvals.csv, without the approvals that don't count.
 fn World.decisions(self, lot: Int) -> List<(AnyLot, Hour, Status)> {
   rows = @approvals + (@retests else []).map(retest => retest.approval())
   rows.filter(a => a.0 == lot and (a.2 != :approved or @is_there(lot, a.1)))

@@ -1,5 +1,7 @@
 // Tests each step against the rules, as things stood when it was done.
-import ./approvals { Decision, approval_history, retest_history, standing_rejection }
+import ./approvals {
+  Decision, approval_history, retest_history, soonest_expiry, standing_rejection,
+}
 import ./breaches {
   draws_into, material_into, of_material, recipe_of, total_into, counted_decisions, draw_breaks,
   draws_from, flags_draw, flags_every_draw, flags_every_lot, flags_every_step, flags_every_use,
@@ -347,8 +349,9 @@ fn Review.check_used_before_expiry(edit self, lot: LotId, draws: [Draw]) {
 
   source = @records.lots[lot]
   retests = retest_history(@decisions_that_count(lot))
+  soonest = soonest_expiry(source.decisions, source.expires_at)
   for draw in draws {
-    expiry = retests.latest_by(draw.at)?.until else source.expires_at
+    expiry = retests.latest_by(draw.at)?.until else soonest
     if draw.at >= expiry {
       @flag_draw(:expired_material, draw, "{source.name} expired at {stamp(expiry)}")
     }

@@ -41,15 +41,26 @@ test "each draw's fault names the expiry that its lot had then" {
     """
 }
 
-test "a retest that's older than its lot counts for nothing" {
+test "a retest that's older than its lot can shorten its expiry, but not extend it" {
   expect faults_if_mix_is_retested(9, ["MIX,approved,@4,@23"]) == ""
   expect faults_if_mix_is_retested(9, ["MIX,approved,@3,@23"])
     == "B1 expired-material: MIX expired at @9"
-  expect faults_if_mix_is_retested(23, ["MIX,approved,@3,@9"]) == ""
+  expect faults_if_mix_is_retested(23, ["MIX,approved,@3,@9"])
+    == "B1 expired-material: MIX expired at @9"
   site = Site.sound().changed(:lots, "100,@0,@23", "100,@1,@2")
   expect site.with_retests(["RAW,approved,@1,@23"]).faults() == ""
   expect site.with_retests(["RAW,approved,@0,@23"]).faults()
     == "M1 expired-material: RAW expired at @2"
+}
+
+test "a retest that counts takes over from an early one, and a plain approval doesn't" {
+  early = "MIX,approved,@3,@6"
+  expect faults_if_mix_is_retested(23, [early, "MIX,approved,@7,@11"])
+    == "A1 expired-material: MIX expired at @6"
+  expect faults_if_mix_is_retested(9, [early, "MIX,approved,@7,", "MIX,approved,@11,@12"]) == """
+    A1 expired-material: MIX expired at @6
+    B1 expired-material: MIX expired at @6
+    """
 }
 
 test "a retest's expiry outlasts a quarantine, even one at the same time" {
