@@ -164,6 +164,8 @@ These are proved:
   puts a fault on one.
 - A lot with no retest of its own expires when lots.csv says. Filling in or changing a lot's
   new_expires_at can add or remove only expired-material, and only on draws from that lot.
+- An early retest can add expired-material, on draws from its own lot. It adds no other kind of
+  fault, and removes none.
 - Recipes only add faults. A lot or a step keeps each kind of fault that it had without them, and
   the same batches inherit it.
 - Once a folder has recipe files, adding a recipe can't change the kinds of fault in a lot that was

@@ -15,16 +15,21 @@ pub proof fn lots_csv_decides_without_a_retest(records: Records, draw: Draw) {
     == (draw.at >= records.lots[draw.lot].expires_at)
 }
 
-// Whether the two are the same but for new_expires_at, in any of this lot's approvals.
-spec fn differ_in_new_expiries(records: Records, revised: Records, retested: LotId) -> Bool {
+// Whether the two are the same but for this lot's rows in approvals.csv.
+spec fn differ_in_decisions(records: Records, revised: Records, retested: LotId) -> Bool {
   identical(revised, Records { ..records, lots: revised.lots })
     and revised.lots.size == records.lots.size
     and every n, lot in records.lots {
       decisions = revised.lots[n].decisions
       identical(revised.lots[n], Lot { ..lot, decisions })
-        and are_alike(decisions, lot.decisions)
         and (n == Int(retested) or decisions == lot.decisions)
     }
+}
+
+// Whether the two are the same but for new_expires_at, in any of this lot's approvals.
+spec fn differ_in_new_expiries(records: Records, revised: Records, retested: LotId) -> Bool {
+  differ_in_decisions(records, revised, retested)
+    and every n, lot in records.lots { are_alike(revised.lots[n].decisions, lot.decisions) }
 }
 
 spec fn are_alike(these: [Decision], those: [Decision]) -> Bool {
@@ -50,24 +55,64 @@ pub proof fn new_expiries_change_no_other_fault(
   claim every id: LotId, breach: Breach {
     lot_breaks(revised, id, breach) == lot_breaks(records, id, breach)
   } by {
+    same_decisions_count(records, revised, retested, id)
     lot_keeps_its_faults(records, revised, retested, id)
   }
 
-  claim every step in records.steps {
-    every breach: Breach {
-      step_breaks(revised, step, breach) == step_breaks(records, step, breach)
+  claim have_same_step_faults(records, revised)
+}
+
+// `revised` has one more row for this lot, anywhere among the others: a retest that doesn't count.
+pub proof fn early_retest_only_adds_expired_material(
+  records: Records,
+  revised: Records,
+  retested: LotId,
+  early: Decision,
+  position: Size,
+) {
+  require differ_in_decisions(records, revised, retested), Int(retested) < records.lots.size
+
+  spec decisions = records.lots[retested].decisions
+
+  require position <= decisions.size
+  require revised.lots[retested].decisions
+    == decisions[..position] + [early] + decisions[position..]
+  require not counted_decisions(revised, retested).has(early)
+
+  claim every draw: Draw, breach: Breach {
+    if breach is :expired_material and draw.lot == retested {
+      if draw_breaks(records, draw, breach) { draw_breaks(revised, draw, breach) }
+    } else {
+      draw_breaks(revised, draw, breach) == draw_breaks(records, draw, breach)
     }
   }
 
-  claim every step in records.steps {
-    every used: EquipmentId, breach: Breach {
-      use_breaks(revised, step, used, breach) == use_breaks(records, step, used, breach)
-    }
+  claim every id: LotId, breach: Breach {
+    lot_breaks(revised, id, breach) == lot_breaks(records, id, breach)
+  } by {
+    lot_keeps_its_faults(records, revised, retested, id)
+  }
+
+  claim have_same_step_faults(records, revised)
+
+  prove every id: LotId {
+    counted_decisions(revised, id) == counted_decisions(records, id)
+  }
+}
+
+spec fn have_same_step_faults(records: Records, revised: Records) -> Bool {
+  every step in records.steps {
+    (every breach: Breach {
+      step_breaks(revised, step, breach) == step_breaks(records, step, breach)
+    })
+      and every used: EquipmentId, breach: Breach {
+        use_breaks(revised, step, used, breach) == use_breaks(records, step, used, breach)
+      }
   }
 }
 
 proof fn lot_keeps_its_faults(records: Records, revised: Records, retested: LotId, id: LotId) {
-  require differ_in_new_expiries(records, revised, retested)
+  require differ_in_decisions(records, revised, retested), count_alike(records, revised, id)
   claim every breach: Breach {
     lot_breaks(revised, id, breach) == lot_breaks(records, id, breach)
   }
@@ -76,14 +121,17 @@ proof fn lot_keeps_its_faults(records: Records, revised: Records, retested: LotI
   prove every material: Text {
     material_into(revised, id, material) == material_into(records, id, material)
   }
-
-  same_decisions_count(records, revised, retested, id)
 }
 
 proof fn same_decisions_count(records: Records, revised: Records, retested: LotId, id: LotId) {
   require differ_in_new_expiries(records, revised, retested)
-  claim are_among(counted_decisions(revised, id), counted_decisions(records, id))
-  claim are_among(counted_decisions(records, id), counted_decisions(revised, id))
+  claim count_alike(records, revised, id)
+}
+
+// Whether the lot's decisions that count are the same in both, but for any new expiries.
+spec fn count_alike(records: Records, revised: Records, id: LotId) -> Bool {
+  are_among(counted_decisions(revised, id), counted_decisions(records, id))
+    and are_among(counted_decisions(records, id), counted_decisions(revised, id))
 }
 
 // Whether each of these has the status and the time of one of those.
