@@ -715,6 +715,60 @@ test "ditto marks in a column of notes don't hide the draw of an expired lot" wi
   })
 }
 
+test "ditto marks don't hide a rejection, though the second comes after a comma" with scenarios {
+  with_site(Site.tablets(), () => {
+    write_file(
+      "site/approvals.csv",
+      """
+        lot,status,at,note
+        API,approved,2027-01-02T09:00:00Z,
+        GRAN,approved,2027-01-04T12:00:00Z,
+        API,approved,2027-01-02T10:00:00Z,"
+        API,rejected,2027-01-03T00:00:00Z,wet
+        GRAN,approved,2027-01-04T13:00:00Z,drum, 12"
+        """,
+    )
+    expect run_command(each("check site", "trace site TAB-2"))
+      == refused("approvals.csv, line 4: a quote runs on into what looks like another row")
+  })
+}
+
+test "ditto marks across three spare columns don't hide a draw" with scenarios {
+  with_site(Site.tablets(), () => {
+    write_file(
+      "site/draws.csv",
+      """
+        step,lot,amount_mg,drawn_at,by,room,note
+        S1,API,800,2027-01-04T08:10:00Z,,,
+        S2,GRAN,400,2027-01-05T08:10:00Z,,,
+        S3,GRAN,400,2027-01-06T08:10:00Z,,,
+        S2,API,0,2027-01-05T08:20:00Z,bo,",pale
+        S3,API,500,2027-01-06T08:20:00Z,",","
+        """,
+    )
+    expect run_command(each("check site", "trace site TAB-2"))
+      == refused("draws.csv, line 5: a quote runs on into what looks like another row")
+  })
+}
+
+test "a note may run on into a line that has too few commas to be a row" with scenarios {
+  with_site(Site.tablets(), () => {
+    write_file(
+      "site/approvals.csv",
+      """
+        lot,status,at,note
+        API,approved,2027-01-02T09:00:00Z,
+        GRAN,approved,2027-01-04T12:00:00Z,
+        API,approved,2027-01-03T00:00:00Z,"checked, 12"" drum
+        by ann, bo, cy"
+        """,
+    )
+    expect run_command("check site") == CommandResult {
+      stdout: "TAB-1: no faults\nTAB-2: no faults\n0 faults, affecting 0 of 2 finished batches\n",
+    }
+  })
+}
+
 test "no file may be missing, and neither recipe file may be there alone" with scenarios {
   file = each(load.File.all)
   name = file.file_name()
