@@ -90,6 +90,63 @@ test "whatever is typed in the notes, no row is lost: all are read, or the file 
   expect outcome == "1|2|3|4" or (not is_sound and outcome.starts_with("f.csv:"))
 }
 
+// Every way to fill this many cells with these notes.
+fn every_filling(notes: [Str], count: Int) -> List<List<Text>> {
+  if count == 0 { return [[]] }
+  every_filling(notes, count - 1).flat_map(rest => notes.map(note => rest + ["{note}"]))
+}
+
+test "no pattern of stray quotes in three rows loses one, wherever the spare columns are" {
+  spare = each(1..=3)
+  position = each(0..=spare)
+  notes: List<Str> = if spare == 3 { ["", `"`] } else { ["", `"`, `"red, round`, `drum, 12"`] }
+  for filling in every_filling(notes, 3 * spare) {
+    var text = ",".repeat(position) + "a" + ",".repeat(spare - position)
+    for row in 0..3 {
+      var cells = copy filling[row * spare..(row + 1) * spare]
+      cells.insert(position, "{row + 1}")
+      text.add("\n{cells.join(",")}")
+    }
+
+    // A quote that's opened and closed in one row swallows no line, though it may swallow a cell.
+    outcome = read_all(text, row => row.place())
+    expect outcome == "f.csv, line 2|f.csv, line 3|f.csv, line 4" or outcome.starts_with("f.csv:")
+  }
+}
+
+type Commas = Int where 0 <= it <= 4
+
+table LineBreak | typed: Str {
+  lf            | "\n"
+  crlf          | "\r\n"
+  cr            | "\r"
+}
+
+// Each of `notes` is a well-quoted cell, given by the number of commas on each of its lines.
+test "a row or a header that runs on is refused just when a later line could be a row" (
+  notes: [[Commas?; 3]; 2],
+  position: NotePosition,
+  line_break: LineBreak,
+  is_header: Bool,
+) {
+  var cells = notes.map(note => {
+    lines = note.filter_map(commas => "x" + ",".repeat(try commas))
+    "\"{lines.join(line_break.typed)}\""
+  })
+
+  cells.insert(position, "a")
+  running_on = cells.join(",")
+  plain = ",".repeat(position) + "a" + ",".repeat(2 - position)
+  (text, line) = if is_header { ("{running_on}\n{plain}", 1) } else { ("{plain}\n{running_on}", 2) }
+  later_lines = running_on.split_text(line_break.typed).list()[1..].map(later => later.count(","))
+  expect names(text)
+    == if later_lines.any(commas => commas >= 2) {
+      "f.csv:{line}: a quote runs on into what looks like another row"
+    } else {
+      "a"
+    }
+}
+
 test "a name can't be blank, or break a line of the report" {
   expect names("a,b\n ,1\n") == "f.csv:2: a is blank"
   expect names("a\n\"x\ny\"\n") == "f.csv:2: a has a control character in it"
