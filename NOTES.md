@@ -24,6 +24,7 @@ None.
 15. Filling in new_expires_at on an approval never adds or removes any fault but expired-material.
 16. A retest that's older than its lot can add expired-material, on draws from that lot, and never
     removes a fault.
+17. No line that could be a whole row is ever read as part of another.
 
 ## Other rules
 - A row that's malformed, repeats a lot, step, equipment or rule, or names an unknown lot, step or
@@ -42,8 +43,7 @@ None.
   even if it's 0. A yield's limits may be of any size.
 - Recipe files that have only their headers still count, so no recipe is then in force. A broken
   link under either name is a file that can't be read, and not one that was left out.
-- A quoted cell may span lines. But if its commas would make those lines into rows, the file is
-  refused, since that's what two stray quotes or ditto marks look like.
+- Inside quotes, a carriage return by itself also starts a line that may not look like a row.
 - A file that's a link to somewhere outside the folder is refused.
 - People's names match whatever their case, spacing, invisible characters and kind of apostrophe or
   hyphen. Accents count, but the dot on a Turkish i doesn't. Other names have to match exactly.

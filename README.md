@@ -48,6 +48,12 @@ printed in UTC. Amounts are whole milligrams.
 | qualifications.csv | person, operation, status, at, expires_at | status is `qualified`, or `withdrawn`, which needs no expires_at. |
 | rules.csv | operation, effective_from, second_signature, clean_hold_hours, needs_equipment | The site's rules. A step is held to the latest row for its operation when it started. The operation has to appear in steps.csv or qualifications.csv. second_signature and needs_equipment are `yes` or `no`. |
 
+A quoted cell may run over several lines, in a row or a header. But if any line after the first has
+enough commas to be a row (one fewer than the header's columns, or more), both commands stop, with
+the file and the line where that row starts. Stray quotes and ditto marks look like that, and would
+hide the rows between them. This refuses some sound notes too, such as a note of two lines in the
+first column. Put such a note on one line.
+
 ### Retests
 
 approvals.csv may have one more column, new_expires_at. An `approved` row with a time there is a

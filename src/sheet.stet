@@ -53,18 +53,19 @@ fn Row.read_header(edit self, columns: [Str], optional_columns: [Str]) {
   }
 }
 
-// Two stray quotes in one column, such as ditto marks, make a single cell of all that's between
-// them. That cell starts with the rest of one row, and ends with the start of another.
+// Two stray quotes, such as ditto marks, make a single cell of all that's between them. So a line
+// with enough commas to be a row, quoted or not, is never read as part of the one above.
 fn Row.refuse_hidden_rows(self) {
-  cells = @reader.row
-  for position, cell in cells {
-    (_, some(last_line)) = cell.cut_last('\n') else continue
-    (first_line, _) = cell.cut('\n')
-    if first_line.count(",") >= cells.size - 1 - position and last_line.count(",") == position {
+  if not @reader.row.any(cell => cell.find_in(line_breaks) is not none) { return }
+  unquoted = @reader.row.join(",")
+  for index, line in unquoted.split_in(line_breaks).list() {
+    if index > 0 and line.count(",") >= @headings.size - 1 {
       fail @refusal("a quote runs on into what looks like another row")
     }
   }
 }
+
+const line_breaks = ascii_set("\r\n")
 
 pub fn Row.refusal(self, problem: Str) -> BadRecord {
   BadRecord { file: @file, line: @reader.line, problem }

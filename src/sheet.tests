@@ -85,7 +85,8 @@ test "whatever is typed in the notes, no row is lost: all are read, or the file 
     text.add(cells.join(",") + if is_crlf { "\r\n" } else { "\n" })
   }
 
-  is_sound = notes.all(note => note.is_sound)
+  // In the first column, a note's last line is followed by all the commas of a row.
+  is_sound = notes.all(note => note.is_sound) and not (position == 0 and notes.has(:two_lines))
   outcome = names(text)
   expect outcome == "1|2|3|4" or (not is_sound and outcome.starts_with("f.csv:"))
 }
