@@ -699,6 +699,46 @@ test "approvals.csv can't have two columns of new expiries" with scenarios {
   })
 }
 
+// API is retested to expire before it's drawn, in a column with this heading.
+fn write_retest_under(heading: Str, beside: Str) {
+  write_file(
+    "site/approvals.csv",
+    """
+      lot,status,at,{heading},{beside}
+      API,approved,2027-01-02T09:00:00Z,,
+      GRAN,approved,2027-01-04T12:00:00Z,,
+      API,approved,2027-01-03T00:00:00Z,2027-01-04T00:00:00Z,
+      """,
+  )
+}
+
+test "what can't be seen in a heading doesn't lose its column" with scenarios {
+  site = Site.tablets()
+  with_site(site, () => {
+    write_file("site/lots.csv", site.text(:lots).replace(",kind,", ",\u{3000}kind,"))
+    write_retest_under("\u{200b}new_expires_at\u{a0}", beside: "old_expiry")
+    expect run_command("check site") == held("""
+      1. expired-material in GRAN, step S1, at 2027-01-04T08:10:00Z
+         API expired at 2027-01-04T00:00:00Z
+         inherited by TAB-1, TAB-2
+
+      TAB-1: HOLD for fault 1
+      TAB-2: HOLD for fault 1
+      1 fault, affecting 2 of 2 finished batches
+      """)
+  })
+}
+
+test "another heading for the new expiries stops both commands" with scenarios {
+  heading = each("new expires at", "expires_at", "New Expiry")
+  with_site(Site.tablets(), () => {
+    write_retest_under(heading, beside: "note")
+    expect run_command(each("check site", "trace site TAB-1")) == refused(
+      "approvals.csv, line 1: the header has a column named {heading}, but none named new_expires_at"
+    )
+  })
+}
+
 test "ditto marks in a column of notes don't hide the draw of an expired lot" with scenarios {
   with_example(() => {
     write_file(
