@@ -91,6 +91,34 @@ test "a row of any status may leave new_expires_at blank" {
   expect refusal_of_retest("RAW,{each(Status.all).name},@2,{each("", " ")}") == "accepted"
 }
 
+// What someone might put together to head a column.
+table Word  | typed: Str     | is_about_expiry: Bool {
+  new       | "new"          | false
+  at        | "_at"          | false
+  space     | "\u{a0}"       | false
+  expert    | "expert"       | false
+  expires   | " expires"     | true
+  expiry    | "Expiry"       | true
+  capitals  | "EXPIRATION"   | true
+  turkish   | "EXPİRY"       | true
+  invisible | "ex\u{ad}piry" | true
+}
+
+test "a column is refused just when it may hold new expiries that would be lost" (
+  words: List<Word>,
+  has_retests: Bool,
+) {
+  file = each(File.all)
+  var site = Site.sound_with_recipes()
+  if has_retests { site = site.with_retests([]) }
+  site = site.with_column(file, words.map(word => word.typed).join(""))
+  if file is :approvals and not has_retests and words.any(word => word.is_about_expiry) {
+    expect refusal(site).starts_with("approvals.csv:1: the header has a column named ")
+  } else {
+    expect site.faults() == ""
+  }
+}
+
 test "two versions of a rule can't start together" {
   expect refusal_of_row(:rules, "mix,@0,no,5,yes")
     == "rules.csv:4: mix already has a rule from that time"

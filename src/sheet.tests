@@ -1,3 +1,5 @@
+import unicode
+
 // Reads each row's cell in the column "a", and returns the results or else the refusal.
 fn read_all(text: Str, read_cell: fn(Row) -> Text fails BadRecord) -> Text {
   var cells = List<Text>()
@@ -28,6 +30,17 @@ test "an optional column may be left out or blank, but not repeated" {
   expect extras("a\n1\n") == "-"
   expect extras(" Extra ,a\nx,1\n ,2\n") == "x|-"
   expect extras("extra,a,EXTRA\n") == "f.csv:1: the header has more than one column named extra"
+}
+
+test "no space or invisible character in all of Unicode hides a column" {
+  for code in 0..=0x10ffff {
+    char = Char.of(u32(code)) else continue
+    if char.is_space() { expect extras("a,\"{char}extra{char}\"\n1,x\n") == "x" }
+
+    if unicode.is_default_ignorable(char) {
+      expect extras("{char} a,{char}ex{char}tra {char}\n1,x\n") == "x"
+    }
+  }
 }
 
 table Heading | typed: Str {

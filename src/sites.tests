@@ -7,7 +7,7 @@ import ./review { find_faults }
 pub type Site {
   rows: List<(File, Text)> = [],
   has_recipes: Bool = false,
-  has_retests: Bool = false,
+  extra_columns: List<(File, Text)> = [],
 }
 
 pub fn Site.empty() -> Site { Site {} }
@@ -104,11 +104,18 @@ pub fn Site.with_recipe_files(take self) -> Site { Site { ..self, has_recipes: t
 // Gives approvals.csv the column new_expires_at, which is blank in its rows so far, and adds
 // `rows`.
 pub fn Site.with_retests(take self, rows: [Str]) -> Site {
+  if @extra_columns.has((:approvals, "new_expires_at")) { return @plus(:approvals, rows) }
+  @with_column(:approvals, "new_expires_at").plus(:approvals, rows)
+}
+
+// Gives `file` one more column, which is blank in its rows so far.
+pub fn Site.with_column(take self, file: File, heading: Str) -> Site {
   for edit row in @rows {
-    if row.0 == :approvals and not @has_retests { row.1.add(",") }
+    if row.0 == file { row.1.add(",") }
   }
 
-  Site { ..self, has_retests: true }.plus(:approvals, rows)
+  @extra_columns.push((file, "{heading}"))
+  self
 }
 
 pub fn Site.files(self) -> List<File> {
@@ -143,7 +150,7 @@ pub fn Site.with_cell(take self, file: File, column: Str, cell: Str) -> Site {
 }
 
 pub fn Site.text(self, file: File) -> Text {
-  extra = if file == :approvals and @has_retests { ",new_expires_at" } else { "" }
+  extra = @extra_columns.filter(column => column.0 == file).map(column => ",{column.1}").join("")
   var text = file.columns.replace(" ", ",") + extra + "\n"
   for (row_file, row) in @rows {
     if row_file == file {
