@@ -32,8 +32,9 @@ records or the arguments are refused, and 3 if the output couldn't be written.
 ## The records
 
 The folder has these ten CSV files, in UTF-8, each with a header. Rows and columns may be in any
-order, and other columns are ignored. Times have a zone, as in `2027-01-04T09:00:00+01:00`, and are
-printed in UTC. Amounts are whole milligrams.
+order, and other columns are ignored. Headings are trimmed as cells are, and their case and any
+invisible characters in them are ignored. Times have a zone, as in `2027-01-04T09:00:00+01:00`, and
+are printed in UTC. Amounts are whole milligrams.
 
 | File | Columns | |
 |-|-|-|
@@ -75,6 +76,8 @@ of the one from lots.csv or an earlier retest.
   dated up to that draw.
 - A new_expires_at stops both commands if it's malformed, if its row isn't `approved`, or if it isn't
   later than its row's time.
+- If approvals.csv has no new_expires_at, a heading there that contains "expir", in any case, stops
+  both commands.
 
 ### Recipes
 
@@ -133,8 +136,9 @@ NOTES.md has the finer points.
   batch is drawn from, and nor is a signature for being dated in the future.
 - Without recipes, it doesn't judge what a lot was made from, or its yield. A folder that has lost
   both recipe files is checked without them, and only the last line shows that.
-- A misspelled heading for new_expires_at is ignored like any other column, so the retests under it
-  are then plain approvals.
+- A misspelled heading for new_expires_at that doesn't contain "expir", such as `new_exp` or
+  `valid_until`, is still ignored like any other column. The retests under it are then plain
+  approvals. So are those under a second heading, beside a new_expires_at that's spelled right.
 - It can't tell that a row is missing, or that two different names are one person. Nor can it tell
   that an operation is misspelled in qualifications.csv, and a rule with the same misspelling is
   then accepted.

@@ -8,7 +8,7 @@ import ./percent { Limits, Percent }
 import ./recipes { Recipe, Versions }
 import ./records { Draw, Equipment, EquipmentId, Kind, Lot, LotId, Records, Skill, Step, StepId }
 import ./rules { Rule }
-import ./sheet { BadRecord, Row, each_row }
+import ./sheet { BadRecord, OptionalColumn, Row, each_row }
 import ./spelling { spelling_key }
 
 // The ids of the things that one file defines, by name.
@@ -74,8 +74,8 @@ pub table File   | columns: Str {
 pub fn File.file_name(self) -> Text { "{@name}.csv" }
 
 // The columns that a file may have besides its `columns`.
-pub fn File.optional_columns(self) -> List<Str> {
-  if self is :approvals { ["new_expires_at"] } else { [] }
+pub fn File.optional_columns(self) -> List<OptionalColumn> {
+  if self is :approvals { [OptionalColumn { name: "new_expires_at", stem: "expir" }] } else { [] }
 }
 
 // A folder has either both of these files or neither.

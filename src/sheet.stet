@@ -4,6 +4,7 @@ import csv
 import time
 import unicode
 import ./percent { Percent }
+import ./spelling { spelling_key, without_invisibles }
 
 // Records that can't be read, or that don't fit together.
 pub data BadRecord { file: Text, line: Int, problem: Text }
@@ -11,13 +12,17 @@ pub data BadRecord { file: Text, line: Int, problem: Text }
 // The current row of a file, whose cells are found by the names of their columns.
 pub type Row { file: Str, reader: csv.Reader, headings: List<Text> = [] }
 
+// A column that a file may leave out. If it does, a heading that contains `stem` is taken for a
+// misspelling, since ignoring it would lose all its cells without a word.
+pub data OptionalColumn { name: Str, stem: Str }
+
 // Calls `handle` with each row after the header, which has to name each of `columns` once. It may
 // name each of `optional_columns` once too.
 pub fn each_row(
   file: Str,
   text: Str,
   columns: [Str],
-  optional_columns: [Str],
+  optional_columns: [OptionalColumn],
   handle: fn(Row) fails BadRecord,
 ) {
   {
@@ -38,17 +43,26 @@ pub fn each_row(
   }
 }
 
-fn Row.read_header(edit self, columns: [Str], optional_columns: [Str]) {
+fn Row.read_header(edit self, columns: [Str], optional_columns: [OptionalColumn]) {
+  var as_seen = List<Text>()
   if @reader.next() {
-    @headings = @reader.row.map(heading => heading.trim().lower_ascii())
+    as_seen = @reader.row.map(heading => "{unicode.trim(without_invisibles(heading))}")
   }
 
+  @headings = as_seen.map(heading => heading.lower_ascii())
   @refuse_hidden_rows()
-  for column in columns + optional_columns {
+  for column in columns + optional_columns.map(optional => optional.name) {
     match @headings.count(heading => heading == column) {
       0 if columns.has(column) => fail @refusal("the header has no column named {column}")
       0 | 1 => {}
       else => fail @refusal("the header has more than one column named {column}")
+    }
+  }
+
+  for column in optional_columns {
+    if @headings.any(heading => heading == column.name) { continue }
+    if as_seen.first_where(heading => spelling_key(heading).contains(column.stem)) is some(near) {
+      fail @refusal("the header has a column named {near}, but none named {column.name}")
     }
   }
 }

@@ -3,7 +3,8 @@ import unicode
 // Reads each row's cell in the column "a", and returns the results or else the refusal.
 fn read_all(text: Str, read_cell: fn(Row) -> Text fails BadRecord) -> Text {
   var cells = List<Text>()
-  each_row("f.csv", text, ["a"], ["extra"], row => cells.push(read_cell(row))) catch e {
+  extra = OptionalColumn { name: "extra", stem: "xtr" }
+  each_row("f.csv", text, ["a"], [extra], row => cells.push(read_cell(row))) catch e {
     return "{e.file}:{e.line}: {e.problem}"
   }
 

@@ -5,13 +5,20 @@ import unicode
 // kind of apostrophe or hyphen. Accents count.
 pub fn spelling_key(name: Str) -> Text {
   var visible = ""
-  for char in name.chars {
-    if not unicode.is_default_ignorable(char) { visible.push_char(plain_punctuation(char)) }
-  }
+  for char in without_invisibles(name).chars { visible.push_char(plain_punctuation(char)) }
 
   // I is the capital of ı in Turkish and of i elsewhere, so all of i, I, ı and İ have to match.
   folded = unicode.name_key(unicode.nfkc(visible)).replace("ı", "i").replace("i\u{307}", "i")
   unicode.words(folded).join(" ")
+}
+
+pub fn without_invisibles(text: Str) -> Text {
+  var visible = ""
+  for char in text.chars {
+    if not unicode.is_default_ignorable(char) { visible.push_char(char) }
+  }
+
+  visible
 }
 
 fn plain_punctuation(char: Char) -> Char {
