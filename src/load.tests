@@ -129,6 +129,15 @@ test "a stricter rule isn't passed over because its operation has a capital lett
     == "rules.csv:4: operation Press is spelled press in rules.csv, line 3"
 }
 
+test "an operation that's spelled with another mark is refused, and one with no gap is another" {
+  site = Site.sound().plus(:rules, ["dry-mix,@0,yes,0,yes"])
+  spelling = each("dry mix", "dry_mix", "dry\u{2212}mix", "(dry-mix)")
+  expect refusal(site.plus(:qualifications, ["cy,{spelling},qualified,@0,@9"]))
+    == "qualifications.csv:6: operation {spelling} is spelled dry-mix in rules.csv, line 4"
+  both = ["cy,dry-mix,qualified,@0,@9", "cy,drymix,qualified,@0,@9"]
+  expect refusal(site.plus(:qualifications, both)) == "accepted"
+}
+
 // Names of up to two letters, out of two, so that the files often agree and often nearly do.
 type OperationName = a | b | aa | ab | ba | bb
 

@@ -378,6 +378,31 @@ test "a misspelled rule doesn't leave a waiver in force" with scenarios {
   })
 }
 
+test "any mark or space in a name is a gap, and a name without the gap is another" with scenarios {
+  qualified = "qualified,2027-01-01T00:00:00Z,2028-01-04T00:00:00Z"
+  site = Site.tablets()
+    .changed(:steps, "ann,bo,2027-01-04", "o neil.,bo,2027-01-04")
+    .changed(:steps, "ann,bo,2027-01-05", "Ann\u{2212}Lee,AnnLee,2027-01-05")
+    .changed(:steps, "ann,bo,2027-01-06", "O\u{2bb}Neil,O\u{b4}Neil,2027-01-06")
+    .plus(:qualifications, [
+      "O'Neil,granulate,{qualified}",
+      "Ann Lee,compress,{qualified}",
+      "AnnLee,compress,{qualified}",
+      "O'Neil,compress,{qualified}",
+    ])
+  with_site(site, () => {
+    expect run_command("check site") == held("""
+      1. self-verified in TAB-2, step S3, at 2027-01-06T10:00:00Z
+         the same person performed and verified it
+         inherited by TAB-2
+
+      TAB-1: no faults
+      TAB-2: HOLD for fault 1
+      1 fault, affecting 1 of 2 finished batches
+      """)
+  })
+}
+
 test "a rule may be for work that's yet to be done, and an ingredient be rejected later"
     with scenarios {
   site = Site.tablets()

@@ -213,6 +213,13 @@ test "nobody verifies their own step by typing their name another way" {
     ("Bo Lee", "Bo\u{a0}Lee"),
     ("Bo Lee", "Bo Lee\u{200b}"),
     ("O'Neil", "O\u{2019}Neil"),
+    ("O'Neil", "O\u{b4}Neil"),
+    ("O'Neil", "O`Neil"),
+    ("O'Neil", "O\u{2bb}Neil"),
+    ("O'Neil", "O\u{201b}Neil"),
+    ("O'Neil", "O\u{2032}Neil"),
+    ("Bo-Lee", "Bo\u{2212}Lee"),
+    ("Bo-Lee", "Bo\u{fe58}Lee"),
     ("Işık", "IŞIK"),
   )
 
