@@ -1,6 +1,7 @@
 import unicode
 
-// In each of these, all the spellings look the same in a spreadsheet, or differ only in case.
+// In each of these, all the spellings look the same in a spreadsheet, or differ only in case or in
+// what fills a gap.
 // No spelling in one could be taken for a spelling in another.
 const letters: List<List<Text>> = [
   ["a", "A", "\u{ff41}"],
@@ -10,10 +11,9 @@ const letters: List<List<Text>> = [
   ["ş", "Ş", "s\u{327}"],
   ["σ", "ς", "Σ"],
   ["1", "\u{ff11}"],
-  ["a b", "A  B", "a\u{a0}b", "a \u{200b} b"],
+  ["a b", "A  B", "a\u{a0}b", "a \u{200b} b", "a'b", "a. - b", "a\u{b4}b"],
   ["ab", "a\u{ad}b", "\u{feff}AB\u{2060}"],
-  ["o'", "O\u{2018}", "o\u{2019}", "o\u{2bc}"],
-  ["o-", "O\u{2010}", "o\u{2011}", "o\u{2013}"],
+  ["o'", "O\u{2018}", "o\u{2019}", "o\u{2bc}", "o-", "O\u{2010}", "o\u{2011}", "o\u{2013}", "o "],
 ]
 
 fn key_of(name: Str) -> Text { Person.named(name).key }
@@ -55,3 +55,21 @@ test "no space, invisible character or change of case in all of Unicode makes a 
     }
   }
 }
+
+test "each mark in all of Unicode is a gap, in any normal form, and no letter or digit is" {
+  for code in 0..=0x10ffff {
+    char = Char.of(u32(code)) else continue
+    label = unicode.category(char).label
+    if label.starts_with("P") or label.starts_with("S") or code is 0x2bb | 0x2bc {
+      for mark in ["{char}", unicode.nfd("{char}")] {
+        expect key_of("o{mark}neil") == key_of("o'neil")
+        expect key_of("{mark}o {mark}-neil{mark}") == key_of("o'neil")
+      }
+    } else if label is "Lu" | "Ll" | "Lt" | "Nd" {
+      expect key_of("o{char}neil") != key_of("o'neil")
+    }
+  }
+}
+
+// Some systems save an acute accent that stands alone as a space with that accent on it.
+expect key_of("O \u{301}Neil") == key_of("O\u{b4}Neil")
