@@ -25,6 +25,7 @@ None.
 16. A retest that's older than its lot can add expired-material, on draws from that lot, and never
     removes a fault.
 17. No line that could be a whole row is ever read as part of another.
+18. Nobody verifies their own step by typing one mark in place of another.
 
 ## Other rules
 - A row that's malformed, repeats a lot, step, equipment or rule, or names an unknown lot, step or
@@ -45,9 +46,10 @@ None.
   link under either name is a file that can't be read, and not one that was left out.
 - Inside quotes, a carriage return by itself also starts a line that may not look like a row.
 - A file that's a link to somewhere outside the folder is refused.
-- People's names match whatever their case, spacing, invisible characters and kind of apostrophe or
-  hyphen. Accents count, but the dot on a Turkish i doesn't. Other names have to match exactly.
-  Cells are trimmed.
+- In a person's name, the dot on a Turkish i isn't an accent, and an accent that's on no letter is
+  part of the gap before it. A symbol is a gap even if it's drawn as letters, as ™ is. All names that
+  have nothing but gaps, such as `-` and `?`, are one person.
+- Names that aren't people's have to match exactly. Cells are trimmed.
 - If rules.csv and qualifications.csv spell an operation in two ways that would match as people's
   names, the run stops. In steps.csv, another spelling is another operation, which has no rule.
 - A record takes effect at its own time, and an expiry from its own time. A step doesn't include the

@@ -55,6 +55,16 @@ the file and the line where that row starts. Stray quotes and ditto marks look l
 hide the rows between them. This refuses some sound notes too, such as a note of two lines in the
 first column. Put such a note on one line.
 
+### People
+
+In a person's name, any run of spaces, punctuation and symbols is one gap, and is nothing at either
+end. U+02BB and U+02BC count as punctuation. Case and invisible characters are ignored, and accents
+count. So `O'Neil`, `O-Neil` and `o neil.` are one person, in signatures and qualifications alike.
+
+That's the limit of it. `ONeil` is another person, and so are `Neil, O` and a name that has a letter
+in place of the mark, even one that looks like it, such as U+02B9. If each spelling is qualified, one
+can verify the other's work. And two people whose names differ only in their marks are taken for one.
+
 ### Retests
 
 approvals.csv may have one more column, new_expires_at. An `approved` row with a time there is a
