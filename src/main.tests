@@ -1,4 +1,5 @@
 // These tests run the real main on a simulated machine, on the records in example/.
+import sim
 import server/scenarios { CommandResult, read_file, read_file_bytes, run_command, write_file }
 import ./model { Batch, Slip, World, outline }
 import ./sites { Site }
@@ -848,6 +849,26 @@ test "no file may be missing, and neither recipe file may be there alone" with s
 
     expect run_command(each("check site", "trace site TAB-101"))
       == refused("site/{name}: no such file or folder")
+  })
+}
+
+test "records that are replaced during a run don't pass a batch that both versions hold"
+    with scenarios {
+  cleaning = "PRESS-1,2027-01-02T16:00:00Z\n"
+  operation = each(1..=60)
+  with_example(() => {
+    change(:cleanings, cleaning, "")
+    (result, _) = sim.pause_at_file_operation(
+      operation,
+      1m,
+      () => run_command("check site TAB-101"),
+      _ => {
+        change(:cleanings, "equipment,at\n", "equipment,at\n{cleaning}")
+        change(:draws, "S2,MAG-2", "S2,MAG-2,500000,2027-01-03T09:00:00Z\nS2,MAG-2")
+      },
+    )
+
+    expect result.exit_code != 0 and not result.stdout.contains("no faults")
   })
 }
 
