@@ -1,4 +1,6 @@
 // These tests run the real main on a simulated machine, on the records in example/.
+import file_details
+import io
 import sim
 import server/scenarios { CommandResult, read_file, read_file_bytes, run_command, write_file }
 import ./model { Batch, Slip, World, outline }
@@ -869,6 +871,102 @@ test "records that are replaced during a run don't pass a batch that both versio
     )
 
     expect result.exit_code != 0 and not result.stdout.contains("no faults")
+  })
+}
+
+// Writes the example with its recipes. In the later version the dates and some names differ, so
+// that none of its files could pass for the earlier one's, though each is the same size.
+fn write_version(folder: Str, is_later: Bool, has_recipes: Bool) {
+  var files = example.map(((name, bytes)) => ("{name}", bytes.utf8_lossy()))
+  if has_recipes { files += example_recipes }
+  for (name, text) in files {
+    later =
+      text.replace("202", "203").replace("PRESS", "PUNCH").replace("S1", "S9").replace("G1", "G9")
+    write_file("{folder}/{name}", if is_later { later } else { text })
+  }
+}
+
+type Upheaval =
+  | link_moved
+  | folder_replaced
+  | folder_removed
+  | files_replaced
+  | files_rewritten
+  | file_removed
+  | recipes_added
+  | recipes_removed
+
+// Makes site a link to the earlier version, in old/, and puts the later one in new/.
+fn Upheaval.prepare(self) {
+  io.remove("site")
+  for folder in ["old", "new"] { io.remove_tree("./{folder}") }
+  write_version("old", is_later: false, has_recipes: self is not :recipes_added)
+  write_version("new", is_later: true, has_recipes: true)
+  file_details.make_symlink("old", "site")
+}
+
+fn Upheaval.happen(self) {
+  match self {
+    :link_moved => {
+      io.remove("site")
+      file_details.make_symlink("new", "site")
+    }
+    :folder_replaced => {
+      io.remove_tree("old")
+      io.rename("new", "old")
+    }
+    :folder_removed => io.remove_tree("old")
+    :files_replaced => for name in io.list_names("new") { io.rename("new/{name}", "old/{name}") }
+    :files_rewritten | :recipes_added => write_version("old", is_later: true, has_recipes: true)
+    :file_removed => io.remove("old/uses.csv")
+    :recipes_removed => {
+      for (name, _) in example_recipes { io.remove("old/{name}") }
+      write_version("old", is_later: true, has_recipes: false)
+    }
+  }
+}
+
+// Stands in for the programs that make the exports, which are called prepare and happen.
+fn Upheaval.run(self, program: Str) -> u8 {
+  {
+    if program == "prepare" { @prepare() } else { @happen() }
+  } catch e {
+    panic("{e}")
+  }
+
+  0
+}
+
+fn run_program(program: Str) { expect run_command("", program: program).exit_code == 0 }
+
+test "whenever the records change, the answer is one version's, or says that they changed"
+    with scenarios {
+  set_time_limit(120s)
+  upheaval = each(Upheaval.all)
+  command = each("check site", "trace site GRAN-2")
+  scenarios.run(main, autostart: false, other_programs: program => upheaval.run(program), () => {
+    run_program("prepare")
+    before = run_command(command)
+    run_program("happen")
+    after = run_command(command)
+    expect before.stderr == "" and after != before
+    changed = refused("the records changed while they were being read, so try again")
+
+    var operation = 1
+    loop {
+      run_program("prepare")
+      (result, happened) = sim.pause_at_file_operation(
+        operation,
+        1m,
+        () => run_command(command),
+        _ => run_program("happen"),
+      )
+      if happened is none { break }
+      expect [before, after, changed].has(result)
+      operation += 1
+    }
+
+    expect operation > load.File.all.size
   })
 }
 
