@@ -26,6 +26,7 @@ None.
     removes a fault.
 17. No line that could be a whole row is ever read as part of another.
 18. Nobody verifies their own step by typing one mark in place of another.
+19. No answer comes from two versions of the records at once.
 
 ## Other rules
 - A row that's malformed, repeats a lot, step, equipment or rule, or names an unknown lot, step or
@@ -45,6 +46,9 @@ None.
 - Recipe files that have only their headers still count, so no recipe is then in force. A broken
   link under either name is a file that can't be read, and not one that was left out.
 - Inside quotes, a carriage return by itself also starts a line that may not look like a row.
+- A run doesn't try again when the records change. Other files in the folder may come and go.
+- A folder that's swapped for another and back within the reading of one file isn't noticed, if that
+  happens in both of that file's two readings. It takes thousands of swaps a second.
 - A file that's a link to somewhere outside the folder is refused.
 - In a person's name, the dot on a Turkish i isn't an accent, and an accent that's on no letter is
   part of the gap before it. A symbol is a gap even if it's drawn as letters, as ™ is. All names that

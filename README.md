@@ -29,6 +29,11 @@ The second prints:
 `check` exits with 0 if it lists no faults, and 1 if it lists any. Both commands exit with 2 if the
 records or the arguments are refused, and 3 if the output couldn't be written.
 
+If the folder or its files are replaced, changed, added or removed while they're being read, both
+commands either answer from one version, or exit with 2, print no report, and say that the records
+changed. An export that's unfinished, but lies still during the reading, can't be noticed. So write
+each export to a new folder, and move it into place when it's complete.
+
 ## The records
 
 The folder has these ten CSV files, in UTF-8, each with a header. Rows and columns may be in any
@@ -212,6 +217,6 @@ These are only tested:
 The tests are examples, damaged files, and a separate slow model. That's compared with all of the
 report but each fault's explanation, on generated sites, both nearly sound and full of faults.
 
-A site with 150,000 steps takes under a second and 140 MB, or 150 MB with as many retests, or 230 MB
+A site with 150,000 steps takes under a second and 150 MB, or 160 MB with as many retests, or 240 MB
 with 50,000 recipes. The time grows with the number of lots downstream of each lot whose faults are
 listed, so an unbroken chain of 20,000 mixtures that are all faulty takes about 12 seconds.

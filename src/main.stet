@@ -7,6 +7,7 @@ import ./records { LotId, Records }
 import ./release { is_fit, review_batches }
 import ./report { is_reviewed }
 import ./sheet { BadRecord }
+import ./snapshot { RecordsChanged, Snapshot }
 import ./trace { trace_back }
 
 // Checks the records of everything that went into a batch of medicine.
@@ -29,12 +30,9 @@ const exit_output_lost = 3
 fn read_records(folder: Path) -> Records {
   claim if succeeds { result.is_linked() }
 
-  // A file that can't be looked for may be there, so it's left to the reading to say what's wrong.
-  has_recipes = load.File.all.any(file => {
-    file.is_for_recipes() and (io.exists("{folder}/{file.file_name()}") catch _ { true })
-  })
-
-  load.load(has_recipes, file => io.read_text("{folder}/{file.file_name()}"))
+  var files = Snapshot.of(folder)
+  has_recipes = load.File.all.any(file => file.is_for_recipes() and files.has(file))
+  load.load(has_recipes, file => files.take_text(file))
 }
 
 fn find_lot(records: Records, name: Str) -> LotId {
@@ -97,6 +95,7 @@ fn main() -> u8 {
     return report_error(exit_bad_input, match failure {
       io.Error(e) => "{e.unquoted()}"
       BadRecord(e) => "{e.file}, line {e.line}: {e.problem}"
+      RecordsChanged(_) => "the records changed while they were being read, so try again"
       UnknownName(e) => e.problem
     })
   }

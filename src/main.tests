@@ -2,7 +2,9 @@
 import file_details
 import io
 import sim
-import server/scenarios { CommandResult, read_file, read_file_bytes, run_command, write_file }
+import server/scenarios {
+  CommandResult, main_host, read_file, read_file_bytes, run_command, write_file,
+}
 import ./model { Batch, Slip, World, outline }
 import ./sites { Site }
 
@@ -892,14 +894,13 @@ type Upheaval =
   | folder_removed
   | files_replaced
   | files_rewritten
+  | rewritten_in_one_tick  // The disk's clock is too coarse to show it.
   | file_removed
   | recipes_added
   | recipes_removed
 
 // Makes site a link to the earlier version, in old/, and puts the later one in new/.
 fn Upheaval.prepare(self) {
-  io.remove("site")
-  for folder in ["old", "new"] { io.remove_tree("./{folder}") }
   write_version("old", is_later: false, has_recipes: self is not :recipes_added)
   write_version("new", is_later: true, has_recipes: true)
   file_details.make_symlink("old", "site")
@@ -918,6 +919,11 @@ fn Upheaval.happen(self) {
     :folder_removed => io.remove_tree("old")
     :files_replaced => for name in io.list_names("new") { io.rename("new/{name}", "old/{name}") }
     :files_rewritten | :recipes_added => write_version("old", is_later: true, has_recipes: true)
+    :rewritten_in_one_tick => main_host().edit_disk(disk => {
+      for file in load.File.all {
+        disk.files["old/{file.file_name()}"] = disk.files["new/{file.file_name()}"]
+      }
+    })
     :file_removed => io.remove("old/uses.csv")
     :recipes_removed => {
       for (name, _) in example_recipes { io.remove("old/{name}") }
@@ -939,35 +945,43 @@ fn Upheaval.run(self, program: Str) -> u8 {
 
 fn run_program(program: Str) { expect run_command("", program: program).exit_code == 0 }
 
+fn Upheaval.with_records(self, scene: fn()) {
+  scenarios.run(main, autostart: false, other_programs: program => @run(program), () => {
+    run_program("prepare")
+    scene()
+  })
+}
+
 test "whenever the records change, the answer is one version's, or says that they changed"
     with scenarios {
-  set_time_limit(120s)
   upheaval = each(Upheaval.all)
   command = each("check site", "trace site GRAN-2")
-  scenarios.run(main, autostart: false, other_programs: program => upheaval.run(program), () => {
-    run_program("prepare")
-    before = run_command(command)
+  var allowed = List<CommandResult>()
+  upheaval.with_records(() => {
+    allowed.push(run_command(command))
     run_program("happen")
-    after = run_command(command)
-    expect before.stderr == "" and after != before
-    changed = refused("the records changed while they were being read, so try again")
+    allowed.push(run_command(command))
+  })
 
-    var operation = 1
-    loop {
-      run_program("prepare")
+  expect allowed[0].stderr == "" and allowed[1] != allowed[0]
+  allowed.push(refused("the records changed while they were being read, so try again"))
+
+  var operation = 0, was_reached = true
+  while was_reached {
+    operation += 1
+    upheaval.with_records(() => {
       (result, happened) = sim.pause_at_file_operation(
         operation,
         1m,
         () => run_command(command),
         _ => run_program("happen"),
       )
-      if happened is none { break }
-      expect [before, after, changed].has(result)
-      operation += 1
-    }
+      expect allowed.has(result)
+      was_reached = happened is not none
+    })
+  }
 
-    expect operation > load.File.all.size
-  })
+  expect operation > load.File.all.size
 }
 
 // Changes one byte of one file, or cuts the file off there.
