@@ -55,7 +55,6 @@ pub proof fn new_expiries_change_no_other_fault(
   claim every id: LotId, breach: Breach {
     lot_breaks(revised, id, breach) == lot_breaks(records, id, breach)
   } by {
-    same_decisions_count(records, revised, retested, id)
     lot_keeps_its_faults(records, revised, retested, id)
   }
 
@@ -117,7 +116,6 @@ proof fn lot_keeps_its_faults(records: Records, revised: Records, retested: LotI
     lot_breaks(revised, id, breach) == lot_breaks(records, id, breach)
   }
 
-  prove identical(recipe_of(revised, id), recipe_of(records, id))
   prove every material: Text {
     material_into(revised, id, material) == material_into(records, id, material)
   }
