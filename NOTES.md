@@ -45,7 +45,8 @@ None.
   even if it's 0. A yield's limits may be of any size.
 - Recipe files that have only their headers still count, so no recipe is then in force. A broken
   link under either name is a file that can't be read, and not one that was left out.
-- Inside quotes, a carriage return by itself also starts a line that may not look like a row.
+- In the rule for a row or a header that runs over several lines, a carriage return by itself also
+  ends a line. A header's columns are all the cells that it's read as having, on any of its lines.
 - A run doesn't try again when the records change. Other files in the folder may come and go.
 - A folder that's swapped for another and back within the reading of one file isn't noticed, if that
   happens in both of that file's two readings. It takes thousands of swaps a second.

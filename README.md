@@ -168,8 +168,9 @@ two spellings aren't matched. Nor do they rule out a crash, which would print no
 These are proved:
 - **A batch that's shown with "no faults" has nothing unfit in it.** This goes for the batch and all
   that went into it, however far back:
-  - No lot was expired, unapproved or overdrawn when it was drawn. No draw relied on an approval or
-    a retest that's older than its lot, or that came after the draw.
+  - No lot was expired, unapproved or overdrawn when it was drawn. No draw passed on an approval or
+    a retest that's older than its lot, or that came after the draw. Any retest that had run out,
+    even an early one, had been replaced by one that counts.
   - Equipment that needs calibration was calibrated throughout each step. Equipment that needs
     cleaning had been cleaned within the hold time, and no other lot had been in it since.
   - Each step's performer signed, and was qualified throughout. There's a second signature unless
@@ -181,16 +182,16 @@ These are proved:
 - Every batch that's checked gets a verdict. `check` chooses exit code 1 if it lists any fault and 0
   if it lists none, so 0 means that none of those batches has anything unfit in it.
 - A lot or a step is flagged for a kind of fault if it has that fault, and never if it doesn't. That
-  goes for every kind in the table but `circular`. A draw is flagged as soon as its lot is
-  overdrawn, and no sooner.
+  goes for every kind in the table but `circular`, though a self-verified step isn't also
+  not-verified. A draw is flagged as soon as its lot is overdrawn, and no sooner.
 - Each fault is listed with all the finished batches that inherit it, and no others. A batch is held
   for exactly the faults that it inherits. If batches are named, just their faults are listed.
 - A later approval, retest, calibration or qualification never excuses an earlier use, and never
   puts a fault on one.
 - A lot with no retest of its own expires when lots.csv says. Filling in or changing a lot's
   new_expires_at can add or remove only expired-material, and only on draws from that lot.
-- An early retest can add expired-material, on draws from its own lot. It adds no other kind of
-  fault, and removes none.
+- Adding an early retest removes no fault. The only kind that it can add is expired-material, on
+  draws from its own lot.
 - Recipes only add faults. A lot or a step keeps each kind of fault that it had without them, and
   the same batches inherit it.
 - Once a folder has recipe files, adding a recipe can't change the kinds of fault in a lot that was
@@ -203,7 +204,9 @@ src/release.stet states the first of these, and src/breaches.stet defines each f
 These are only tested:
 - Reading the files, and refusing those that can't be read or that don't fit together, such as a
   rule for an unknown operation or a recipe for an unknown material. That includes reading
-  percentages and new expiries, and telling whether the folder has recipes.
+  headings, percentages and new expiries, telling whether the folder has recipes, and refusing a
+  quote that could hide a row.
+- Noticing that the records changed during the reading. NOTES.md has one case that's missed.
 - Telling that two names are one person, and finding a batch by its name.
 - Finding `circular` lots, and so that retests and recipes leave that fault as it was.
 - Each fault's explanation, such as which equipment, person, ingredient or expiry it names.
@@ -214,8 +217,9 @@ These are only tested:
   and exiting with the code that was chosen.
 - `trace`.
 
-The tests are examples, damaged files, and a separate slow model. That's compared with all of the
-report but each fault's explanation, on generated sites, both nearly sound and full of faults.
+The tests are examples, damaged files, and records that change at each point of a run, and a separate
+slow model. That's compared with all of the report but each fault's explanation, on generated sites,
+both nearly sound and full of faults.
 
 A site with 150,000 steps takes under a second and 150 MB, or 160 MB with as many retests, or 240 MB
 with 50,000 recipes. The time grows with the number of lots downstream of each lot whose faults are
