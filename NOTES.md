@@ -52,8 +52,8 @@ None.
   happens in both of that file's two readings. It takes thousands of swaps a second.
 - A file that's a link to somewhere outside the folder is refused.
 - In a person's name, the dot on a Turkish i isn't an accent, and an accent that's on no letter is
-  part of the gap before it. A symbol is a gap even if it's drawn as letters, as ™ is. All names that
-  have nothing but gaps, such as `-` and `?`, are one person.
+  part of the gap before it. A symbol is a gap even if it's drawn as letters, as ™ is. All names
+  that have nothing but gaps, such as `-` and `?`, are one person.
 - Names that aren't people's have to match exactly. Cells are trimmed.
 - If rules.csv and qualifications.csv spell an operation in two ways that would match as people's
   names, the run stops. In steps.csv, another spelling is another operation, which has no rule.

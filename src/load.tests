@@ -1,3 +1,4 @@
+import unicode
 import ./sites { Site }
 
 fn refusal(site: Site) -> Text {
@@ -104,20 +105,27 @@ table Word  | typed: Str     | is_about_expiry: Bool {
   invisible | "ex\u{ad}piry" | true
 }
 
-test "a column is refused just when it may hold new expiries that would be lost" (
+test "a column is refused just when it's repeated, or may hold new expiries that would be lost" (
   words: List<Word>,
   has_retests: Bool,
 ) {
   file = each(File.all)
   var site = Site.sound_with_recipes()
   if has_retests { site = site.with_retests([]) }
-  site = site.with_column(file, words.map(word => word.typed).join(""))
+  heading = words.map(word => word.typed).join("")
+  site = site.with_column(file, heading)
   if file is :approvals and not has_retests and words.any(word => word.is_about_expiry) {
     expect refusal(site).starts_with("approvals.csv:1: the header has a column named ")
+  } else if file.columns.words().has(unicode.trim(heading)) {
+    expect refusal(site)
+      == "{file.file_name()}:1: the header has more than one column named expires_at"
   } else {
     expect site.faults() == ""
   }
 }
+
+expect refusal(Site.sound().with_column(:lots, "\u{a0}expires_at"))
+  == "lots.csv:1: the header has more than one column named expires_at"
 
 test "two versions of a rule can't start together" {
   expect refusal_of_row(:rules, "mix,@0,no,5,yes")
