@@ -1,59 +1,18 @@
-// These tests run the real main on a simulated machine, on the records in example/.
+// These tests run the real main on a simulated machine.
 import file_details
 import io
 import sim
-import server/scenarios {
-  CommandResult, main_host, read_file, read_file_bytes, run_command, write_file,
-}
+import server/scenarios { CommandResult, main_host, remove_file, run_command, write_file }
 import ./model { Batch, Slip, World, outline }
 import ./sites { Site }
 
-const example = embed "../example/"
-
-fn with_example(scene: fn()) {
-  scenarios.run(main, autostart: false, () => {
-    for (name, bytes) in example { write_file("site/{name}", bytes) }
-    scene()
-  })
-}
-
-// Recipes that all of the example's lots follow.
-const example_recipes: List<(Text, Text)> = [
-  (
-    "recipes.csv",
-    """
-      recipe,material,effective_from,min_yield_percent,max_yield_percent
-      G1,granules,2026-01-01T00:00:00Z,97,100
-      T1,500 mg tablets,2026-01-01T00:00:00Z,97,100
-      """,
-  ),
-  (
-    "ingredients.csv",
-    """
-      recipe,ingredient,min_percent,max_percent
-      G1,paracetamol,83,85
-      G1,maize starch,15,17
-      T1,granules,99,99.5
-      T1,magnesium stearate,0.5,1
-      """,
-  ),
-]
-
-fn add_example_recipes() {
-  for (name, text) in example_recipes { write_file("site/{name}", text) }
-}
-
-// Replaces `before`, which has to be there once, in one of the example's files.
-fn change(file: load.File, before: Str, after: Str) {
-  path = "site/{file.file_name()}"
-  text = read_file(path) else panic("the example has every file")
-  expect text.count(before) == 1
-  write_file(path, text.replace(before, after))
+fn write_site(folder: Str, site: Site) {
+  for file in site.files() { write_file("{folder}/{file.file_name()}", site.text(file)) }
 }
 
 fn with_site(site: Site, scene: fn()) {
   scenarios.run(main, autostart: false, () => {
-    for file in site.files() { write_file("site/{file.file_name()}", site.text(file)) }
+    write_site("site", site)
     scene()
   })
 }
@@ -65,7 +24,7 @@ fn refused(message: Str) -> CommandResult {
 }
 
 test "trace follows a batch back to its raw materials" with scenarios {
-  with_example(() => {
+  with_site(Site.example(), () => {
     expect run_command("trace site TAB-102") == CommandResult {
       stdout: """
         TAB-102: 500 mg tablets, 29,000,000 mg, finished batch
@@ -125,7 +84,7 @@ test "trace names each made lot's recipe" with scenarios {
 }
 
 test "check lists the example's faults" with scenarios {
-  with_example(() => {
+  with_site(Site.example(), () => {
     expect run_command("check site") == CommandResult {
       exit_code: 1,
       stdout: """
@@ -156,7 +115,7 @@ test "check lists the example's faults" with scenarios {
 }
 
 test "the exit code is for the batches that were named" with scenarios {
-  with_example(() => {
+  with_site(Site.example(), () => {
     expect run_command("check site TAB-101")
       == CommandResult { stdout: "TAB-101: no faults\n0 faults, affecting 0 of 1 finished batch\n" }
     expect run_command("check site TAB-101 TAB-103").exit_code == 1
@@ -183,17 +142,17 @@ test "on a nearly sound site, the report and the exit code are the model's" (
 }
 
 test "a batch with no records doesn't pass" with scenarios {
-  with_example(() => {
-    lots = read_file("site/lots.csv") else panic("the example has lots")
-    write_file("site/lots.csv", lots + "TAB-104,tablets,finished,1,,2029-01-01T00:00:00Z\n")
+  site = Site.example().plus(:lots, ["TAB-104,tablets,finished,1,,2029-01-01T00:00:00Z"])
+  with_site(site, () => {
     result = run_command("check site TAB-104")
     expect result.exit_code == 1 and result.stdout.starts_with("1. no-steps in TAB-104\n")
   })
 }
 
 test "an approval whose year was mistyped doesn't pass an earlier draw" with scenarios {
-  with_example(() => {
-    change(:approvals, "GRAN-1,approved,2027-01-02", "GRAN-1,approved,2026-01-04")
+  site =
+    Site.example().changed(:approvals, "GRAN-1,approved,2027-01-02", "GRAN-1,approved,2026-01-04")
+  with_site(site, () => {
     expect run_command("check site TAB-101") == held("""
       1. not-approved in TAB-101, step S2, at 2027-01-03T08:05:00Z
          GRAN-1's approval is dated before it was made
@@ -241,8 +200,8 @@ test "an early approval isn't made good by one that comes after the draw" with s
 }
 
 test "a rejected batch is held" with scenarios {
-  with_example(() => {
-    change(:approvals, "GRAN-2,", "TAB-101,rejected,2027-01-04T00:00:00Z\nGRAN-2,")
+  site = Site.example().plus(:approvals, ["TAB-101,rejected,2027-01-04T00:00:00Z"])
+  with_site(site, () => {
     expect run_command("check site TAB-101") == held("""
       1. batch-rejected in TAB-101
          it was rejected at 2027-01-04T00:00:00Z
@@ -309,9 +268,10 @@ test "a rework inherits a rejection, which an approval at the same time doesn't 
 }
 
 test "a batch is held if one of its mixtures was made from nothing" with scenarios {
-  with_example(() => {
-    change(:draws, "S1,API-7,50000000", "S1,API-7,0")
-    change(:draws, "S1,STARCH-3,9500000", "S1,STARCH-3,0")
+  site = Site.example()
+    .changed(:draws, "S1,API-7,50000000", "S1,API-7,0")
+    .changed(:draws, "S1,STARCH-3,9500000", "S1,STARCH-3,0")
+  with_site(site, () => {
     expect run_command("check site TAB-101") == held("""
       1. no-ingredients in GRAN-1
          its steps drew only 0 mg
@@ -350,8 +310,8 @@ test "a batch can be both empty and rejected, and 0 mg beside a real draw is no 
 }
 
 test "a draw of 0 mg is still checked, and still passes faults on" with scenarios {
-  with_example(() => {
-    change(:draws, "S2,MAG-2", "S2,GRAN-2,0,2027-01-03T08:07:00Z\nS2,MAG-2")
+  site = Site.example().plus(:draws, ["S2,GRAN-2,0,2027-01-03T08:07:00Z"])
+  with_site(site, () => {
     result = run_command("check site TAB-101")
     expect result.exit_code == 1
     expect result.stdout.contains("not-ready in TAB-101, step S2, at 2027-01-03T08:07:00Z\n")
@@ -366,9 +326,10 @@ fn unknown_operation(line: Int, name: Str) -> CommandResult {
 }
 
 test "a misspelled rule doesn't hide a missing second signature" with scenarios {
-  with_example(() => {
-    change(:rules, "compress,2027", "comprss,2027")
-    change(:lots, "2027-01-04", "2028-01-04")
+  site = Site.example()
+    .changed(:rules, "compress,2027", "comprss,2027")
+    .changed(:lots, "2027-01-04", "2028-01-04")
+  with_site(site, () => {
     expect run_command("check site TAB-102") == unknown_operation(4, "comprss")
   })
 }
@@ -549,15 +510,15 @@ test "a lot with no recipe, or no ingredients, gets no other fault for its recip
 
 test "the example's first batch is held without its paracetamol, or for its dose or its yield"
     with scenarios {
-  (file, before, after) = each(
-    (load.File.draws, "S1,API-7,50000000,2027-01-02T08:10:00Z\n", ""),
-    (load.File.draws, "S1,API-7,50000000", "S1,API-7,5000000"),
-    (load.File.lots, "finished,58000000", "finished,580000000"),
+  site = Site.example_with_recipes()
+  spoiled = each(
+    site.minus(:draws, "S1,API-7"),
+    site.changed(:draws, "S1,API-7,50000000", "S1,API-7,5000000"),
+    site.changed(:lots, "finished,58000000", "finished,580000000"),
   )
-  with_example(() => {
-    add_example_recipes()
+  with_site(site, () => {
     expect run_command("check site TAB-101").exit_code == 0
-    change(file, before, after)
+    write_site("site", spoiled)
     expect run_command("check site TAB-101").exit_code == 1
   })
 }
@@ -599,7 +560,7 @@ test "a lot that has expired may be retested, which trace doesn't show" with sce
   with_site(site, () => {
     expect run_command("check site").exit_code == 1
     traced = run_command("trace site TAB-1")
-    write_file("site/approvals.csv", retested.text(:approvals))
+    write_site("site", retested)
     expect run_command("trace site TAB-1") == traced
     expect run_command("check site") == CommandResult {
       stdout: "TAB-1: no faults\nTAB-2: no faults\n0 faults, affecting 0 of 2 finished batches\n",
@@ -722,31 +683,24 @@ test "a new expiry that makes no sense stops both commands" with scenarios {
 }
 
 test "approvals.csv can't have two columns of new expiries" with scenarios {
-  with_example(() => {
-    write_file("site/approvals.csv", "lot,status,at,new_expires_at,new_expires_at\n")
+  with_site(Site.example().with_retests([]).with_column(:approvals, "new_expires_at"), () => {
     expect run_command(each("check site", "trace site TAB-101"))
       == refused("approvals.csv, line 1: the header has more than one column named new_expires_at")
   })
 }
 
 // API is retested to expire before it's drawn, in a column with this heading.
-fn write_retest_under(heading: Str, beside: Str) {
-  write_file(
-    "site/approvals.csv",
-    """
-      lot,status,at,{heading},{beside}
-      API,approved,2027-01-02T09:00:00Z,,
-      GRAN,approved,2027-01-04T12:00:00Z,,
-      API,approved,2027-01-03T00:00:00Z,2027-01-04T00:00:00Z,
-      """,
-  )
+fn site_with_retest_under(heading: Str, beside: Str) -> Site {
+  Site.tablets()
+    .with_column(:approvals, heading)
+    .plus(:approvals, ["API,approved,2027-01-03T00:00:00Z,2027-01-04T00:00:00Z"])
+    .with_column(:approvals, beside)
 }
 
 test "what can't be seen in a heading doesn't lose its column" with scenarios {
-  site = Site.tablets()
+  site = site_with_retest_under("\u{200b}new_expires_at\u{a0}", beside: "old_expiry")
+    .with_heading(:lots, "kind", "\u{3000}kind")
   with_site(site, () => {
-    write_file("site/lots.csv", site.text(:lots).replace(",kind,", ",\u{3000}kind,"))
-    write_retest_under("\u{200b}new_expires_at\u{a0}", beside: "old_expiry")
     expect run_command("check site") == held("""
       1. expired-material in GRAN, step S1, at 2027-01-04T08:10:00Z
          API expired at 2027-01-04T00:00:00Z
@@ -761,8 +715,7 @@ test "what can't be seen in a heading doesn't lose its column" with scenarios {
 
 test "another heading for the new expiries stops both commands" with scenarios {
   heading = each("new expires at", "expires_at", "New Expiry")
-  with_site(Site.tablets(), () => {
-    write_retest_under(heading, beside: "note")
+  with_site(site_with_retest_under(heading, beside: "note"), () => {
     expect run_command(each("check site", "trace site TAB-1")) == refused(
       "approvals.csv, line 1: the header has a column named {heading}, but none named new_expires_at"
     )
@@ -770,69 +723,49 @@ test "another heading for the new expiries stops both commands" with scenarios {
 }
 
 test "ditto marks in a column of notes don't hide the draw of an expired lot" with scenarios {
-  with_example(() => {
-    write_file(
-      "site/draws.csv",
-      """
-        step,lot,amount_mg,drawn_at,note
-        S4,GRAN-2,29500000,2027-01-05T08:05:00Z,sieved
-        S3,API-7,50000000,2027-01-04T08:10:00Z,"
-        S3,STARCH-3,9500000,2027-01-04T08:20:00Z,"
-        """,
-    )
+  site = Site.example()
+    .with_column(:draws, "note")
+    .changed(:draws, "2027-01-03T08:10:00Z,", "2027-01-03T08:10:00Z,sieved")
+    .changed(:draws, "2027-01-04T08:10:00Z,", `2027-01-04T08:10:00Z,"`)
+    .changed(:draws, "2027-01-04T08:20:00Z,", `2027-01-04T08:20:00Z,"`)
+  with_site(site, () => {
     expect run_command("check site TAB-102")
-      == refused("draws.csv, line 3: a quote runs on into what looks like another row")
+      == refused("draws.csv, line 6: a quote runs on into what looks like another row")
   })
 }
 
 test "ditto marks don't hide a rejection, though the second comes after a comma" with scenarios {
-  with_site(Site.tablets(), () => {
-    write_file(
-      "site/approvals.csv",
-      """
-        lot,status,at,note
-        API,approved,2027-01-02T09:00:00Z,
-        GRAN,approved,2027-01-04T12:00:00Z,
-        API,approved,2027-01-02T10:00:00Z,"
-        API,rejected,2027-01-03T00:00:00Z,wet
-        GRAN,approved,2027-01-04T13:00:00Z,drum, 12"
-        """,
-    )
+  site = Site.tablets().with_column(:approvals, "note").plus(:approvals, [
+    `API,approved,2027-01-02T10:00:00Z,"`,
+    `API,rejected,2027-01-03T00:00:00Z,wet`,
+    `GRAN,approved,2027-01-04T13:00:00Z,drum, 12"`,
+  ])
+  with_site(site, () => {
     expect run_command(each("check site", "trace site TAB-2"))
       == refused("approvals.csv, line 4: a quote runs on into what looks like another row")
   })
 }
 
 test "ditto marks across three spare columns don't hide a draw" with scenarios {
-  with_site(Site.tablets(), () => {
-    write_file(
-      "site/draws.csv",
-      """
-        step,lot,amount_mg,drawn_at,by,room,note
-        S1,API,800,2027-01-04T08:10:00Z,,,
-        S2,GRAN,400,2027-01-05T08:10:00Z,,,
-        S3,GRAN,400,2027-01-06T08:10:00Z,,,
-        S2,API,0,2027-01-05T08:20:00Z,bo,",pale
-        S3,API,500,2027-01-06T08:20:00Z,",","
-        """,
-    )
+  site = Site.tablets()
+    .with_column(:draws, "by")
+    .with_column(:draws, "room")
+    .with_column(:draws, "note")
+    .plus(:draws, [
+      `S2,API,0,2027-01-05T08:20:00Z,bo,",pale`,
+      `S3,API,500,2027-01-06T08:20:00Z,",","`,
+    ])
+  with_site(site, () => {
     expect run_command(each("check site", "trace site TAB-2"))
       == refused("draws.csv, line 5: a quote runs on into what looks like another row")
   })
 }
 
 test "a note may run on into a line that has too few commas to be a row" with scenarios {
-  with_site(Site.tablets(), () => {
-    write_file(
-      "site/approvals.csv",
-      """
-        lot,status,at,note
-        API,approved,2027-01-02T09:00:00Z,
-        GRAN,approved,2027-01-04T12:00:00Z,
-        API,approved,2027-01-03T00:00:00Z,"checked, 12"" drum
-        by ann, bo, cy"
-        """,
-    )
+  site = Site.tablets()
+    .with_column(:approvals, "note")
+    .plus(:approvals, [`API,approved,2027-01-03T00:00:00Z,"checked, 12"" drum`, `by ann, bo, cy"`])
+  with_site(site, () => {
     expect run_command("check site") == CommandResult {
       stdout: "TAB-1: no faults\nTAB-2: no faults\n0 faults, affecting 0 of 2 finished batches\n",
     }
@@ -841,34 +774,30 @@ test "a note may run on into a line that has too few commas to be a row" with sc
 
 test "no file may be missing, and neither recipe file may be there alone" with scenarios {
   file = each(load.File.all)
-  name = file.file_name()
-  scenarios.run(main, autostart: false, () => {
-    for (other, bytes) in example {
-      if other != name { write_file("site/{other}", bytes) }
-    }
-
-    for (other, text) in example_recipes {
-      if file.is_for_recipes() and other != name { write_file("site/{other}", text) }
-    }
-
-    expect run_command(each("check site", "trace site TAB-101"))
-      == refused("site/{name}: no such file or folder")
-  })
+  path = "site/{file.file_name()}"
+  with_site(
+    if file.is_for_recipes() { Site.example_with_recipes() } else { Site.example() },
+    () => {
+      remove_file(path)
+      expect run_command(each("check site", "trace site TAB-101"))
+        == refused("{path}: no such file or folder")
+    },
+  )
 }
 
 test "records that are replaced during a run don't pass a batch that both versions hold"
     with scenarios {
-  cleaning = "PRESS-1,2027-01-02T16:00:00Z\n"
+  earlier = Site.example().minus(:cleanings, "PRESS-1,2027-01-02")
+  later = Site.example().plus(:draws, ["S2,MAG-2,500000,2027-01-03T09:00:00Z"])
   operation = each(1..=60)
-  with_example(() => {
-    change(:cleanings, cleaning, "")
+  with_site(earlier, () => {
     (result, _) = sim.pause_at_file_operation(
       operation,
       1m,
       () => run_command("check site TAB-101"),
       _ => {
-        change(:cleanings, "equipment,at\n", "equipment,at\n{cleaning}")
-        change(:draws, "S2,MAG-2", "S2,MAG-2,500000,2027-01-03T09:00:00Z\nS2,MAG-2")
+        write_file("site/cleanings.csv", later.text(:cleanings))
+        write_file("site/draws.csv", later.text(:draws))
       },
     )
 
@@ -879,12 +808,12 @@ test "records that are replaced during a run don't pass a batch that both versio
 // Writes the example with its recipes. In the later version the dates and some names differ, so
 // that none of its files could pass for the earlier one's, though each is the same size.
 fn write_version(folder: Str, is_later: Bool, has_recipes: Bool) {
-  var files = example.map(((name, bytes)) => ("{name}", bytes.utf8_lossy()))
-  if has_recipes { files += example_recipes }
-  for (name, text) in files {
+  site = if has_recipes { Site.example_with_recipes() } else { Site.example() }
+  for file in site.files() {
+    text = site.text(file)
     later =
       text.replace("202", "203").replace("PRESS", "PUNCH").replace("S1", "S9").replace("G1", "G9")
-    write_file("{folder}/{name}", if is_later { later } else { text })
+    write_file("{folder}/{file.file_name()}", if is_later { later } else { text })
   }
 }
 
@@ -926,7 +855,8 @@ fn Upheaval.happen(self) {
     })
     :file_removed => io.remove("old/uses.csv")
     :recipes_removed => {
-      for (name, _) in example_recipes { io.remove("old/{name}") }
+      io.remove("old/recipes.csv")
+      io.remove("old/ingredients.csv")
       write_version("old", is_later: true, has_recipes: false)
     }
   }
@@ -991,14 +921,14 @@ test "damaged records are reviewed or refused, and never crash the checker" (
   new_byte: u8?,
   has_recipes: Bool,
 ) with scenarios {
-  with_example(() => {
-    if has_recipes or file.is_for_recipes() { add_example_recipes() }
-    path = "site/{file.file_name()}"
-    var bytes = read_file_bytes(path) else panic("the example has every file")
-    index = Int(position) % bytes.size
-    if new_byte is some(byte) { bytes[index] = byte } else { bytes.truncate(index) }
-    write_file(path, bytes)
+  needs_recipes = has_recipes or file.is_for_recipes()
+  site = if needs_recipes { Site.example_with_recipes() } else { Site.example() }
+  var bytes = site.text(file).into_bytes()
+  index = Int(position) % bytes.size
+  if new_byte is some(byte) { bytes[index] = byte } else { bytes.truncate(index) }
 
+  with_site(site, () => {
+    write_file("site/{file.file_name()}", bytes)
     result = run_command("check site")
     if result.exit_code == 2 {
       expect result.stdout == "" and result.stderr.starts_with("batchcheck: ")
@@ -1010,12 +940,12 @@ test "damaged records are reviewed or refused, and never crash the checker" (
 }
 
 test "bad input ends with code 2 and no report" with scenarios {
-  with_example(() => {
+  with_site(Site.example(), () => {
     expect run_command("trace site TAB-9") == refused("TAB-9 isn't in lots.csv")
     expect run_command("check site TAB-101 TAB-10") == refused("TAB-10 isn't in lots.csv")
     expect run_command("check site GRAN-2") == refused("GRAN-2 isn't a finished batch")
     expect run_command("trace nowhere A") == refused("nowhere/lots.csv: no such file or folder")
-    write_file("site/draws.csv", "step,lot\n")
+    write_site("site", Site.example().with_heading(:draws, "amount_mg", "amount"))
     expect run_command("trace site TAB-101")
       == refused("draws.csv, line 1: the header has no column named amount_mg")
   })

@@ -1,13 +1,13 @@
-// Small sites whose records have no faults, for tests to spoil.
+// Small sites, for tests to spoil. Only the example's records have faults to begin with.
 import ./load { File }
 import ./records { Records }
 import ./review { find_faults }
 
-// Each file's rows, without its header. In a row, @8 stands for 08:00 on 4 January 2027.
+// Each file's header and rows. In a row, @8 stands for 08:00 on 4 January 2027.
 pub type Site {
+  headers: List<Text> = File.all.map(file => file.columns.replace(" ", ",")),
   rows: List<(File, Text)> = [],
   has_recipes: Bool = false,
-  extra_columns: List<(File, Text)> = [],
 }
 
 pub fn Site.empty() -> Site { Site {} }
@@ -93,6 +93,34 @@ pub fn Site.tablets_with_recipes() -> Site {
     ])
 }
 
+const example_files = embed "../example/"
+
+// The records in example/.
+pub fn Site.example() -> Site {
+  var site = Site.empty()
+  for (name, bytes) in example_files {
+    file = File.from_name(name.trim_suffix(".csv")) else panic("the example has only records")
+    text = bytes.utf8_lossy()
+    site = site.plus(file, text.lines()[1..])
+    expect site.text(file) == text
+  }
+
+  site
+}
+
+// The same, with recipes that all of its lots follow.
+pub fn Site.example_with_recipes() -> Site {
+  start = "2026-01-01T00:00:00Z"
+  Site.example()
+    .plus(:recipes, ["G1,granules,{start},97,100", "T1,500 mg tablets,{start},97,100"])
+    .plus(:ingredients, [
+      "G1,paracetamol,83,85",
+      "G1,maize starch,15,17",
+      "T1,granules,99,99.5",
+      "T1,magnesium stearate,0.5,1",
+    ])
+}
+
 pub fn Site.add(edit self, file: File, row: Str) {
   @rows.push((file, row))
   if file.is_for_recipes() { @has_recipes = true }
@@ -104,7 +132,7 @@ pub fn Site.with_recipe_files(take self) -> Site { Site { ..self, has_recipes: t
 // Gives approvals.csv the column new_expires_at, which is blank in its rows so far, and adds
 // `rows`.
 pub fn Site.with_retests(take self, rows: [Str]) -> Site {
-  if @extra_columns.has((:approvals, "new_expires_at")) { return @plus(:approvals, rows) }
+  if @headers[Int(File.approvals)].contains(",new_expires_at") { return @plus(:approvals, rows) }
   @with_column(:approvals, "new_expires_at").plus(:approvals, rows)
 }
 
@@ -114,7 +142,15 @@ pub fn Site.with_column(take self, file: File, heading: Str) -> Site {
     if row.0 == file { row.1.add(",") }
   }
 
-  @extra_columns.push((file, "{heading}"))
+  @headers[Int(file)].add(",{heading}")
+  self
+}
+
+// Puts `heading` over one of the file's columns, in place of its name.
+pub fn Site.with_heading(take self, file: File, column: Str, heading: Str) -> Site {
+  edit header = @headers[Int(file)]
+  expect header.count(column) == 1
+  header = header.replace(column, heading)
   self
 }
 
@@ -139,6 +175,13 @@ pub fn Site.changed(take self, file: File, before: Str, after: Str) -> Site {
   self
 }
 
+// Removes the one row of `file` that has `text`.
+pub fn Site.minus(take self, file: File, text: Str) -> Site {
+  expect @rows.count(row => row.0 == file and row.1.contains(text)) == 1
+  @rows.retain(row => row.0 != file or not row.1.contains(text))
+  self
+}
+
 // Replaces one cell in the first row of `file`.
 pub fn Site.with_cell(take self, file: File, column: Str, cell: Str) -> Site {
   position = file.columns.words().list().find(column) else panic("the file has that column")
@@ -150,8 +193,7 @@ pub fn Site.with_cell(take self, file: File, column: Str, cell: Str) -> Site {
 }
 
 pub fn Site.text(self, file: File) -> Text {
-  extra = @extra_columns.filter(column => column.0 == file).map(column => ",{column.1}").join("")
-  var text = file.columns.replace(" ", ",") + extra + "\n"
+  var text = "{@headers[Int(file)]}\n"
   for (row_file, row) in @rows {
     if row_file == file {
       text.add(row.split(',').map(cell => in_full(cell)).join(",") + "\n")
