@@ -19,6 +19,26 @@ fn with_site(site: Site, scene: fn()) {
 
 fn held(report: Str) -> CommandResult { CommandResult { exit_code: 1, stdout: "{report}\n" } }
 
+// What `check` says of Site.tablets() when it finds no faults.
+fn both_tablets_pass() -> CommandResult {
+  CommandResult {
+    stdout: "TAB-1: no faults\nTAB-2: no faults\n0 faults, affecting 0 of 2 finished batches\n",
+  }
+}
+
+// What it says when it finds just one, which `heirs` inherit.
+fn tablets_held_for(fault: Str, detail: Str, heirs: [Str]) -> CommandResult {
+  held("""
+    1. {fault}
+       {detail}
+       inherited by {heirs.join(", ")}
+
+    TAB-1: {if heirs.has("TAB-1") { "HOLD for fault 1" } else { "no faults" }}
+    TAB-2: {if heirs.has("TAB-2") { "HOLD for fault 1" } else { "no faults" }}
+    1 fault, affecting {heirs.size} of 2 finished batches
+    """)
+}
+
 fn refused(message: Str) -> CommandResult {
   CommandResult { exit_code: 2, stderr: "batchcheck: {message}\n" }
 }
@@ -169,15 +189,12 @@ test "an approval counts from the moment that its lot is there, and no sooner" w
     .changed(:approvals, "2027-01-02T09:00", "2027-01-01T08:59")
     .changed(:approvals, "2027-01-04T12:00", "2027-01-04T10:00")
   with_site(site, () => {
-    expect run_command("check site") == held("""
-      1. not-approved in GRAN, step S1, at 2027-01-04T08:10:00Z
-         API's approval is dated before it was received
-         inherited by TAB-1, TAB-2
-
-      TAB-1: HOLD for fault 1
-      TAB-2: HOLD for fault 1
-      1 fault, affecting 2 of 2 finished batches
-      """)
+    expect run_command("check site")
+      == tablets_held_for(
+        "not-approved in GRAN, step S1, at 2027-01-04T08:10:00Z",
+        "API's approval is dated before it was received",
+        heirs: ["TAB-1", "TAB-2"],
+      )
   })
 }
 
@@ -187,15 +204,12 @@ test "an early approval isn't made good by one that comes after the draw" with s
     .changed(:approvals, "2027-01-04T12:00", "2027-01-04T09:00")
     .plus(:approvals, ["GRAN,approved,2027-01-05T12:00:00Z"])
   with_site(site, () => {
-    expect run_command("check site") == held("""
-      1. not-approved in TAB-1, step S2, at 2027-01-05T08:10:00Z
-         GRAN's approval is dated before it was made
-         inherited by TAB-1
-
-      TAB-1: HOLD for fault 1
-      TAB-2: no faults
-      1 fault, affecting 1 of 2 finished batches
-      """)
+    expect run_command("check site")
+      == tablets_held_for(
+        "not-approved in TAB-1, step S2, at 2027-01-05T08:10:00Z",
+        "GRAN's approval is dated before it was made",
+        heirs: ["TAB-1"],
+      )
   })
 }
 
@@ -213,25 +227,18 @@ test "a rejected batch is held" with scenarios {
   })
 }
 
-fn only_tab_1_is_rejected(at: Str) -> CommandResult {
-  held("""
-    1. batch-rejected in TAB-1
-       it was rejected at {at}
-       inherited by TAB-1
-
-    TAB-1: HOLD for fault 1
-    TAB-2: no faults
-    1 fault, affecting 1 of 2 finished batches
-    """)
-}
-
 test "unlike a rejection, a quarantine is no fault in a finished batch" with scenarios {
   site = Site.tablets().plus(:approvals, [
     "TAB-1,rejected,2027-01-07T00:00:00Z",
     "TAB-2,quarantined,2027-01-07T00:00:00Z",
   ])
   with_site(site, () => {
-    expect run_command("check site") == only_tab_1_is_rejected("2027-01-07T00:00:00Z")
+    expect run_command("check site")
+      == tablets_held_for(
+        "batch-rejected in TAB-1",
+        "it was rejected at 2027-01-07T00:00:00Z",
+        heirs: ["TAB-1"],
+      )
   })
 }
 
@@ -244,7 +251,12 @@ test "the latest rejection is listed, and only a later approval lifts it" with s
     "TAB-2,approved,2027-01-08T00:00:00Z",
   ])
   with_site(each(site, site.reversed()), () => {
-    expect run_command("check site") == only_tab_1_is_rejected("2027-01-08T00:00:00Z")
+    expect run_command("check site")
+      == tablets_held_for(
+        "batch-rejected in TAB-1",
+        "it was rejected at 2027-01-08T00:00:00Z",
+        heirs: ["TAB-1"],
+      )
   })
 }
 
@@ -357,15 +369,12 @@ test "any mark or space in a name is a gap, and a name without the gap is anothe
       "O'Neil,compress,{qualified}",
     ])
   with_site(site, () => {
-    expect run_command("check site") == held("""
-      1. self-verified in TAB-2, step S3, at 2027-01-06T10:00:00Z
-         the same person performed and verified it
-         inherited by TAB-2
-
-      TAB-1: no faults
-      TAB-2: HOLD for fault 1
-      1 fault, affecting 1 of 2 finished batches
-      """)
+    expect run_command("check site")
+      == tablets_held_for(
+        "self-verified in TAB-2, step S3, at 2027-01-06T10:00:00Z",
+        "the same person performed and verified it",
+        heirs: ["TAB-2"],
+      )
   })
 }
 
@@ -375,11 +384,7 @@ test "a rule may be for work that's yet to be done, and an ingredient be rejecte
     .plus(:approvals, ["API,rejected,2027-01-07T00:00:00Z", "GRAN,rejected,2027-01-07T00:00:00Z"])
     .plus(:qualifications, ["ann,coat,qualified,2027-01-04T00:00:00Z,2028-01-04T00:00:00Z"])
     .plus(:rules, ["coat,2027-01-04T00:00:00Z,yes,72,no"])
-  with_site(site, () => {
-    expect run_command("check site") == CommandResult {
-      stdout: "TAB-1: no faults\nTAB-2: no faults\n0 faults, affecting 0 of 2 finished batches\n",
-    }
-  })
+  with_site(site, () => { expect run_command("check site") == both_tablets_pass() })
 }
 
 test "a share counts all of a lot's steps and all of a material's lots" with scenarios {
@@ -542,18 +547,6 @@ fn Site.gran_expiring(take self, at: Str) -> Site {
   @changed(:lots, "800,,2028-01-04T00:00:00Z", "800,,{at}")
 }
 
-fn only_tab_2_is_held(code: Str, detail: Str) -> CommandResult {
-  held("""
-    1. {code} in TAB-2, step S3, at 2027-01-06T08:10:00Z
-       {detail}
-       inherited by TAB-2
-
-    TAB-1: no faults
-    TAB-2: HOLD for fault 1
-    1 fault, affecting 1 of 2 finished batches
-    """)
-}
-
 test "a lot that has expired may be retested, which trace doesn't show" with scenarios {
   site = Site.tablets().api_expiring("2027-01-03T00:00:00Z")
   retested = site.with_retests(["API,approved,2027-01-03T14:00:00Z,2027-07-03T00:00:00Z"])
@@ -562,9 +555,7 @@ test "a lot that has expired may be retested, which trace doesn't show" with sce
     traced = run_command("trace site TAB-1")
     write_site("site", retested)
     expect run_command("trace site TAB-1") == traced
-    expect run_command("check site") == CommandResult {
-      stdout: "TAB-1: no faults\nTAB-2: no faults\n0 faults, affecting 0 of 2 finished batches\n",
-    }
+    expect run_command("check site") == both_tablets_pass()
   })
 }
 
@@ -574,7 +565,11 @@ test "a retested mixture has expired from the very moment of its new expiry" wit
     .with_retests(["GRAN,approved,2027-01-04T18:00:00Z,2027-01-06T08:10:00Z"])
   with_site(site, () => {
     expect run_command("check site")
-      == only_tab_2_is_held("expired-material", "GRAN expired at 2027-01-06T08:10:00Z")
+      == tablets_held_for(
+        "expired-material in TAB-2, step S3, at 2027-01-06T08:10:00Z",
+        "GRAN expired at 2027-01-06T08:10:00Z",
+        heirs: ["TAB-2"],
+      )
   })
 }
 
@@ -590,15 +585,12 @@ test "the latest retest decides even if it's sooner, and in a tie the soonest do
     "API,approved,2027-01-03T12:00:00Z,2027-04-04T00:00:00Z",
   ])
   with_site(each(shortened, tied), () => {
-    expect run_command("check site") == held("""
-      1. expired-material in GRAN, step S1, at 2027-01-04T08:10:00Z
-         API expired at 2027-01-04T00:00:00Z
-         inherited by TAB-1, TAB-2
-
-      TAB-1: HOLD for fault 1
-      TAB-2: HOLD for fault 1
-      1 fault, affecting 2 of 2 finished batches
-      """)
+    expect run_command("check site")
+      == tablets_held_for(
+        "expired-material in GRAN, step S1, at 2027-01-04T08:10:00Z",
+        "API expired at 2027-01-04T00:00:00Z",
+        heirs: ["TAB-1", "TAB-2"],
+      )
   })
 }
 
@@ -609,7 +601,11 @@ test "a lot that's made from a retested one keeps its own expiry" with scenarios
     .with_retests(["API,approved,2027-01-03T12:00:00Z,2027-07-03T00:00:00Z"])
   with_site(site, () => {
     expect run_command("check site")
-      == only_tab_2_is_held("expired-material", "GRAN expired at 2027-01-06T00:00:00Z")
+      == tablets_held_for(
+        "expired-material in TAB-2, step S3, at 2027-01-06T08:10:00Z",
+        "GRAN expired at 2027-01-06T00:00:00Z",
+        heirs: ["TAB-2"],
+      )
   })
 }
 
@@ -619,10 +615,12 @@ test "a quarantine after a retest stops the draws, and leaves the new expiry" wi
     "GRAN,quarantined,2027-01-05T12:00:00Z,",
   ])
   with_site(site, () => {
-    expect run_command("check site") == only_tab_2_is_held(
-      "not-approved",
-      "GRAN was quarantined or rejected at 2027-01-05T12:00:00Z",
-    )
+    expect run_command("check site")
+      == tablets_held_for(
+        "not-approved in TAB-2, step S3, at 2027-01-06T08:10:00Z",
+        "GRAN was quarantined or rejected at 2027-01-05T12:00:00Z",
+        heirs: ["TAB-2"],
+      )
   })
 }
 
@@ -640,7 +638,11 @@ test "another step doesn't undo a retest that shortened its lot's expiry" with s
     .with_retests(["GRAN,approved,2027-01-04T13:00:00Z,2027-01-06T00:00:00Z"])
   with_site(site, () => {
     expect run_command("check site")
-      == only_tab_2_is_held("expired-material", "GRAN expired at 2027-01-06T00:00:00Z")
+      == tablets_held_for(
+        "expired-material in TAB-2, step S3, at 2027-01-06T08:10:00Z",
+        "GRAN expired at 2027-01-06T00:00:00Z",
+        heirs: ["TAB-2"],
+      )
   })
 }
 
@@ -701,15 +703,12 @@ test "what can't be seen in a heading doesn't lose its column" with scenarios {
   site = site_with_retest_under("\u{200b}new_expires_at\u{a0}", beside: "old_expiry")
     .with_heading(:lots, "kind", "\u{3000}kind")
   with_site(site, () => {
-    expect run_command("check site") == held("""
-      1. expired-material in GRAN, step S1, at 2027-01-04T08:10:00Z
-         API expired at 2027-01-04T00:00:00Z
-         inherited by TAB-1, TAB-2
-
-      TAB-1: HOLD for fault 1
-      TAB-2: HOLD for fault 1
-      1 fault, affecting 2 of 2 finished batches
-      """)
+    expect run_command("check site")
+      == tablets_held_for(
+        "expired-material in GRAN, step S1, at 2027-01-04T08:10:00Z",
+        "API expired at 2027-01-04T00:00:00Z",
+        heirs: ["TAB-1", "TAB-2"],
+      )
   })
 }
 
@@ -765,24 +764,18 @@ test "a note may run on into a line that has too few commas to be a row" with sc
   site = Site.tablets()
     .with_column(:approvals, "note")
     .plus(:approvals, [`API,approved,2027-01-03T00:00:00Z,"checked, 12"" drum`, `by ann, bo, cy"`])
-  with_site(site, () => {
-    expect run_command("check site") == CommandResult {
-      stdout: "TAB-1: no faults\nTAB-2: no faults\n0 faults, affecting 0 of 2 finished batches\n",
-    }
-  })
+  with_site(site, () => { expect run_command("check site") == both_tablets_pass() })
 }
 
 test "no file may be missing, and neither recipe file may be there alone" with scenarios {
   file = each(load.File.all)
   path = "site/{file.file_name()}"
-  with_site(
-    if file.is_for_recipes() { Site.example_with_recipes() } else { Site.example() },
-    () => {
-      remove_file(path)
-      expect run_command(each("check site", "trace site TAB-101"))
-        == refused("{path}: no such file or folder")
-    },
-  )
+  site = if file.is_for_recipes() { Site.example_with_recipes() } else { Site.example() }
+  with_site(site, () => {
+    remove_file(path)
+    expect run_command(each("check site", "trace site TAB-101"))
+      == refused("{path}: no such file or folder")
+  })
 }
 
 test "records that are replaced during a run don't pass a batch that both versions hold"
