@@ -1,4 +1,5 @@
-// These tests run the real main on a simulated machine.
+// These tests run the real main on a simulated machine. This file has the helpers, and the tests of
+// the commands as a whole. Each rule's tests are in end_to_end/.
 import file_details
 import io
 import sim
@@ -6,28 +7,28 @@ import server/scenarios { CommandResult, main_host, remove_file, run_command, wr
 import ./model { Batch, Slip, World, outline }
 import ./sites { Site }
 
-fn write_site(folder: Str, site: Site) {
+pub fn write_site(folder: Str, site: Site) {
   for file in site.files() { write_file("{folder}/{file.file_name()}", site.text(file)) }
 }
 
-fn with_site(site: Site, scene: fn()) {
+pub fn with_site(site: Site, scene: fn()) {
   scenarios.run(main, autostart: false, () => {
     write_site("site", site)
     scene()
   })
 }
 
-fn held(report: Str) -> CommandResult { CommandResult { exit_code: 1, stdout: "{report}\n" } }
+pub fn held(report: Str) -> CommandResult { CommandResult { exit_code: 1, stdout: "{report}\n" } }
 
 // What `check` says of Site.tablets() when it finds no faults.
-fn both_tablets_pass() -> CommandResult {
+pub fn both_tablets_pass() -> CommandResult {
   CommandResult {
     stdout: "TAB-1: no faults\nTAB-2: no faults\n0 faults, affecting 0 of 2 finished batches\n",
   }
 }
 
 // What it says when it finds just one, which `heirs` inherit.
-fn tablets_held_for(fault: Str, detail: Str, heirs: [Str]) -> CommandResult {
+pub fn tablets_held_for(fault: Str, detail: Str, heirs: [Str]) -> CommandResult {
   held("""
     1. {fault}
        {detail}
@@ -39,7 +40,7 @@ fn tablets_held_for(fault: Str, detail: Str, heirs: [Str]) -> CommandResult {
     """)
 }
 
-fn refused(message: Str) -> CommandResult {
+pub fn refused(message: Str) -> CommandResult {
   CommandResult { exit_code: 2, stderr: "batchcheck: {message}\n" }
 }
 
@@ -159,232 +160,6 @@ test "on a nearly sound site, the report and the exit code are the model's" (
       exit_code: if expected.starts_with("1. ") { 1 } else { 0 },
     }
   })
-}
-
-test "a batch with no records doesn't pass" with scenarios {
-  site = Site.example().plus(:lots, ["TAB-104,tablets,finished,1,,2029-01-01T00:00:00Z"])
-  with_site(site, () => {
-    result = run_command("check site TAB-104")
-    expect result.exit_code == 1 and result.stdout.starts_with("1. no-steps in TAB-104\n")
-  })
-}
-
-test "an approval whose year was mistyped doesn't pass an earlier draw" with scenarios {
-  site =
-    Site.example().changed(:approvals, "GRAN-1,approved,2027-01-02", "GRAN-1,approved,2026-01-04")
-  with_site(site, () => {
-    expect run_command("check site TAB-101") == held("""
-      1. not-approved in TAB-101, step S2, at 2027-01-03T08:05:00Z
-         GRAN-1's approval is dated before it was made
-         inherited by TAB-101
-
-      TAB-101: HOLD for fault 1
-      1 fault, affecting 1 of 1 finished batch
-      """)
-  })
-}
-
-test "an approval counts from the moment that its lot is there, and no sooner" with scenarios {
-  site = Site.tablets()
-    .changed(:approvals, "2027-01-02T09:00", "2027-01-01T08:59")
-    .changed(:approvals, "2027-01-04T12:00", "2027-01-04T10:00")
-  with_site(site, () => {
-    expect run_command("check site")
-      == tablets_held_for(
-        "not-approved in GRAN, step S1, at 2027-01-04T08:10:00Z",
-        "API's approval is dated before it was received",
-        heirs: ["TAB-1", "TAB-2"],
-      )
-  })
-}
-
-test "an early approval isn't made good by one that comes after the draw" with scenarios {
-  site = Site.tablets()
-    .changed(:approvals, "2027-01-02T09:00", "2027-01-01T09:00")
-    .changed(:approvals, "2027-01-04T12:00", "2027-01-04T09:00")
-    .plus(:approvals, ["GRAN,approved,2027-01-05T12:00:00Z"])
-  with_site(site, () => {
-    expect run_command("check site")
-      == tablets_held_for(
-        "not-approved in TAB-1, step S2, at 2027-01-05T08:10:00Z",
-        "GRAN's approval is dated before it was made",
-        heirs: ["TAB-1"],
-      )
-  })
-}
-
-test "a rejected batch is held" with scenarios {
-  site = Site.example().plus(:approvals, ["TAB-101,rejected,2027-01-04T00:00:00Z"])
-  with_site(site, () => {
-    expect run_command("check site TAB-101") == held("""
-      1. batch-rejected in TAB-101
-         it was rejected at 2027-01-04T00:00:00Z
-         inherited by TAB-101
-
-      TAB-101: HOLD for fault 1
-      1 fault, affecting 1 of 1 finished batch
-      """)
-  })
-}
-
-test "unlike a rejection, a quarantine is no fault in a finished batch" with scenarios {
-  site = Site.tablets().plus(:approvals, [
-    "TAB-1,rejected,2027-01-07T00:00:00Z",
-    "TAB-2,quarantined,2027-01-07T00:00:00Z",
-  ])
-  with_site(site, () => {
-    expect run_command("check site")
-      == tablets_held_for(
-        "batch-rejected in TAB-1",
-        "it was rejected at 2027-01-07T00:00:00Z",
-        heirs: ["TAB-1"],
-      )
-  })
-}
-
-test "the latest rejection is listed, and only a later approval lifts it" with scenarios {
-  site = Site.tablets().plus(:approvals, [
-    "TAB-1,rejected,2027-01-07T00:00:00Z",
-    "TAB-1,rejected,2027-01-08T00:00:00Z",
-    "TAB-1,quarantined,2027-01-09T00:00:00Z",
-    "TAB-2,rejected,2027-01-07T00:00:00Z",
-    "TAB-2,approved,2027-01-08T00:00:00Z",
-  ])
-  with_site(each(site, site.reversed()), () => {
-    expect run_command("check site")
-      == tablets_held_for(
-        "batch-rejected in TAB-1",
-        "it was rejected at 2027-01-08T00:00:00Z",
-        heirs: ["TAB-1"],
-      )
-  })
-}
-
-test "a rework inherits a rejection, which an approval at the same time doesn't lift"
-    with scenarios {
-  site = Site.tablets().plus(:draws, ["S3,TAB-1,50,2027-01-06T08:20:00Z"]).plus(:approvals, [
-    "TAB-1,approved,2027-01-05T12:00:00Z",
-    "TAB-1,rejected,2027-01-07T00:00:00Z",
-    "TAB-1,approved,2027-01-07T00:00:00Z",
-  ])
-  with_site(site, () => {
-    expect run_command("check site TAB-2") == held("""
-      1. batch-rejected in TAB-1
-         it was rejected at 2027-01-07T00:00:00Z
-         inherited by TAB-1, TAB-2
-
-      TAB-2: HOLD for fault 1
-      1 fault, affecting 1 of 1 finished batch
-      """)
-  })
-}
-
-test "a batch is held if one of its mixtures was made from nothing" with scenarios {
-  site = Site.example()
-    .changed(:draws, "S1,API-7,50000000", "S1,API-7,0")
-    .changed(:draws, "S1,STARCH-3,9500000", "S1,STARCH-3,0")
-  with_site(site, () => {
-    expect run_command("check site TAB-101") == held("""
-      1. no-ingredients in GRAN-1
-         its steps drew only 0 mg
-         inherited by TAB-101
-
-      TAB-101: HOLD for fault 1
-      1 fault, affecting 1 of 1 finished batch
-      """)
-  })
-}
-
-test "a batch can be both empty and rejected, and 0 mg beside a real draw is no fault"
-    with scenarios {
-  site = Site.tablets()
-    .changed(:draws, "S2,GRAN,400", "S2,GRAN,0")
-    .plus(:draws, ["S3,API,0,2027-01-06T08:20:00Z"])
-    .plus(:approvals, [
-      "TAB-1,rejected,2027-01-05T08:30:00Z",
-      "TAB-1,approved,2027-01-05T09:00:00Z",
-    ])
-  with_site(site, () => {
-    expect run_command("check site") == held("""
-      1. no-ingredients in TAB-1
-         its steps drew only 0 mg
-         inherited by TAB-1
-
-      2. batch-rejected in TAB-1
-         it was rejected at 2027-01-05T08:30:00Z
-         inherited by TAB-1
-
-      TAB-1: HOLD for faults 1, 2
-      TAB-2: no faults
-      2 faults, affecting 1 of 2 finished batches
-      """)
-  })
-}
-
-test "a draw of 0 mg is still checked, and still passes faults on" with scenarios {
-  site = Site.example().plus(:draws, ["S2,GRAN-2,0,2027-01-03T08:07:00Z"])
-  with_site(site, () => {
-    result = run_command("check site TAB-101")
-    expect result.exit_code == 1
-    expect result.stdout.contains("not-ready in TAB-101, step S2, at 2027-01-03T08:07:00Z\n")
-    expect result.stdout.contains(
-      "STARCH-3 expired at 2027-01-04T00:00:00Z\n   inherited by TAB-101, TAB-102, TAB-103\n"
-    )
-  })
-}
-
-fn unknown_operation(line: Int, name: Str) -> CommandResult {
-  refused("rules.csv, line {line}: operation {name} isn't in steps.csv or qualifications.csv")
-}
-
-test "a misspelled rule doesn't hide a missing second signature" with scenarios {
-  site = Site.example()
-    .changed(:rules, "compress,2027", "comprss,2027")
-    .changed(:lots, "2027-01-04", "2028-01-04")
-  with_site(site, () => {
-    expect run_command("check site TAB-102") == unknown_operation(4, "comprss")
-  })
-}
-
-test "a misspelled rule doesn't leave a waiver in force" with scenarios {
-  site = Site.tablets()
-    .changed(:steps, "ann,bo,2027-01-05T10:00:00Z", "ann,,")
-    .changed(:rules, "compress,2027-01-01T00:00:00Z,yes", "compress,2027-01-01T00:00:00Z,no")
-    .plus(:rules, ["comprss,2027-01-04T00:00:00Z,yes,72,no"])
-  with_site(site, () => {
-    expect run_command("check site TAB-1") == unknown_operation(4, "comprss")
-  })
-}
-
-test "any mark or space in a name is a gap, and a name without the gap is another" with scenarios {
-  qualified = "qualified,2027-01-01T00:00:00Z,2028-01-04T00:00:00Z"
-  site = Site.tablets()
-    .changed(:steps, "ann,bo,2027-01-04", "o neil.,bo,2027-01-04")
-    .changed(:steps, "ann,bo,2027-01-05", "Ann\u{2212}Lee,AnnLee,2027-01-05")
-    .changed(:steps, "ann,bo,2027-01-06", "O\u{2bb}Neil,O\u{b4}Neil,2027-01-06")
-    .plus(:qualifications, [
-      "O'Neil,granulate,{qualified}",
-      "Ann Lee,compress,{qualified}",
-      "AnnLee,compress,{qualified}",
-      "O'Neil,compress,{qualified}",
-    ])
-  with_site(site, () => {
-    expect run_command("check site")
-      == tablets_held_for(
-        "self-verified in TAB-2, step S3, at 2027-01-06T10:00:00Z",
-        "the same person performed and verified it",
-        heirs: ["TAB-2"],
-      )
-  })
-}
-
-test "a rule may be for work that's yet to be done, and an ingredient be rejected later"
-    with scenarios {
-  site = Site.tablets()
-    .plus(:approvals, ["API,rejected,2027-01-07T00:00:00Z", "GRAN,rejected,2027-01-07T00:00:00Z"])
-    .plus(:qualifications, ["ann,coat,qualified,2027-01-04T00:00:00Z,2028-01-04T00:00:00Z"])
-    .plus(:rules, ["coat,2027-01-04T00:00:00Z,yes,72,no"])
-  with_site(site, () => { expect run_command("check site") == both_tablets_pass() })
 }
 
 test "a share counts all of a lot's steps and all of a material's lots" with scenarios {
