@@ -550,7 +550,7 @@ pub fn outline(report: Str) -> Text {
     .join("\n\n")
 }
 
-fn report_on(site: Site, named: [Batch]) -> Text {
+fn outlined_report(site: Site, named: [Batch]) -> Text {
   records = site.records()
   chosen = named.map(batch => records.find_lot(batch.label()) else panic("a site has each batch"))
   outline(review_batches(records, Set.of(chosen)).text)
@@ -563,12 +563,12 @@ expect World.sound_with_recipes().expected_report([])
   == "A: no faults\nB: no faults\n0 faults, affecting 0 of 2 finished batches; recipes checked\n"
 
 test "the report is the model's, whichever batches are named" (world: World, named: List<Batch>) {
-  expect report_on(world.site(), []) == world.expected_report([])
-  expect report_on(world.site(), named) == world.expected_report(named)
+  expect outlined_report(world.site(), []) == world.expected_report([])
+  expect outlined_report(world.site(), named) == world.expected_report(named)
 }
 
 test "the order of the rows doesn't change the report" (world: World) {
-  expect report_on(world.site().reversed(), []) == report_on(world.site(), [])
+  expect outlined_report(world.site().reversed(), []) == outlined_report(world.site(), [])
 }
 
 test "nothing that's recorded after all the work changes a step's faults" (world: World) {

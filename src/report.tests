@@ -3,7 +3,7 @@ import ./records { StepId }
 import ./sites { Site, shortened }
 
 // The report on one fault in each of these steps.
-fn report_on(site: Site, steps: [Str], chosen: [Str] = []) -> Text {
+fn report_with_faults_in(site: Site, steps: [Str], chosen: [Str] = []) -> Text {
   records = site.records()
   var faults = List<Fault>()
   for name in steps {
@@ -22,7 +22,7 @@ fn report_on(site: Site, steps: [Str], chosen: [Str] = []) -> Text {
 }
 
 test "a fault goes forward to each batch, and never sideways" {
-  expect report_on(Site.sound(), ["M1", "B1"]) == """
+  expect report_with_faults_in(Site.sound(), ["M1", "B1"]) == """
     1. expired-material in MIX, step M1, at @2
        why
        inherited by A, B
@@ -39,7 +39,7 @@ test "a fault goes forward to each batch, and never sideways" {
 }
 
 test "a report on one batch still names the others that share its faults" {
-  expect report_on(Site.sound(), ["B1", "M1"], chosen: ["A"]) == """
+  expect report_with_faults_in(Site.sound(), ["B1", "M1"], chosen: ["A"]) == """
     1. expired-material in MIX, step M1, at @2
        why
        inherited by A, B
@@ -52,15 +52,15 @@ test "a report on one batch still names the others that share its faults" {
 
 test "a reworked batch passes its faults on, and two routes count once" {
   site = Site.sound().plus(:draws, ["B1,A,5,@11"])
-  expect report_on(site, ["A1"]).contains("inherited by A, B\n")
-  expect report_on(site, ["M1"])
+  expect report_with_faults_in(site, ["A1"]).contains("inherited by A, B\n")
+  expect report_with_faults_in(site, ["M1"])
     .contains("inherited by A, B\n\nA: HOLD for fault 1\nB: HOLD for fault 1\n")
 }
 
 test "a fault that has reached no batch is still listed" {
   site =
     Site.sound().plus(:lots, ["X,blend,intermediate,1,,@23"]).plus(:steps, ["X1,X,mix,@13,@14,,,"])
-  expect report_on(site, ["X1"]).ends_with(
+  expect report_with_faults_in(site, ["X1"]).ends_with(
     "in no finished batch yet\n\nA: no faults\nB: no faults\n1 fault, affecting 0 of 2 finished batches\n"
   )
 }

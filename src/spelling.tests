@@ -16,8 +16,6 @@ const letters: List<List<Text>> = [
   ["o'", "O\u{2018}", "o\u{2019}", "o\u{2bc}", "o-", "O\u{2010}", "o\u{2011}", "o\u{2013}", "o "],
 ]
 
-fn key_of(name: Str) -> Text { Person.named(name).key }
-
 // Each pair picks a letter, and one of its spellings.
 fn typed(picks: [(u8, u8)]) -> Text {
   picks
@@ -29,7 +27,7 @@ fn typed(picks: [(u8, u8)]) -> Text {
 }
 
 test "a name is one person however it's typed" (picks: List<(u8, u8)>) {
-  expect key_of(typed(picks)) == key_of(typed(picks.map(pick => (pick.0, u8(0)))))
+  expect spelling_key(typed(picks)) == spelling_key(typed(picks.map(pick => (pick.0, u8(0)))))
 }
 
 test "names that differ in a letter, an accent or a gap are two people" (
@@ -38,7 +36,8 @@ test "names that differ in a letter, an accent or a gap are two people" (
   other: (u8, u8),
   after: List<(u8, u8)>,
 ) {
-  is_same = key_of(typed(before + [one] + after)) == key_of(typed(before + [other] + after))
+  is_same =
+    spelling_key(typed(before + [one] + after)) == spelling_key(typed(before + [other] + after))
   expect is_same == (Int(one.0) % letters.size == Int(other.0) % letters.size)
 }
 
@@ -46,12 +45,12 @@ test "no space, invisible character or change of case in all of Unicode makes a 
   for code in 0..=0x10ffff {
     char = Char.of(u32(code)) else continue
     if char.is_space() {
-      expect key_of("{char}bo {char}lee{char}") == key_of("bo lee")
+      expect spelling_key("{char}bo {char}lee{char}") == spelling_key("bo lee")
     }
 
-    if unicode.is_default_ignorable(char) { expect key_of("b{char}o") == key_of("bo") }
+    if unicode.is_default_ignorable(char) { expect spelling_key("b{char}o") == spelling_key("bo") }
     for other in [unicode.upper_char(char), unicode.lower_char(char)] {
-      if other != char { expect key_of("{char}") == key_of("{other}") }
+      if other != char { expect spelling_key("{char}") == spelling_key("{other}") }
     }
   }
 }
@@ -62,14 +61,14 @@ test "each mark in all of Unicode is a gap, in any normal form, and no letter or
     label = unicode.category(char).label
     if label.starts_with("P") or label.starts_with("S") or code is 0x2bb | 0x2bc {
       for mark in ["{char}", unicode.nfd("{char}")] {
-        expect key_of("o{mark}neil") == key_of("o'neil")
-        expect key_of("{mark}o {mark}-neil{mark}") == key_of("o'neil")
+        expect spelling_key("o{mark}neil") == spelling_key("o'neil")
+        expect spelling_key("{mark}o {mark}-neil{mark}") == spelling_key("o'neil")
       }
     } else if label is "Lu" | "Ll" | "Lt" | "Nd" {
-      expect key_of("o{char}neil") != key_of("o'neil")
+      expect spelling_key("o{char}neil") != spelling_key("o'neil")
     }
   }
 }
 
 // Some systems save an acute accent that stands alone as a space with that accent on it.
-expect key_of("O \u{301}Neil") == key_of("O\u{b4}Neil")
+expect spelling_key("O \u{301}Neil") == spelling_key("O\u{b4}Neil")
