@@ -189,3 +189,21 @@ test "a misspelled material doesn't leave the old recipe in force" with scenario
       == refused("recipes.csv, line 4: material tablts isn't in lots.csv")
   })
 }
+
+test "ingredients that were never drawn are listed by name" with scenarios {
+  site = Site.tablets_with_recipes().plus(:ingredients, ["G1,starch 1500,1,2", "G1,starch,3,4"])
+  with_site(site, () => {
+    expect run_command("check site TAB-1") == held("""
+      1. wrong-amount in GRAN
+         starch is 0% of what was drawn, but G1 allows 3% to 4%
+         inherited by TAB-1, TAB-2
+
+      2. wrong-amount in GRAN
+         starch 1500 is 0% of what was drawn, but G1 allows 1% to 2%
+         inherited by TAB-1, TAB-2
+
+      TAB-1: HOLD for faults 1, 2
+      2 faults, affecting 1 of 1 finished batch; recipes checked
+      """)
+  })
+}

@@ -1,4 +1,4 @@
-// Lots that were made from nothing, and draws of 0 mg.
+// Trails that stop short or go in a circle, and draws that are of 0 mg or come too soon.
 import server/scenarios { run_command }
 import ../main { held, with_site }
 import ../sites { Site }
@@ -62,5 +62,66 @@ test "a draw of 0 mg is still checked, and still passes faults on" with scenario
     expect result.stdout.contains(
       "STARCH-3 expired at 2027-01-04T00:00:00Z\n   inherited by TAB-101, TAB-102, TAB-103\n"
     )
+  })
+}
+
+test "a draw that comes too soon gets each of its faults, in the order of their kinds"
+    with scenarios {
+  site = Site.tablets()
+    .changed(:lots, "2027-01-01T09:00", "2027-01-04T08:11")
+    .changed(:approvals, "2027-01-02T09:00", "2027-01-04T09:00")
+    .changed(:draws, "2027-01-05T08:10", "2027-01-04T09:00")
+  with_site(site, () => {
+    expect run_command("check site") == held("""
+      1. not-received in GRAN, step S1, at 2027-01-04T08:10:00Z
+         API wasn't received until 2027-01-04T08:11:00Z
+         inherited by TAB-1, TAB-2
+
+      2. not-approved in GRAN, step S1, at 2027-01-04T08:10:00Z
+         API hadn't been approved
+         inherited by TAB-1, TAB-2
+
+      3. not-approved in TAB-1, step S2, at 2027-01-04T09:00:00Z
+         GRAN hadn't been approved
+         inherited by TAB-1
+
+      4. verified-late in TAB-1, step S2, at 2027-01-04T09:00:00Z
+         GRAN's step S1 wasn't verified until 2027-01-04T10:00:00Z
+         inherited by TAB-1
+
+      5. draw-outside-step in TAB-1, step S2, at 2027-01-04T09:00:00Z
+         GRAN was drawn while the step wasn't under way
+         inherited by TAB-1
+
+      6. not-ready in TAB-1, step S2, at 2027-01-04T09:00:00Z
+         GRAN was still being made until 2027-01-04T10:00:00Z
+         inherited by TAB-1
+
+      TAB-1: HOLD for faults 1, 2, 3, 4, 5, 6
+      TAB-2: HOLD for faults 1, 2
+      6 faults, affecting 2 of 2 finished batches
+      """)
+  })
+}
+
+test "a batch that's made from itself is held, and a lot with no steps is listed" with scenarios {
+  site = Site.tablets()
+    .plus(:lots, ["BLEND,granules,intermediate,100,,2028-01-04T00:00:00Z"])
+    .plus(:draws, ["S3,TAB-2,1,2027-01-06T10:00:00Z"])
+    .plus(:approvals, ["TAB-2,approved,2027-01-06T10:00:00Z"])
+  with_site(site, () => {
+    expect run_command("check site") == held("""
+      1. no-steps in BLEND
+         no step is recorded as making it
+         in no finished batch yet
+
+      2. circular in TAB-2
+         it's among its own ingredients
+         inherited by TAB-2
+
+      TAB-1: no faults
+      TAB-2: HOLD for fault 2
+      2 faults, affecting 1 of 2 finished batches
+      """)
   })
 }
