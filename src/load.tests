@@ -255,3 +255,27 @@ test "a recipe's material is some lot's, spelled exactly so" {
   expect refusal_of_recipe("X,{material},@1,0,100")
     == "recipes.csv:4: material {material} isn't in lots.csv"
 }
+
+// Each of these rows is refused, but only if none above it is there too.
+const refused_in_turn: List<(File, Text, Text)> = [
+  (:ingredients, "M,talc,2,1", "ingredients.csv:4: min_percent is above max_percent"),
+  (:qualifications, "cy,mix,withdrawn,@2,", "qualifications.csv:6: no row qualifies cy for mix"),
+  (:rules, "mx,@1,yes,5,no", "rules.csv:4: operation mx isn't in steps.csv or qualifications.csv"),
+  (:recipes, "X,tablts,@1,0,100", "recipes.csv:4: material tablts isn't in lots.csv"),
+]
+
+test "a bad row is refused first, and then a stray withdrawal, a stray rule and a stray recipe" {
+  first = each(0..refused_in_turn.size)
+  var site = Site.sound_with_recipes()
+  for (file, row, _) in refused_in_turn[first..] { site.add(file, row) }
+  expect refusal(site) == refused_in_turn[first].2
+}
+
+test "the first recipe that's empty or stray is refused, and one that's both for its material" {
+  (empty, stray) = ("X,tablets,@1,0,100", "Y,tablts,@1,0,100")
+  site = Site.sound_with_recipes()
+  expect refusal(site.plus(:recipes, [empty, stray]).plus(:ingredients, ["Y,blend,0,100"]))
+    == "recipes.csv:4: recipe X has no ingredients in ingredients.csv"
+  expect refusal(site.plus(:recipes, [stray, empty, "Z,tablts,@2,0,100"]))
+    == "recipes.csv:4: material tablts isn't in lots.csv"
+}

@@ -33,6 +33,14 @@ test "an optional column may be left out or blank, but not repeated" {
   expect extras("extra,a,EXTRA\n") == "f.csv:1: the header has more than one column named extra"
 }
 
+test "a header is refused for a hidden row, then for each column in turn, then for a near miss" {
+  expect names("\"xtra\n,\",b\n") == "f.csv:1: a quote runs on into what looks like another row"
+  expect names("extra,extra\n") == "f.csv:1: the header has no column named a"
+  expect names("extra,extra,a,a\n") == "f.csv:1: the header has more than one column named a"
+  expect names("xtra\n") == "f.csv:1: the header has no column named a"
+  expect names("a, Xtra\n") == "f.csv:1: the header has a column named Xtra, but none named extra"
+}
+
 test "no space or invisible character in all of Unicode hides a column" {
   for code in 0..=0x10ffff {
     char = Char.of(u32(code)) else continue
