@@ -20,7 +20,8 @@ fn Review.check_sources(edit self) {
       _rest.has(lot) or @covers_draws(drawn, breaches_of_source)
     }
 
-    @check_draws(source, draws)
+    @check_received_before_use(source, draws)
+    @check_not_overdrawn(source, draws)
     @check_made_before_use(source, draws)
     @check_approved_before_use(source, draws)
     @check_used_before_expiry(source, draws)
@@ -28,11 +29,9 @@ fn Review.check_sources(edit self) {
   }
 }
 
-// Checks all the draws from one lot.
-fn Review.check_draws(edit self, lot: LotId, draws: [Draw]) {
-  proved require draws == draws_from(@records, lot)
+fn Review.check_received_before_use(edit self, lot: LotId, draws: [Draw]) {
   proved require every draw in draws { draw.lot == lot and @records.has_draw(draw) }
-  claim @covers_draws(draws, [:not_received, :overdrawn])
+  claim @covers_draws(draws, [:not_received])
 
   source = @records.lots[lot]
   for done, draw in draws {
@@ -42,7 +41,14 @@ fn Review.check_draws(edit self, lot: LotId, draws: [Draw]) {
       @flag_draw(:not_received, draw, "{source.name} wasn't received until {stamp(received_at)}")
     }
   }
+}
 
+fn Review.check_not_overdrawn(edit self, lot: LotId, draws: [Draw]) {
+  proved require draws == draws_from(@records, lot)
+  proved require every draw in draws { draw.lot == lot and @records.has_draw(draw) }
+  claim @covers_draws(draws, [:overdrawn])
+
+  source = @records.lots[lot]
   overdrafts = stock.overdrafts(source.amount, draws)
   for done, overdraft in overdrafts {
     invariant every earlier in overdrafts[..done] {
