@@ -12,7 +12,7 @@ import ./breaches {
   lot_breaks, needs_verifier, step_breaks, use_breaks,
 }
 import ./cleaning { Cleanings, Use, UseLog }
-import ./faults { Breach, Fault, Occasion }
+import ./faults { Breach, Fault, Occasion, in_order }
 import ./history { History, Lapse, is_good }
 import ./lineage { circular_lots }
 import ./people { Person }
@@ -99,24 +99,6 @@ pub fn find_faults(records: Records) -> List<Fault> {
   in_order(records, review.faults)
 }
 
-fn in_order(records: Records, take faults: List<Fault>) -> List<Fault> {
-  claim every fault in old faults { result.has(fault) }
-  claim every fault in result { (old faults).has(fault) }
-
-  faults.sort_by(fault => {
-    when = match fault.occasion {
-      none => (Int.min_value(), records.lots[fault.lot].name[..])
-      some(occasion) => (occasion.at.micros(), records.steps[occasion.step].name[..])
-    }
-
-    // A lot's wrong amounts were found in order of name. By their details, "starch 1500 is" would
-    // come before "starch is".
-    (when, Int(fault.breach), if fault.breach is :wrong_amount { "" } else { fault.detail[..] })
-  })
-
-  faults
-}
-
 fn Review.flag(edit self, breach: Breach, step: StepId, at: Moment, take detail: Text) {
   proved require Int(step) < @records.steps.size
     and is_breached(@records, @records.steps[step], at, breach)
@@ -140,9 +122,9 @@ fn Review.flag_draw(edit self, breach: Breach, draw: Draw, take detail: Text) {
   @flag(breach, draw.step, draw.at, detail)
 }
 
-fn Review.flag_lot(edit self, breach: Breach, lot: LotId, take detail: Text) {
+fn Review.flag_lot(edit self, breach: Breach, lot: LotId, take detail: Text, subject: Str = "") {
   proved require breach is :circular or lot_breaks(@records, lot, breach)
   claim flags_lot(@faults, lot, breach)
 
-  @faults.push(Fault { breach, lot, occasion: none, detail })
+  @faults.push(Fault { breach, lot, occasion: none, detail, subject })
 }

@@ -69,7 +69,7 @@ fn Review.check_shares(edit self, id: LotId, recipe: Recipe, draws: [Draw], tota
   claim @covers_lot(id, [:wrong_amount])
 
   draws_by_material = group_by_material(@records, draws)
-  ingredients = recipe.ingredients.keys().sorted()
+  ingredients = recipe.ingredients.keys()
   for done, ingredient in ingredients {
     invariant flags_lot(@faults, id, :wrong_amount) or every earlier in ingredients[..done] {
       recipe.ingredients[earlier].allows(material_into(@records, id, earlier), total)
@@ -79,7 +79,8 @@ fn Review.check_shares(edit self, id: LotId, recipe: Recipe, draws: [Draw], tota
     drawn = stock.total_drawn(draws_by_material.get(ingredient) else [])
     prove drawn == material_into(@records, id, ingredient)
     if limits.outlier(drawn, total) is some(share) {
-      @flag_lot(:wrong_amount, id, describe_outlier(ingredient, share, recipe, limits))
+      detail = describe_outlier(ingredient, share, recipe, limits)
+      @flag_lot(:wrong_amount, id, detail, subject: ingredient)
     }
   }
 }
