@@ -1,6 +1,7 @@
 // What each kind of fault means, in terms of the records alone. The review's claims are stated
 // against this, so it's kept slow and plain, and it shares none of the review's tests.
-import ./approvals { Decision, has_expired, is_approved, stands_rejected }
+import ./approvals { Decision, is_approved, stands_rejected }
+import ./expiry { has_expired }
 import ./faults { Breach, Fault }
 import ./history { is_good }
 import ./people { Person }

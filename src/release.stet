@@ -1,10 +1,11 @@
 // What a reviewer signs for when they release a batch on the strength of a report.
-import ./approvals { Decision, is_approved, is_retest_by }
+import ./approvals { Decision, is_approved }
 import ./breaches {
   counted_decisions, draw_breaks, draws_from, draws_into, flags_every_lot, flags_everything,
   is_during, is_founded, is_qualified, is_soiled, is_too_late, lot_breaks, material_into,
   needs_verifier, recipe_of, recipes_of, step_breaks, total_into, use_breaks,
 }
+import ./expiry { is_retest_by }
 import ./faults { Fault }
 import ./history { is_good }
 import ./lineage { inherits_from, is_part_of }

@@ -2,9 +2,7 @@
 // `find_faults` calls has a part of its own.
 part review/lots, review/steps, review/sources, review/equipment, review/recipes
 
-import ./approvals {
-  Decision, approval_history, retest_history, soonest_expiry, standing_rejection,
-}
+import ./approvals { Decision, approval_history, standing_rejection }
 import ./breaches {
   draws_into, material_into, of_material, recipe_of, total_into, counted_decisions, draw_breaks,
   draws_from, flags_draw, flags_every_draw, flags_every_lot, flags_every_step, flags_every_use,
@@ -12,6 +10,7 @@ import ./breaches {
   lot_breaks, needs_verifier, step_breaks, use_breaks,
 }
 import ./cleaning { Cleanings, Use, UseLog }
+import ./expiry { Expiry }
 import ./faults { Breach, Fault, Occasion, in_order }
 import ./history { History, Lapse, is_good }
 import ./lineage { circular_lots }

@@ -121,18 +121,16 @@ fn Review.decisions_that_count(self, id: LotId) -> List<Decision> {
   })
 }
 
-// A draw goes by the expiry that its lot had then, so a later retest doesn't excuse it.
 fn Review.check_used_before_expiry(edit self, lot: LotId, draws: [Draw]) {
   proved require every draw in draws { draw.lot == lot and @records.has_draw(draw) }
   claim @covers_draws(draws, [:expired_material])
 
   source = @records.lots[lot]
-  retests = retest_history(@decisions_that_count(lot))
-  soonest = soonest_expiry(source.decisions, source.expires_at)
+  expiry = Expiry.of(source.decisions, @decisions_that_count(lot), source.expires_at)
   for draw in draws {
-    expiry = retests.latest_by(draw.at)?.until else soonest
-    if draw.at >= expiry {
-      @flag_draw(:expired_material, draw, "{source.name} expired at {stamp(expiry)}")
+    expires_at = expiry.as_of(draw.at)
+    if draw.at >= expires_at {
+      @flag_draw(:expired_material, draw, "{source.name} expired at {stamp(expires_at)}")
     }
   }
 }
