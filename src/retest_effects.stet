@@ -28,11 +28,13 @@ spec fn differ_in_decisions(records: Records, revised: Records, retested: LotId)
 
 // Whether the two are the same but for new_expires_at, in any of this lot's approvals.
 spec fn differ_in_new_expiries(records: Records, revised: Records, retested: LotId) -> Bool {
-  differ_in_decisions(records, revised, retested)
-    and every n, lot in records.lots { are_alike(revised.lots[n].decisions, lot.decisions) }
+  differ_in_decisions(records, revised, retested) and every n, lot in records.lots {
+    rows_match_but_for_expiries(revised.lots[n].decisions, lot.decisions)
+  }
 }
 
-spec fn are_alike(these: [Decision], those: [Decision]) -> Bool {
+// Whether, row for row, these have the statuses and the times of those.
+spec fn rows_match_but_for_expiries(these: [Decision], those: [Decision]) -> Bool {
   these.size == those.size and every n, decision in these {
     decision.status == those[n].status and decision.at == those[n].at
   }
@@ -49,7 +51,7 @@ pub proof fn new_expiries_change_no_other_fault(
     (breach is :expired_material and draw.lot == retested)
       or draw_breaks(revised, draw, breach) == draw_breaks(records, draw, breach)
   } by {
-    same_decisions_count(records, revised, retested, draw.lot)
+    new_expiries_keep_what_counts(records, revised, retested, draw.lot)
   }
 
   claim every id: LotId, breach: Breach {
@@ -111,7 +113,8 @@ spec fn have_same_step_faults(records: Records, revised: Records) -> Bool {
 }
 
 proof fn lot_keeps_its_faults(records: Records, revised: Records, retested: LotId, id: LotId) {
-  require differ_in_decisions(records, revised, retested), count_alike(records, revised, id)
+  require differ_in_decisions(records, revised, retested),
+    agree_on_what_counts(records, revised, id)
   claim every breach: Breach {
     lot_breaks(revised, id, breach) == lot_breaks(records, id, breach)
   }
@@ -121,19 +124,24 @@ proof fn lot_keeps_its_faults(records: Records, revised: Records, retested: LotI
   }
 }
 
-proof fn same_decisions_count(records: Records, revised: Records, retested: LotId, id: LotId) {
+proof fn new_expiries_keep_what_counts(
+  records: Records,
+  revised: Records,
+  retested: LotId,
+  id: LotId,
+) {
   require differ_in_new_expiries(records, revised, retested)
-  claim count_alike(records, revised, id)
+  claim agree_on_what_counts(records, revised, id)
 }
 
 // Whether the lot's decisions that count are the same in both, but for any new expiries.
-spec fn count_alike(records: Records, revised: Records, id: LotId) -> Bool {
-  are_among(counted_decisions(revised, id), counted_decisions(records, id))
-    and are_among(counted_decisions(records, id), counted_decisions(revised, id))
+spec fn agree_on_what_counts(records: Records, revised: Records, id: LotId) -> Bool {
+  statuses_and_times_are_in(counted_decisions(revised, id), counted_decisions(records, id))
+    and statuses_and_times_are_in(counted_decisions(records, id), counted_decisions(revised, id))
 }
 
 // Whether each of these has the status and the time of one of those.
-spec fn are_among(these: [Decision], those: [Decision]) -> Bool {
+spec fn statuses_and_times_are_in(these: [Decision], those: [Decision]) -> Bool {
   every decision in these {
     any other in those { other.status == decision.status and other.at == decision.at }
   }
