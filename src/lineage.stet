@@ -235,15 +235,15 @@ proof fn a_trail_goes_on_back(steps: [Step], links: Int) {
 
 // Returns the lots that the records list among their own ingredients, however far back.
 pub fn circular_lots(records: Records) -> List<LotId> {
-  recipe = graph.Graph.filled_by(records.lots.size, (edges, lot) => {
-    for source in records.ingredients(LotId.at(records.lots, lot)) { edges.add(Int(source)) }
+  made_from = graph.Graph.filled_by(records.lots.size, (edges, lot) => {
+    for source in records.source_lots(LotId.at(records.lots, lot)) { edges.add(Int(source)) }
   })
 
-  components = recipe.strongly_connected_components()
+  components = made_from.strongly_connected_components()
 
   var circular = List<LotId>()
   for lot: LotId, _ in records.lots {
-    if recipe.is_on_cycle(components, Int(lot)) { circular.push(lot) }
+    if made_from.is_on_cycle(components, Int(lot)) { circular.push(lot) }
   }
 
   circular

@@ -149,7 +149,7 @@ pub fn Records.recipe_for(self, lot: LotId) -> read Recipe? {
 pub fn Records.find_lot(self, name: Str) -> LotId? { @lots_by_name.get(name) }
 
 // The lots that were drawn from to make `lot`, once for each draw.
-pub fn Records.ingredients(self, lot: LotId) -> List<LotId> {
+pub fn Records.source_lots(self, lot: LotId) -> List<LotId> {
   claim result.is_empty() == every step in @lots[lot].made_by { @steps[step].draws.is_empty() }
 
   @lots[lot].made_by.flat_map(step => @steps[step].draws.map(draw => draw.lot))

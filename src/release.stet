@@ -135,15 +135,18 @@ spec fn is_fit_draw(records: Records, draw: Draw) -> Bool {
 // on the lot as it was drawn, is any help.
 spec fn is_in_date(records: Records, draw: Draw) -> Bool {
   source = records.lots.get(Int(draw.lot)) else return false
-  (draw.at < source.expires_at or any retest in source.decisions { covers(records, retest, draw) })
+  (draw.at < source.expires_at
+      or any retest in source.decisions { keeps_in_date(records, retest, draw) })
     and every lapsed in source.decisions {
       if lapsed.new_expires_at is some(expiry) and expiry <= draw.at {
-        any retest in source.decisions { covers(records, retest, draw) and retest.at > lapsed.at }
+        any retest in source.decisions {
+          keeps_in_date(records, retest, draw) and retest.at > lapsed.at
+        }
       }
     }
 }
 
-spec fn covers(records: Records, retest: Decision, draw: Draw) -> Bool {
+spec fn keeps_in_date(records: Records, retest: Decision, draw: Draw) -> Bool {
   approves_what_was_there(records, draw.lot, retest)
     and retest.new_expires_at is some(expiry)
     and retest.at <= draw.at < expiry
@@ -268,7 +271,9 @@ proof fn unexpired_draw_is_in_date(records: Records, draw: Draw) {
   require Int(draw.lot) < records.lots.size, not draw_breaks(records, draw, :expired_material)
   claim is_in_date(records, draw)
 
-  // If there has been a retest, the latest one covers the draw.
+  // If there has been a retest, the latest one keeps the draw in date.
   retests = counted_decisions(records, draw.lot).filter(decision => is_retest_by(decision, draw.at))
-  if retests.max_by(retest => retest.at) is some(latest) { prove covers(records, latest, draw) }
+  if retests.max_by(retest => retest.at) is some(latest) {
+    prove keeps_in_date(records, latest, draw)
+  }
 }

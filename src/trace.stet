@@ -7,7 +7,7 @@ import ./span { stamp }
 // routes is described once.
 pub fn trace_back(records: Records, start: LotId) -> Text {
   var text = ""
-  for id in graph.reachable([start], lot => records.ingredients(lot)) {
+  for id in graph.reachable([start], lot => records.source_lots(lot)) {
     lot = records.lots[id]
     origin = match lot.kind {
       :raw(received_at) => "received {stamp(received_at)}"

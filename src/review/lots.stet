@@ -17,7 +17,7 @@ fn Review.check_lots(edit self) {
     if lot.kind is :raw(_) { continue }
     if lot.made_by.is_empty() {
       @flag_lot(:no_steps, id, "no step is recorded as making it")
-    } else if @records.ingredients(id).is_empty() {
+    } else if @records.source_lots(id).is_empty() {
       @flag_lot(:no_ingredients, id, "its steps have no draws")
     } else if lot.made_by.all(step => @records.steps[step].draws.all(draw => draw.amount == 0)) {
       @flag_lot(:no_ingredients, id, "its steps drew only 0 mg")
