@@ -1,5 +1,5 @@
 // What was decided about a lot, in the rows of approvals.csv.
-import ./history { Entry, History, is_good }
+import ./history { Entry, History, end_of_time, is_good }
 
 pub type Status = approved | quarantined | rejected
 
@@ -48,9 +48,8 @@ pub fn standing_rejection(decisions: [Decision]) -> Moment? {
 }
 
 pub fn approval_history(decisions: [Decision]) -> History {
-  // No span includes the very last moment that there is, so nothing asks about that one.
   claim every moment: Moment {
-    if moment < moment + 1us {
+    if moment < end_of_time {
       is_good(result.entries, moment) == is_approved(decisions, moment)
     }
   }

@@ -9,8 +9,11 @@ pub fn Entry.withdrawal(at: Moment) -> Entry { Entry { at, until: at } }
 
 pub fn Entry.is_withdrawal(self) -> Bool { @until == @at }
 
-// A grant that lasts until the last moment that there is, since the sum stops there.
-pub fn Entry.open_ended(at: Moment) -> Entry { Entry { at, until: at + 24h * 366 * 40_000 } }
+// The last moment that there is. No span includes it, since a span stops short of its end.
+pub const end_of_time = Moment.checked_from_micros(1 << 59) else panic("that's a Moment's limit")
+
+// A grant that lasts until another entry replaces it.
+pub fn Entry.open_ended(at: Moment) -> Entry { Entry { at, until: end_of_time } }
 
 // Whether the thing was good at that moment, going by entries in any order. If the latest entries
 // were made at the same time, they all have to agree that it was.

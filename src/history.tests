@@ -41,3 +41,6 @@ test "an open-ended grant lasts from the first year to the last" {
   (first, last) = (Moment.from_seconds(-62_167_219_200), Moment.from_seconds(253_402_300_799))
   expect History.of([Entry.open_ended(first)]).first_lapse(Span.instant(last)) is none
 }
+
+// A sum of times stops at the last moment that there is.
+expect end_of_time + 1us == end_of_time
