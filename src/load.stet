@@ -2,13 +2,14 @@
 // skipping a mistyped row could hide a fault.
 import io
 import ./approvals { Decision, Status }
+import ./doubts { Doubts, refuse_first }
 import ./history { Entry }
 import ./people { Person }
 import ./percent { Limits, Percent }
 import ./recipes { Recipe, Versions }
 import ./records { Draw, Equipment, EquipmentId, Kind, Lot, LotId, Records, Skill, Step, StepId }
 import ./rules { Rule }
-import ./sheet { BadRecord, OptionalColumn, Row, each_row }
+import ./sheet { OptionalColumn, Row, each_row }
 import ./spelling { spelling_key }
 
 // The ids of the things that one file defines, by name.
@@ -46,10 +47,8 @@ type Loader {
   steps: Names<StepId> = Names { file: "steps.csv" },
   equipment: Names<EquipmentId> = Names { file: "equipment.csv" },
   operations: Operations = Operations {},
-  // For each operation in rules.csv, the refusal of its first rule, should no other file name it.
-  stray_rules: Map<Text, BadRecord> = Map(),
-  // For each skill that hasn't been granted so far, the refusal of the row that withdrew it.
-  stray_withdrawals: Map<Skill, BadRecord> = Map(),
+  stray_rules: Doubts<Text> = Doubts(),         // Operations that no step or qualification has.
+  stray_withdrawals: Doubts<Skill> = Doubts(),  // Skills that no row grants.
   recipes: RecipeLoader = RecipeLoader {},
 }
   claim @records.is_linked()
@@ -237,10 +236,9 @@ fn Loader.add_rule(edit self, row: Row) {
     clean_hold: 1h * row.whole_number("clean_hold_hours"),
   }
 
-  if not @records.rules.has(operation) {
-    @stray_rules[operation] =
-      row.refusal("operation {operation} isn't in steps.csv or qualifications.csv")
-  }
+  @stray_rules.raise(operation, () => {
+    row.refusal("operation {operation} isn't in steps.csv or qualifications.csv")
+  })
 
   edit versions = @records.rules.get_or_insert(operation, [])
   if versions.any(other => other.effective_from == rule.effective_from) {
@@ -256,9 +254,11 @@ fn Loader.add_qualification(edit self, row: Row) {
   skill = Skill { person: person.key, operation: @operations.read_name(row) }
   entry = read_expiring_entry(row, granted: "qualified", withdrawn: "withdrawn")
   if not entry.is_withdrawal() {
-    _ = @stray_withdrawals.swap_remove(skill)
+    @stray_withdrawals.settle(skill)
   } else if not @records.qualifications.has(skill) {
-    @stray_withdrawals[skill] = row.refusal("no row qualifies {person.name} for {skill.operation}")
+    @stray_withdrawals.raise(skill, () => {
+      row.refusal("no row qualifies {person.name} for {skill.operation}")
+    })
   }
 
   @records.qualifications.get_or_insert(skill, []).push(entry)
@@ -269,12 +269,12 @@ fn Loader.add_qualification(edit self, row: Row) {
 fn Loader.finish(take self, has_recipes: Bool) -> Records {
   claim if succeeds { result.is_linked() }
 
-  if @stray_withdrawals.values().min_by(refusal => refusal.line) is some(first) { fail first }
+  refuse_first(@stray_withdrawals.unsettled())
 
   // A rule for an operation that no other file names is likely mistyped, and would replace nothing.
-  for step in @records.steps { _ = @stray_rules.swap_remove(step.operation) }
-  for skill, _ in @records.qualifications { _ = @stray_rules.swap_remove(skill.operation) }
-  if @stray_rules.values().min_by(refusal => refusal.line) is some(first) { fail first }
+  for step in @records.steps { @stray_rules.settle(step.operation) }
+  for skill, _ in @records.qualifications { @stray_rules.settle(skill.operation) }
+  refuse_first(@stray_rules.unsettled())
 
   var records = take @records
   records.lots_by_name = take @lots.ids
@@ -289,11 +289,9 @@ fn Loader.finish(take self, has_recipes: Bool) -> Records {
 type RecipeLoader {
   recipes: List<Recipe> = [],
   positions: Names<Int> = Names { file: "recipes.csv" },
-  starts: Set<(Text, Moment)> = Set(),  // Each recipe's material and effective_from.
-  // For each material in recipes.csv, the refusal of its first recipe, should no lot have it.
-  stray_materials: Map<Text, BadRecord> = Map(),
-  // For each recipe that has had no ingredient so far, the refusal of its row.
-  empty_recipes: Map<Text, BadRecord> = Map(),
+  starts: Set<(Text, Moment)> = Set(),       // Each recipe's material and effective_from.
+  stray_materials: Doubts<Text> = Doubts(),  // Materials that no lot has.
+  empty_recipes: Doubts<Text> = Doubts(),    // Recipes that have no ingredient.
 }
 
 fn RecipeLoader.add_recipe(edit self, row: Row) {
@@ -305,11 +303,11 @@ fn RecipeLoader.add_recipe(edit self, row: Row) {
     fail row.refusal("{material} already has a recipe from that time")
   }
 
-  if not @stray_materials.has(material) {
-    @stray_materials[material] = row.refusal("material {material} isn't in lots.csv")
-  }
+  @stray_materials.raise(material, () => row.refusal("material {material} isn't in lots.csv"))
+  @empty_recipes.raise(name, () => {
+    row.refusal("recipe {name} has no ingredients in ingredients.csv")
+  })
 
-  @empty_recipes[name] = row.refusal("recipe {name} has no ingredients in ingredients.csv")
   @recipes.push(Recipe { name, material, effective_from, yield_limits })
 }
 
@@ -323,7 +321,7 @@ fn RecipeLoader.add_ingredient(edit self, row: Row) {
   }
 
   recipe.ingredients[ingredient] = limits
-  _ = @empty_recipes.swap_remove(recipe.name)
+  @empty_recipes.settle(recipe.name)
 }
 
 fn read_limits(row: Row, min_column: Str, max_column: Str) -> Limits {
@@ -335,9 +333,8 @@ fn read_limits(row: Row, min_column: Str, max_column: Str) -> Limits {
 // Refuses the recipes that no other row bears out, and returns each material's recipes.
 fn RecipeLoader.finish(edit self, lots: [Lot]) -> Map<Text, Versions> {
   // A recipe for a material that no lot has is likely mistyped, and would replace nothing.
-  for lot in lots { _ = @stray_materials.swap_remove(lot.material) }
-  refusals = @stray_materials.values() + @empty_recipes.values()
-  if refusals.min_by(refusal => refusal.line) is some(first) { fail first }
+  for lot in lots { @stray_materials.settle(lot.material) }
+  refuse_first(@stray_materials.unsettled() + @empty_recipes.unsettled())
 
   by_material = @recipes.group_by(recipe => recipe.material)
   Map.of_pairs(by_material.map((material, recipes) => (material, Versions.of(recipes))))

@@ -1,4 +1,5 @@
 import unicode
+import ./sheet { BadRecord }
 import ./sites { Site }
 
 fn refusal(site: Site) -> Text {
