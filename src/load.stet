@@ -49,17 +49,18 @@ type Loader {
   operations: Operations = Operations {},
   stray_rules: Doubts<Text> = Doubts(),         // Operations that no step or qualification has.
   stray_withdrawals: Doubts<Skill> = Doubts(),  // Skills that no row grants.
-  recipes: RecipeLoader = RecipeLoader {},
 }
   claim @records.is_linked()
   claim every _, lot in @lots.ids { Int(lot) < @records.lots.size }
 
+const new_expires_at = OptionalColumn { name: "new_expires_at", stem: "expir" }
+
 // The files, in an order in which each refers only to those before it.
-pub table File   | columns: Str {
+pub table File   | columns: Str    | optional_columns: [OptionalColumn] = [] {
   lots           | "lot material kind amount_mg received_at expires_at"
   steps          | "step lot operation started_at ended_at performed_by verified_by verified_at"
   draws          | "step lot amount_mg drawn_at"
-  approvals      | "lot status at"
+  approvals      | "lot status at" | [new_expires_at]
   equipment      | "equipment needs_calibration needs_cleaning"
   uses           | "step equipment"
   calibrations   | "equipment status at expires_at"
@@ -72,22 +73,23 @@ pub table File   | columns: Str {
 
 pub fn File.file_name(self) -> Text { "{@name}.csv" }
 
-// The columns that a file may have besides its `columns`.
-pub fn File.optional_columns(self) -> List<OptionalColumn> {
-  if self is :approvals { [OptionalColumn { name: "new_expires_at", stem: "expir" }] } else { [] }
-}
-
-// A folder has either both of these files or neither.
 pub fn File.is_for_recipes(self) -> Bool { self is :recipes | :ingredients }
 
-pub fn load(has_recipes: Bool, read_file: fn(File) -> Text fails io.Error) -> Records {
+// The files that a folder has to have, given those that are `found` in it. It needs both recipe
+// files if it has either.
+fn files_needed(found: [File]) -> List<File> {
+  has_recipes = found.any(file => file.is_for_recipes())
+  File.all.filter(file => has_recipes or not file.is_for_recipes())
+}
+
+pub fn load(found: [File], read_file: fn(File) -> Text fails io.Error) -> Records {
   claim if succeeds { result.is_linked() }
 
-  var loader = Loader {}
-  for file in File.all {
-    if file.is_for_recipes() and not has_recipes { continue }
-    (columns, optional_columns) = (file.columns.words().list(), file.optional_columns())
-    each_row(file.file_name(), read_file(file), columns, optional_columns, row => match file {
+  files = files_needed(found)
+  var loader = Loader {}, recipes = RecipeLoader {}
+  for file in files {
+    columns = file.columns.words().list()
+    each_row(file.file_name(), read_file(file), columns, file.optional_columns, row => match file {
       :lots => loader.add_lot(row)
       :steps => loader.add_step(row)
       :draws => loader.add_draw(row)
@@ -98,12 +100,14 @@ pub fn load(has_recipes: Bool, read_file: fn(File) -> Text fails io.Error) -> Re
       :cleanings => loader.add_cleaning(row)
       :rules => loader.add_rule(row)
       :qualifications => loader.add_qualification(row)
-      :recipes => loader.recipes.add_recipe(row)
-      :ingredients => loader.recipes.add_ingredient(row)
+      :recipes => recipes.add_recipe(row)
+      :ingredients => recipes.add_ingredient(row)
     })
   }
 
-  loader.finish(has_recipes)
+  var records = loader.finish()
+  if files.has(:recipes) { records.recipes = recipes.finish(records.lots) }
+  records
 }
 
 fn Loader.add_lot(edit self, row: Row) {
@@ -266,7 +270,7 @@ fn Loader.add_qualification(edit self, row: Row) {
 
 // Refuses the rows that no other row bears out, and puts in order what the files may have
 // listed in any order.
-fn Loader.finish(take self, has_recipes: Bool) -> Records {
+fn Loader.finish(take self) -> Records {
   claim if succeeds { result.is_linked() }
 
   refuse_first(@stray_withdrawals.unsettled())
@@ -278,7 +282,6 @@ fn Loader.finish(take self, has_recipes: Bool) -> Records {
 
   var records = take @records
   records.lots_by_name = take @lots.ids
-  if has_recipes { records.recipes = @recipes.finish(records.lots) }
   for edit lot in records.lots { lot.made_by.sort_by(step => records.steps[step].started_at) }
 
   for edit step in records.steps { step.draws.sort_by(draw => draw.at) }

@@ -31,8 +31,7 @@ fn read_records(folder: Path) -> Records {
   claim if succeeds { result.is_linked() }
 
   var files = Snapshot.of(folder)
-  has_recipes = load.File.all.any(file => file.is_for_recipes() and files.has(file))
-  load.load(has_recipes, file => files.take_text(file))
+  load.load(files.found(), file => files.take_text(file))
 }
 
 fn find_lot(records: Records, name: Str) -> LotId {

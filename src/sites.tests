@@ -211,7 +211,7 @@ fn in_full(cell: Str) -> Text {
   }
 }
 
-pub fn Site.records(self) -> Records { load.load(@has_recipes, file => @text(file)) }
+pub fn Site.records(self) -> Records { load.load(@files(), file => @text(file)) }
 
 // Each fault on a line, as "STEP-OR-LOT breach: detail", with its times shortened as in a row.
 pub fn Site.faults(self) -> Text {

@@ -56,7 +56,8 @@ fn stamp_of(path: Path) -> Stamp? {
   }
 }
 
-pub fn Snapshot.has(self, file: File) -> Bool { @copies[Int(file)].is_there }
+// The files that were there, even if they couldn't be read.
+pub fn Snapshot.found(self) -> List<File> { File.all.filter(file => @copies[Int(file)].is_there) }
 
 // Gives up the file's text, so that it needn't stay in memory once it has been parsed.
 pub fn Snapshot.take_text(edit self, file: File) -> Text {
