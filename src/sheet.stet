@@ -44,26 +44,40 @@ pub fn each_row(
 }
 
 fn Row.read_header(edit self, columns: [Str], optional_columns: [OptionalColumn]) {
-  var as_seen = List<Text>()
-  if @reader.next() {
-    as_seen = @reader.row.map(heading => "{unicode.trim(without_invisibles(heading))}")
-  }
+  var seen = List<Text>()
+  if @reader.next() { seen = @reader.row.map(heading => as_seen(heading)) }
+  @headings = seen.map(heading => heading.lower_ascii())
 
-  @headings = as_seen.map(heading => heading.lower_ascii())
   @refuse_hidden_rows()
-  for column in columns + optional_columns.map(optional => optional.name) {
-    match @headings.count(heading => heading == column) {
-      0 if columns.has(column) => fail @refusal("the header has no column named {column}")
-      0 | 1 => {}
-      else => fail @refusal("the header has more than one column named {column}")
-    }
+  for column in columns {
+    @refuse_missing(column)
+    @refuse_repeated(column)
   }
 
-  for column in optional_columns {
-    if @headings.any(heading => heading == column.name) { continue }
-    if as_seen.first_where(heading => spelling_key(heading).contains(column.stem)) is some(near) {
-      fail @refusal("the header has a column named {near}, but none named {column.name}")
-    }
+  for column in optional_columns { @refuse_repeated(column.name) }
+  for column in optional_columns { @refuse_misspelled(column, seen) }
+}
+
+// A heading as it looks in a spreadsheet.
+fn as_seen(heading: Str) -> Text { "{unicode.trim(without_invisibles(heading))}" }
+
+fn Row.has_column(self, column: Str) -> Bool { @headings.any(heading => heading == column) }
+
+fn Row.refuse_missing(self, column: Str) {
+  if not @has_column(column) { fail @refusal("the header has no column named {column}") }
+}
+
+fn Row.refuse_repeated(self, column: Str) {
+  if @headings.count(heading => heading == column) > 1 {
+    fail @refusal("the header has more than one column named {column}")
+  }
+}
+
+// `seen` are the headings in their own case, for the refusal to quote.
+fn Row.refuse_misspelled(self, column: OptionalColumn, seen: [Text]) {
+  if @has_column(column.name) { return }
+  if seen.first_where(heading => spelling_key(heading).contains(column.stem)) is some(near) {
+    fail @refusal("the header has a column named {near}, but none named {column.name}")
   }
 }
 
@@ -96,9 +110,7 @@ fn Row.cell(self, column: Str) -> Str {
 pub fn Row.has(self, column: Str) -> Bool { not @cell(column).is_empty() }
 
 // The same for a column that the file may leave out.
-pub fn Row.has_optional(self, column: Str) -> Bool {
-  @headings.any(heading => heading == column) and @has(column)
-}
+pub fn Row.has_optional(self, column: Str) -> Bool { @has_column(column) and @has(column) }
 
 // Names go into the report, where a line break or an escape could forge a verdict.
 pub fn Row.name(self, column: Str) -> Text {
