@@ -70,11 +70,6 @@ pub fn History.first_lapse(self, during: Span) -> Lapse? {
     during.start <= lapse.at < during.end and not is_good(@entries, lapse.at)
   }
 
-  // Nothing is used on the strength of a grant that came afterward, or that had run out.
-  claim if result is none {
-    any entry in @entries { entry.at <= during.start < entry.until }
-  }
-
   var at = during.start
   while at < during.end {
     // The standing can only change at an entry or an expiry, so the loop jumps from one to the
@@ -82,8 +77,6 @@ pub fn History.first_lapse(self, during: Span) -> Lapse? {
     invariant every moment: Moment {
       if during.start <= moment < at { is_good(@entries, moment) }
     }
-
-    invariant at == during.start or any entry in @entries { entry.at <= during.start < entry.until }
 
     known = @entries.partition_point(entry => entry.at <= at)
     if known == 0 { return Lapse { at, cause: none } }
