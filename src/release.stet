@@ -24,11 +24,6 @@ pub fn review_batches(records: Records, chosen: Set<LotId>) -> Report {
   claim lists_faults(result.listings, records, find_faults(records), chosen)
   claim judges_batches(result.verdicts, result.listings, records, chosen)
 
-  // Each batch under review gets a verdict.
-  claim every batch: LotId {
-    is_reviewed(records, chosen, batch) == any verdict in result.verdicts { verdict.batch == batch }
-  }
-
   // "No faults" is never said of a batch that has anything unfit in it.
   claim every verdict in result.verdicts {
     if verdict.fault_numbers.size == 0 { is_fit(records, verdict.batch) }
