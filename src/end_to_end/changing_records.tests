@@ -4,28 +4,8 @@ import io
 import sim
 import server/scenarios { CommandResult, main_host, run_command, write_file }
 import ../load
-import ../main { refused, with_programs, with_site }
+import ../main { refused, with_programs }
 import ../sites { Site }
-
-test "records that are replaced during a run don't pass a batch that both versions hold"
-    with scenarios {
-  earlier = Site.example().minus(:cleanings, "PRESS-1,2027-01-02")
-  later = Site.example().plus(:draws, ["S2,MAG-2,500000,2027-01-03T09:00:00Z"])
-  operation = each(1..=60)
-  with_site(earlier, () => {
-    (result, _) = sim.pause_at_file_operation(
-      operation,
-      1m,
-      () => run_command("check site TAB-101"),
-      _ => {
-        write_file("site/cleanings.csv", later.text(:cleanings))
-        write_file("site/draws.csv", later.text(:draws))
-      },
-    )
-
-    expect result.exit_code != 0 and not result.stdout.contains("no faults")
-  })
-}
 
 // Writes the example with its recipes. In the later version the dates and some names differ, so
 // that none of its files could pass for the earlier one's, though each is the same size.
@@ -46,6 +26,7 @@ type Upheaval =
   | files_replaced
   | files_rewritten
   | rewritten_in_one_tick  // The disk's clock is too coarse to show it.
+  | two_files_rewritten    // The old draws with the new cleanings would pass TAB-101.
   | file_removed
   | recipes_added
   | recipes_removed
@@ -54,6 +35,11 @@ type Upheaval =
 fn Upheaval.prepare(self) {
   write_version("old", is_later: false, has_recipes: self is not :recipes_added)
   write_version("new", is_later: true, has_recipes: true)
+  if self is :two_files_rewritten {
+    uncleaned = Site.example().minus(:cleanings, "PRESS-1,2027-01-02")
+    write_file("old/cleanings.csv", uncleaned.text(:cleanings))
+  }
+
   file_details.make_symlink("old", "site")
 }
 
@@ -75,6 +61,13 @@ fn Upheaval.happen(self) {
         disk.files["old/{file.file_name()}"] = disk.files["new/{file.file_name()}"]
       }
     })
+    :two_files_rewritten => {
+      // The missing cleaning is entered, but S2 overdraws. S3's draw is there to change the trace.
+      later = Site.example()
+        .plus(:draws, ["S2,MAG-2,500000,2027-01-03T09:00:00Z", "S3,API-7,0,2027-01-04T09:00:00Z"])
+      write_file("old/cleanings.csv", later.text(:cleanings))
+      write_file("old/draws.csv", later.text(:draws))
+    }
     :file_removed => io.remove("old/uses.csv")
     :recipes_removed => {
       io.remove("old/recipes.csv")
