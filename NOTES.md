@@ -45,8 +45,6 @@ None.
 - In the rule for a row or a header that runs over several lines, a carriage return by itself also
   ends a line. A header's columns are all the cells that it's read as having, on any of its lines.
 - A run doesn't try again when the records change. Other files in the folder may come and go.
-- A folder that's swapped for another and back within the reading of one file isn't noticed, if that
-  happens in both of that file's two readings. It takes thousands of swaps a second.
 
 ### Names
 - In a person's name, the dot on a Turkish i isn't an accent, and an accent that's on no letter is
