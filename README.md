@@ -234,9 +234,10 @@ It doesn't judge these:
 Some sound records are refused, or are slow to check:
 - A direction mark in a name, or a step with no end yet, stops the run.
 - So can a note of several lines, such as one in the first column. Put such a note on one line.
-- A site with 150,000 steps takes under a second and 150 MB, or 160 MB with as many retests, or 230 MB
-  with 50,000 recipes. But the time grows with the number of lots downstream of each lot whose faults
-  are listed, so an unbroken chain of 20,000 mixtures that are all faulty takes about 12 seconds.
+- A site with 150,000 steps takes under a second and 150 MB, or 160 MB with as many retests, or
+  230 MB with 50,000 recipes. But the time grows with the number of lots downstream of each lot whose
+  faults are listed, so an unbroken chain of 20,000 mixtures that are all faulty takes about 12
+  seconds.
 
 ## The fine print
 
