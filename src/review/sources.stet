@@ -34,9 +34,7 @@ fn Review.check_received_before_use(edit self, lot: LotId, draws: [Draw]) {
   claim @covers_draws(draws, [:not_received])
 
   source = @records.lots[lot]
-  for done, draw in draws {
-    invariant @covers_draws(draws[..done], [:not_received])
-
+  for draw in draws {
     if source.kind is :raw(received_at) and draw.at < received_at {
       @flag_draw(:not_received, draw, "{source.name} wasn't received until {stamp(received_at)}")
     }
